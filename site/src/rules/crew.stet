@@ -1,0 +1,94 @@
+// The school's own team: who scouts, and when each of them is needed somewhere else.
+import json { Json }
+import unicode
+import ./schedule { Schedule }
+
+// A scout's position in the crew. Nobody is ever taken out of that list, so an id is never reused.
+pub type ScoutId = Size
+
+pub table Duty | label: Str {
+  driving      | "Driving"
+  queueing     | "Queueing"
+  repairs      | "Repairs"
+  judging      | "Judging"
+  time_off     | "Break"
+  gone         | "Left the roster"
+}
+
+// A duty that the lead has entered by hand, for the matches from `first` to `last`.
+pub data Absence is Json { duty: Duty, first: Int, last: Int } where first <= last
+
+pub data Scout is Json {
+  name: Text,
+  drives: Bool = false,
+  repairs: Bool = false,
+  absences: List<Absence> = [],
+  has_left: Bool = false,
+}
+
+pub const max_margin = 9
+
+// A number of matches before or after one of the team's own.
+pub type Margin = Int where 0 <= it <= max_margin
+
+pub data Crew is Json {
+  // The team's own robot, which is empty until the lead has given it.
+  robot: Text = "",
+  scouts: List<Scout> = [],
+  queue_margin: Margin = 2,
+  repair_margin: Margin = 2,
+}
+
+// Returns what keeps a scout out of the stands during a match, or none if they're free to watch.
+pub fn Crew.duty(self, schedule: Schedule, id: ScoutId, number: Int) -> Duty? {
+  claim (result is none) == (id < @scouts.size and not @is_needed(schedule, @scouts[id], number))
+
+  scout = @scouts.get(id) else return :gone
+  if scout.has_left { return :gone }
+  if scout.drives and schedule.is_playing(@robot, number) { return :driving }
+  if scout.drives and @plays_between(schedule, number, number + @queue_margin) { return :queueing }
+  if scout.repairs and @plays_between(schedule, number - @repair_margin, number - 1) {
+    return :repairs
+  }
+
+  scout.absences.first_where(away => away.first <= number <= away.last)?.duty
+}
+
+fn Crew.plays_between(self, schedule: Schedule, first: Int, last: Int) -> Bool {
+  schedule.matches.any(game => first <= game.number <= last and game.has(@robot))
+}
+
+// Drivers are needed from the call to queue until their match ends, and the pit crew just after it.
+spec fn Crew.is_needed(self, schedule: Schedule, scout: Scout, number: Int) -> Bool {
+  is_with_robot = any ours in schedule.matches {
+    ours.has(@robot)
+      and ((scout.drives and 0 <= ours.number - number <= @queue_margin)
+        or (scout.repairs and 1 <= number - ours.number <= @repair_margin))
+  }
+
+  scout.has_left
+    or is_with_robot
+    or any away in scout.absences { away.first <= number <= away.last }
+}
+
+// The scouts who are still on the roster.
+pub fn Crew.present(self) -> List<ScoutId> {
+  var ids = List<ScoutId>()
+  for id, scout in @scouts {
+    if not scout.has_left { ids.push(id) }
+  }
+
+  ids
+}
+
+pub fn Crew.id_of(self, name: Str) -> ScoutId? {
+  @scouts.find_where(scout => unicode.name_key(scout.name) == unicode.name_key(name))
+}
+
+// Adds a scout, and returns false if they're here already. Someone who comes back keeps their id,
+// so that they never count as a second pair of eyes.
+pub fn Crew.enlist(edit self, name: Str) -> Bool {
+  if @id_of(name) is some(id) { return replace(edit @scouts[id].has_left, false) }
+  @scouts.push(Scout { name })
+  true
+}
