@@ -46,16 +46,21 @@ pub fn Crew.duty(self, schedule: Schedule, id: ScoutId, number: Int) -> Duty? {
   scout = @scouts.get(id) else return :gone
   if scout.has_left { return :gone }
   if scout.drives and schedule.is_playing(@robot, number) { return :driving }
-  if scout.drives and @plays_between(schedule, number, number + @queue_margin) { return :queueing }
-  if scout.repairs and @plays_between(schedule, number - @repair_margin, number - 1) {
-    return :repairs
-  }
-
+  if scout.drives and @plays_soon(schedule, number) { return :queueing }
+  if scout.repairs and @has_just_played(schedule, number) { return :repairs }
   scout.absences.first_where(away => away.first <= number <= away.last)?.duty
 }
 
-fn Crew.plays_between(self, schedule: Schedule, first: Int, last: Int) -> Bool {
-  schedule.matches.any(game => first <= game.number <= last and game.has(@robot))
+fn Crew.plays_soon(self, schedule: Schedule, number: Int) -> Bool {
+  schedule.matches.any(
+    game => game.number - @queue_margin <= number < game.number and game.has(@robot)
+  )
+}
+
+fn Crew.has_just_played(self, schedule: Schedule, number: Int) -> Bool {
+  schedule.matches.any(
+    game => game.number < number <= game.number + @repair_margin and game.has(@robot)
+  )
 }
 
 // Drivers are needed from the call to queue until their match ends, and the pit crew just after it.

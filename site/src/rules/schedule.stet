@@ -4,10 +4,17 @@ import json { Json }
 // A robot goes by its team's number. That's text, since some leagues have numbers such as 1234A.
 pub type Robot = Text
 
+pub type MatchNumber = Int where 1 <= it <= 9999
+
 pub type Alliance = red | blue
 
 // `time` is as it was pasted, and is empty if the list gave none.
-pub data Match is Json { key number: Int, time: Text = "", red: List<Robot>, blue: List<Robot> }
+pub data Match is Json {
+  key number: MatchNumber,
+  time: Text = "",
+  red: List<Robot>,
+  blue: List<Robot>,
+}
 
 pub fn Match.has(self, robot: Str) -> Bool { @red.has(robot) or @blue.has(robot) }
 

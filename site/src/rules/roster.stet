@@ -1,0 +1,170 @@
+// Who watches which robot in which match. Other files can change a Roster only by the functions
+// here, each of which is proved to keep its claims.
+import json { Json }
+import ./crew { Crew, ScoutId }
+import ./schedule { Match, Robot, Schedule }
+
+// One scout's job in the match with this number. Once that has been played, the watch is an
+// observation, unless it was missed.
+pub data Watch is Json { number: Int, robot: Robot, scout: ScoutId, is_missed: Bool = false }
+
+pub fn Watch.is_at(self, number: Int, robot: Str) -> Bool { @number == number and @robot == robot }
+
+pub type Refusal = not_playing | own_robot | unknown_scout | on_duty
+
+pub type Roster {
+  pub readonly schedule: Schedule = Schedule {},
+  pub readonly crew: Crew = Crew {},
+  // Every match up to this number has been played, and none after it.
+  pub readonly played_through: Int = 0,
+  pub readonly watches: List<Watch> = [],
+}
+  // In any one match, a scout watches at most one robot, and a robot has at most one scout.
+  // allow(slow-guard): a tournament has some hundreds of watches.
+  claim every later, b in @watches {
+    every earlier, a in @watches {
+      earlier >= later or a.number != b.number or (a.scout != b.scout and a.robot != b.robot)
+    }
+  }
+  // A scout only watches a robot that's playing in that match.
+  claim every watch in @watches { @schedule.is_playing(watch.robot, watch.number) }
+  claim every watch in @watches { watch.scout < @crew.scouts.size }
+  // Nobody is booked while they're needed elsewhere, or to watch the team's own robot. What's past
+  // is a record of what happened, so a later change of duties leaves it alone.
+  claim every watch in @watches {
+    watch.number <= @played_through
+      or (watch.robot != @crew.robot and @crew.duty(@schedule, watch.scout, watch.number) is none)
+  }
+
+pub Roster is Json
+
+pub fn Roster.new() -> Roster { Roster {} }
+
+pub fn Roster.is_played(self, number: Int) -> Bool { number <= @played_through }
+
+// The matches that are still to be played, starting with the one that's on the field.
+pub fn Roster.upcoming(self) -> List<Match> {
+  @schedule.matches.filter(game => not @is_played(game.number))
+}
+
+pub fn Roster.last_played(self) -> Match? {
+  @schedule.matches.last_where(game => @is_played(game.number))
+}
+
+pub fn Roster.rivals(self) -> List<Robot> {
+  @schedule.robots().filter(robot => robot != @crew.robot)
+}
+
+pub fn Roster.watch_on(self, number: Int, robot: Str) -> Watch? {
+  @watches.first_where(watch => watch.is_at(number, robot))
+}
+
+pub fn Roster.watch_by(self, number: Int, scout: ScoutId) -> Watch? {
+  @watches.first_where(watch => watch.number == number and watch.scout == scout)
+}
+
+// Returns why a watch can't be on the roster, or none if it can.
+pub fn Roster.refusal(self, watch: Watch) -> Refusal? {
+  refusal_of(watch, @schedule, @crew, @played_through)
+}
+
+fn refusal_of(watch: Watch, schedule: Schedule, crew: Crew, played_through: Int) -> Refusal? {
+  if not schedule.is_playing(watch.robot, watch.number) { return :not_playing }
+  if watch.scout >= crew.scouts.size { return :unknown_scout }
+  if watch.number <= played_through { return none }
+  if watch.robot == crew.robot { return :own_robot }
+  if crew.duty(schedule, watch.scout, watch.number) is not none { return :on_duty }
+  none
+}
+
+// Puts a scout on a robot. They leave any other robot in that match, and take over from whoever
+// had this one.
+pub fn Roster.assign(edit self, number: Int, robot: Str, scout: ScoutId) {
+  spec is_free = old (robot != @crew.robot and @crew.duty(@schedule, scout, number) is none)
+  spec is_known = old (@schedule.is_playing(robot, number) and scout < @crew.scouts.size)
+  claim succeeds == (is_known and (is_free or number <= @played_through))
+  claim if fails { identical(self, old self) }
+  claim if succeeds { @watches.has(Watch { number, robot, scout }) }
+  claim every watch in old @watches {
+    @watches.has(watch)
+      or (watch.number == number and (watch.robot == robot or watch.scout == scout))
+  }
+
+  claim identical(self, Roster { ..old self, watches: @watches })
+
+  added = Watch { number, robot, scout }
+  if @refusal(added) is some(reason) { fail reason }
+  @watches.retain(
+    watch => watch.number != number or (watch.robot != robot and watch.scout != scout)
+  )
+  @watches.push(added)
+}
+
+pub fn Roster.unassign(edit self, number: Int, robot: Str) {
+  claim @watches == (old @watches).filter(watch => not watch.is_at(number, robot))
+
+  @watches.retain(watch => not watch.is_at(number, robot))
+}
+
+pub fn Roster.clear_upcoming(edit self) {
+  claim @watches == (old @watches).filter(watch => watch.number <= @played_through)
+
+  played_through = @played_through
+  @watches.retain(watch => watch.number <= played_through)
+}
+
+pub fn Roster.set_missed(edit self, number: Int, robot: Str, is_missed: Bool) {
+  claim identical(self, Roster { ..old self, watches: @watches })
+  claim @watches.size == old @watches.size
+  claim every at, watch in old @watches {
+    @watches[at] == if watch.is_at(number, robot) { Watch { ..watch, is_missed } } else { watch }
+  }
+
+  at = @watches.find_where(watch => watch.is_at(number, robot)) else return
+  @watches[at].is_missed = is_missed
+}
+
+pub fn Roster.play_through(edit self, number: Int) {
+  claim @played_through == number
+  claim if number >= old @played_through { @watches == old @watches }
+
+  @revise(copy @schedule, copy @crew, number)
+}
+
+// Makes a match the one on the field, whether that means going forward or back.
+pub fn Roster.go_to(edit self, number: Int) {
+  @play_through(@schedule.matches.last_where(game => game.number < number)?.number else 0)
+}
+
+pub fn Roster.change_crew(edit self, change: fn(edit Crew)) {
+  var crew = copy @crew
+  change(edit crew)
+  @set_crew(crew)
+}
+
+fn Roster.set_crew(edit self, take crew: Crew) {
+  // No change of duties can lose an observation.
+  claim every watch in old @watches {
+    if watch.number <= @played_through and watch.scout < crew.scouts.size { @watches.has(watch) }
+  }
+
+  @revise(copy @schedule, crew, @played_through)
+}
+
+// A match that's added after the end of this list hasn't been played, however long the last was.
+pub fn Roster.set_schedule(edit self, take schedule: Schedule) {
+  last_number = schedule.matches.last()?.number else 0
+  @revise(schedule, copy @crew, min(@played_through, last_number))
+}
+
+// Changes what the watches depend on, and drops just those that can no longer stand.
+fn Roster.revise(edit self, take schedule: Schedule, take crew: Crew, played_through: Int) {
+  claim @schedule == schedule and @crew == crew and @played_through == played_through
+  claim @watches
+    == (old @watches).filter(watch => { refusal_of(watch, schedule, crew, played_through) is none })
+
+  @watches.retain(watch => refusal_of(watch, schedule, crew, played_through) is none)
+  @schedule = schedule
+  @crew = crew
+  @played_through = played_through
+}

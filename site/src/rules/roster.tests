@@ -1,0 +1,76 @@
+import ./crew { Absence }
+import ./fixtures { ana, ben, cal, roster_of, schedule_of }
+
+fn listed(roster: Roster) -> List<Text> {
+  roster.watches.map(it => "{it.number}{it.robot} {roster.crew.scouts[it.scout].name}").sorted()
+}
+
+test "a scout who is given a second robot in a match leaves the first" {
+  var roster = roster_of(["AB", "AB"])
+  roster.assign(1, "A", ana)
+  roster.assign(2, "A", ana)
+  roster.assign(1, "B", ana)
+  expect listed(roster) == ["1B Ana", "2A Ana"]
+  roster.assign(1, "B", ben)
+  expect listed(roster) == ["1B Ben", "2A Ana"]
+}
+
+test "an assignment is refused with its reason" {
+  var roster = roster_of(["AU", "BC"])
+  expect roster.assign(1, "B", ana) fails :not_playing
+  expect roster.assign(3, "A", ana) fails :not_playing
+  expect roster.assign(1, "U", ana) fails :own_robot
+  expect roster.assign(1, "A", cal) fails :on_duty
+  expect roster.assign(1, "A", 3) fails :unknown_scout
+}
+
+test "a new duty drops what's to come, and keeps what was seen" {
+  var roster = roster_of(["AB", "AB", "AB"])
+  for number in 1..=3 { roster.assign(number, "A", ana) }
+  roster.play_through(1)
+  roster.change_crew(crew => {
+    crew.scouts[ana].absences.push(Absence { duty: :repairs, first: 1, last: 2 })
+  })
+
+  expect listed(roster) == ["1A Ana", "3A Ana"]
+}
+
+test "a revised list keeps the watches that still make sense" {
+  var roster = roster_of(["AB", "AB", "AB"])
+  for number in 1..=3 { roster.assign(number, "A", cal) }
+  roster.set_schedule(schedule_of(["BA", "BC", "AU"]))
+  expect listed(roster) == ["1A Cal"]
+}
+
+test "matches that are added to a list haven't been played" {
+  var roster = roster_of(["AB", "AB", "AB"])
+  roster.play_through(3)
+  roster.set_schedule(schedule_of(["AB"]))
+  roster.set_schedule(schedule_of(["AB", "AB"]))
+  expect roster.upcoming().map(game => game.number) == [2]
+}
+
+test "going to a match plays those before it, and reopens those after" {
+  var roster = roster_of(["AB", "AB", "AB"])
+  roster.go_to(3)
+  expect roster.last_played()?.number == 2
+  roster.go_to(1)
+  expect roster.last_played() is none and roster.upcoming().size == 3
+}
+
+test "a saved roster that breaks a rule isn't loaded" {
+  var roster = roster_of(["AB", "CU"])
+  roster.assign(1, "A", ana)
+  roster.assign(1, "B", ben)
+  roster.assign(2, "C", ana)
+  saved = json.encode(roster)
+  expect json.try_decode<Roster>(saved) == roster
+
+  for (before, after) in [
+    (`"B","scout":1`, `"B","scout":0`),
+    (`"B","scout":1`, `"C","scout":1`),
+    (`"C","scout":0`, `"C","scout":2`),
+  ] {
+    expect json.try_decode<Roster>(saved.replace(before, after)) is none
+  }
+}
