@@ -1,0 +1,205 @@
+// How well a robot has been seen, and what chances it has left. All of this is worked out afresh
+// from the roster, so there's no tally that could go on counting a missed observation.
+import ./crew { ScoutId }
+import ./roster { Roster }
+import ./schedule { Robot }
+
+pub const max_target = 99
+
+// The number of observations that are wanted of a robot.
+pub type Target = Int where 0 <= it <= max_target
+
+// What became of a robot's match. One with no scout is `open` until it's played, and then `passed`.
+pub type Look = seen | missed | planned | open | passed
+
+pub data Chance { key number: Int, look: Look, scout: ScoutId? }
+
+pub table Standing | label: Str {
+  unreachable      | "Unreachable"
+  none_to_spare    | "None to spare"
+  one_to_spare     | "One to spare"
+  needs_scouts     | "Needs scouts"
+  on_course        | "On course"
+  met              | "Target met"
+}
+
+pub data Coverage {
+  key robot: Robot,
+  target: Target,
+  seen: Size,
+  planned: Size,
+  remaining: Size,
+  standing: Standing,
+  observers: List<ScoutId>,
+}
+
+pub fn look_at(roster: Roster, number: Int, robot: Str) -> Look {
+  spec counts = is_watched(roster, number, robot)
+  claim (result == :seen) == (counts and number <= roster.played_through)
+  claim (result == :planned) == (counts and number > roster.played_through)
+
+  match roster.watch_on(number, robot) {
+    some(watch) if watch.is_missed => :missed
+    some(_) => if roster.is_played(number) { :seen } else { :planned }
+    none => if roster.is_played(number) { :passed } else { :open }
+  }
+}
+
+pub fn chances_of(roster: Roster, robot: Str) -> List<Chance> {
+  roster.schedule.matches.filter(game => game.has(robot)).map(game => Chance {
+    number: game.number,
+    look: look_at(roster, game.number, robot),
+    scout: roster.watch_on(game.number, robot)?.scout,
+  })
+}
+
+pub fn coverage_of(roster: Roster, robot: Str, target: Target) -> Coverage {
+  spec made = observations_made(roster, robot)
+  spec left = matches_left(roster, robot)
+  claim result.robot == robot and result.target == target
+  claim result.seen == made and result.remaining == left
+  claim result.planned == observations_planned(roster, robot)
+  claim (result.standing == :unreachable) == (made + left < target)
+  claim (result.standing == :met) == (made >= target)
+  claim result.is_running_out() == (made < target and target <= made + left <= target + 1)
+  claim result.observers == observers_of(roster, robot)
+
+  var seen: Size = 0, planned: Size = 0, remaining: Size = 0
+  for game in roster.schedule.matches {
+    if not game.has(robot) { continue }
+    look = look_at(roster, game.number, robot)
+    if look == :seen { seen += 1 }
+    if look == :planned { planned += 1 }
+    if not roster.is_played(game.number) { remaining += 1 }
+  }
+
+  standing = standing_of(target - seen, planned, remaining)
+  Coverage {
+    robot,
+    target,
+    seen,
+    planned,
+    remaining,
+    standing,
+    observers: observers_of(roster, robot),
+  }
+}
+
+fn standing_of(needed: Int, planned: Size, remaining: Size) -> Standing {
+  if needed <= 0 { return :met }
+  if needed > remaining { return :unreachable }
+  if needed == remaining { return :none_to_spare }
+  if needed == remaining - 1 { return :one_to_spare }
+  if needed > planned { :needs_scouts } else { :on_course }
+}
+
+// The scouts who have really seen a robot, each listed once.
+fn observers_of(roster: Roster, robot: Str) -> List<ScoutId> {
+  claim every scout: ScoutId {
+    result.has(scout) == any watch in roster.watches {
+      watch.scout == scout
+        and watch.robot == robot
+        and watch.number <= roster.played_through
+        and not watch.is_missed
+    }
+  }
+
+  claim every later in 0..result.size {
+    every earlier in 0..later { result[earlier] != result[later] }
+  }
+
+  var observers = List<ScoutId>()
+  for watch in roster.watches {
+    is_made = watch.robot == robot and roster.is_played(watch.number) and not watch.is_missed
+    if is_made and not observers.has(watch.scout) { observers.push(watch.scout) }
+  }
+
+  observers
+}
+
+// How many more observations the target asks for.
+pub fn Coverage.needed(self) -> Int { max(0, @target - @seen) }
+
+// How many of those have no scout yet, though there's a match left for them.
+pub fn Coverage.unplanned(self) -> Int { max(0, min(@needed(), @remaining) - @planned) }
+
+pub fn Coverage.is_running_out(self) -> Bool { @standing is :none_to_spare | :one_to_spare }
+
+pub fn Coverage.has_one_opinion(self) -> Bool { @observers.size == 1 }
+
+// The brief's own terms, which the claims are written in.
+
+pub spec fn is_watched(roster: Roster, number: Int, robot: Str) -> Bool {
+  any watch in roster.watches {
+    watch.number == number and watch.robot == robot and not watch.is_missed
+  }
+}
+
+pub spec fn observations_made(roster: Roster, robot: Str) -> Int {
+  roster.schedule.matches.count(game => {
+    game.has(robot)
+      and game.number <= roster.played_through
+      and is_watched(roster, game.number, robot)
+  })
+}
+
+pub spec fn observations_planned(roster: Roster, robot: Str) -> Int {
+  roster.schedule.matches.count(game => {
+    game.has(robot)
+      and game.number > roster.played_through
+      and is_watched(roster, game.number, robot)
+  })
+}
+
+pub spec fn matches_left(roster: Roster, robot: Str) -> Int {
+  roster.schedule.matches.count(game => game.has(robot) and game.number > roster.played_through)
+}
+
+// The lead is never told to give up on a robot that she could still get: whatever is done in the
+// matches to come, a target that was declared unreachable isn't met.
+pub proof fn unreachable_is_never_met(now: Roster, later: Roster, robot: Str, target: Target) {
+  require later.schedule == now.schedule
+  require every watch in later.watches {
+    watch.number > now.played_through or now.watches.has(watch)
+  }
+
+  require coverage_of(now, robot, target).standing == :unreachable
+  claim coverage_of(later, robot, target).seen < target
+}
+
+// Nor is she told that there's hope when there's none: any other target is met if the robot is
+// watched in each match that it has left.
+pub proof fn other_targets_can_be_met(now: Roster, later: Roster, robot: Str, target: Target) {
+  require later.schedule == now.schedule
+  require every watch in now.watches {
+    watch.number > now.played_through or later.watches.has(watch)
+  }
+
+  require every game in now.schedule.matches {
+    game.number <= later.played_through
+      and (game.number <= now.played_through
+        or not game.has(robot)
+        or is_watched(later, game.number, robot))
+  }
+
+  require coverage_of(now, robot, target).standing != :unreachable
+  claim coverage_of(later, robot, target).standing == :met
+}
+
+// A miss takes one observation off its robot's count, with nothing more to do.
+pub proof fn a_miss_stops_counting(before: Roster, number: Int, robot: Str) {
+  require is_watched(before, number, robot)
+
+  spec after = with_miss(before, number, robot)
+  claim look_at(after, number, robot) == :missed
+  claim if number <= before.played_through {
+    observations_made(after, robot) == observations_made(before, robot) - 1
+  } else {
+    observations_planned(after, robot) == observations_planned(before, robot) - 1
+  }
+}
+
+fn with_miss(take roster: Roster, number: Int, robot: Str) -> Roster {
+  roster.set_missed(number, robot, true)
+  roster
+}
