@@ -1,0 +1,149 @@
+// Reads a match list as it's pasted from an event's site or a spreadsheet, and writes one back.
+import unicode
+import ./schedule { Match, MatchNumber, Robot, Schedule }
+
+pub type Fault =
+  | no_number
+  | robot_count(Size)
+  | unlike_the_first(count: Size, expected: Size)
+  | repeated_robot(Robot)
+  | repeated_match(Int)
+
+pub data Problem { key line_number: Int, fault: Fault }
+
+// `skipped` has the lines that look like headings, so that the lead can see that they were.
+pub data Reading { schedule: Schedule, problems: List<Problem>, skipped: List<Text> }
+
+// What may be written in front of a number, as in Q12 or frc254.
+const prefixes: List<Text> = ["QM", "Q", "M", "FRC", "FTC"]
+
+// The parts of a line that matter: its time, and the numbers of its match and its robots.
+data Line { time: Text = "", numbers: List<Text> = [] }
+
+pub fn read(text: Str) -> Reading {
+  var matches = List<Match>(), problems = List<Problem>(), skipped = List<Text>()
+  for at, raw in text.lines() {
+    if unicode.trim(raw).is_empty() { continue }
+    line = parts_of(raw)
+    if is_heading(line) {
+      skipped.push(unicode.trim(raw))
+      continue
+    }
+
+    game = match_in(line, matches) catch fault {
+      problems.push(Problem { line_number: at + 1, fault })
+      continue
+    }
+
+    matches.push(game)
+  }
+
+  schedule = Schedule.sorted(matches) else panic("match_in refuses a repeated number")
+  Reading { schedule, problems, skipped }
+}
+
+pub fn write(schedule: Schedule) -> Text {
+  lines = schedule.matches.map(game => {
+    time = if game.time.is_empty() { "" } else { "{game.time}  " }
+    "Q{game.number}  {time}{game.red.join(" ")}  vs  {game.blue.join(" ")}"
+  })
+
+  lines.join("\n")
+}
+
+// Reads a team's number in the form that the schedule has, so that "frc0254" is "254".
+pub fn read_robot(word: Str) -> Robot? {
+  upper = unicode.trim(word).upper_ascii()
+  bare = prefixes.filter_map(prefix => upper.strip_prefix(prefix).map(rest => Text(rest))).first()
+    else upper
+  has_letter = bare.bytes.last() is some('A'..='Z')
+  digit_count = if has_letter { bare.size - 1 } else { bare.size }
+  number = try bare.first_bytes(digit_count).parse_digits(10)
+  "{number}{bare[digit_count..]}"
+}
+
+// The numbers that are missing between the list's first match and its last, as runs.
+pub fn gaps(schedule: Schedule) -> List<(Int, Int)> {
+  var runs = List<(Int, Int)>()
+  for at in 1..schedule.matches.size {
+    (before, after) = (schedule.matches[at - 1].number, schedule.matches[at].number)
+    if after - before > 1 { runs.push((before + 1, after - 1)) }
+  }
+
+  runs
+}
+
+fn parts_of(raw: Str) -> Line {
+  var line = Line {}, previous = ""
+  for word in unicode.split_where(raw, is_separator) {
+    if word.is_empty() { continue }
+    upper = word.upper_ascii()
+    if is_time(upper) {
+      line.time = upper
+    } else if upper is "AM" | "PM" and is_time(previous) {
+      line.time += " {upper}"
+    } else if previous != "FIELD" {
+      // A colon may follow the match's number, as in "Q12: 254" or "Q12:254".
+      for part in upper.split(':') {
+        if read_robot(part.strip_suffix(".") else part) is some(number) {
+          line.numbers.push(number)
+        }
+      }
+    }
+
+    previous = upper
+  }
+
+  line
+}
+
+// A star marks a surrogate, which is on the field like any other robot.
+fn is_separator(c: Char) -> Bool {
+  c.is_space() or c is ',' | ';' | '|' | '"' | '*' | '#' | '(' | ')'
+}
+
+// Whether a word is such as 9:05, 09:05:30 or 9:05AM.
+fn is_time(word: Str) -> Bool {
+  clock = word.strip_suffix("AM") else word.strip_suffix("PM") else word
+  parts = clock.split(':').list()
+  parts.size >= 2
+    and parts[0].size <= 2
+    and parts[1..].all(part => part.size == 2)
+    and parts.all(part => part.parse_digits(10) is not none)
+}
+
+// A title has a number or two at most, and the columns' names are such as "Red 1" and "Blue 3".
+fn is_heading(line: Line) -> Bool {
+  line.numbers.size <= 2 or line.numbers.all(number => number is "1" | "2" | "3")
+}
+
+fn match_in(line: Line, earlier: [Match]) -> Match {
+  number = MatchNumber.of(line.numbers[0].to_int() else 0) else fail Fault.no_number
+
+  // A list of results has two scores after its six robots.
+  robots = if line.numbers.size == 9 { line.numbers[1..7] } else { line.numbers[1..] }
+  if robots.size != 4 and robots.size != 6 { fail Fault.robot_count(robots.size) }
+  if earlier.first() is some(first) and first.robots().size != robots.size {
+    fail Fault.unlike_the_first(robots.size, first.robots().size)
+  }
+
+  for at, robot in robots {
+    if robots[..at].has(robot) { fail Fault.repeated_robot(robot) }
+  }
+
+  if earlier.any(game => game.number == number) { fail Fault.repeated_match(number) }
+  half = robots.size / 2
+  Match { number, time: line.time, red: robots[..half], blue: robots[half..] }
+}
+
+pub fn Problem.text(self) -> Text {
+  reason = match @fault {
+    :no_number => "doesn't begin with a match number"
+    :robot_count(count) => "has {count} robots after its match number, and needs 4 or 6"
+    :unlike_the_first(count, expected) => "has {count} robots, but the first match has {expected}"
+    :repeated_robot(robot) => "has {robot} twice"
+    :repeated_match(number) => "is a second match {number}"
+  }
+
+  "Line {@line_number} {reason}."
+}

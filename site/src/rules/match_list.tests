@@ -1,0 +1,81 @@
+fn problems_in(lines: [Str]) -> List<Text> { read(lines.join("\n")).problems.map(it => it.text()) }
+
+test "the usual ways to write a match are all read" {
+  for line in [
+    "12 254 1678 971 118 148 33",
+    "Q12: 254, 1678, 971 vs 118, 148, 33",
+    "Q12:254,1678,971,118,148,33",
+    "Quals 12\t254\t1678*\t971\t118\t148\t33\t88\t102",
+    "qm12,frc254,frc1678,frc971,frc118,frc148,frc0033",
+    `"Match #12","254","1678","971","118","148","33"`,
+    "12. Red 254 1678 971 | Blue 118 148\u{a0}33\r",
+  ] {
+    expect write(read(line).schedule) == "Q12  254 1678 971  vs  118 148 33"
+  }
+}
+
+test "a time is kept, and a date or a field's number isn't taken for a robot" {
+  text = "Qualification 3\tFri 3/8 - 9:05 am\tField 2\t1234a\t99B\t7\t8"
+  expect read(text).schedule.matches
+    == [Match { number: 3, time: "9:05 AM", red: ["1234A", "99B"], blue: ["7", "8"] }]
+}
+
+test "headings are skipped, and said to be" {
+  header = "Match Red 1 Red 2 Red 3 Blue 1 Blue 2 Blue 3"
+  reading = read("2027 Lakeside Regional\n{header}\n\n2 5 6 7 8\nLunch 12:00\n1 5 6 7 8")
+  expect reading.skipped == ["2027 Lakeside Regional", header, "Lunch 12:00"]
+  expect reading.schedule.matches.map(game => game.number) == [1, 2]
+  expect reading.problems.is_empty()
+}
+
+test "each faulty line is named" {
+  lines = [
+    "1 11 12 13 14 15 16",
+    "",
+    "2 11 12 13 14 15",
+    "3 11 12 13 14",
+    "4 11 12 13 14 15 011",
+    "1 21 22 23 24 25 26",
+    "0 11 12 13 14 15 16",
+    "12A 11 12 13 14 15 16",
+  ]
+  expect problems_in(lines) == [
+    "Line 3 has 5 robots after its match number, and needs 4 or 6.",
+    "Line 4 has 4 robots, but the first match has 6.",
+    "Line 5 has 11 twice.",
+    "Line 6 is a second match 1.",
+    "Line 7 doesn't begin with a match number.",
+    "Line 8 doesn't begin with a match number.",
+  ]
+}
+
+test "missing matches are found" {
+  expect gaps(read("2 5 6 7 8\n3 5 6 7 8\n5 5 6 7 8\n9 5 6 7 8").schedule) == [(4, 4), (6, 8)]
+}
+
+test "every line of any text is a match, a problem, a heading or blank" (text: Text) {
+  reading = read(text)
+  lines = text.lines().count(line => not unicode.trim(line).is_empty())
+  expect reading.schedule.matches.size + reading.problems.size + reading.skipped.size == lines
+}
+
+type Drawn { number: MatchNumber, first_robot: u16, has_time: Bool }
+
+test "a list that's written reads back the same" (drawn: List<Drawn>, is_small: Bool) {
+  var matches = List<Match>()
+  for it in drawn {
+    if matches.any(game => game.number == it.number) { continue }
+    half = if is_small { 2 } else { 3 }
+    red = List.filled_by(half, at => "{Int(it.first_robot) + at}")
+    blue = red.map(robot => "{robot}B")
+    matches.push(Match {
+      number: it.number,
+      time: if it.has_time { "9:05 AM" } else { "" },
+      red,
+      blue,
+    })
+  }
+
+  schedule = Schedule.sorted(matches) else panic("no repeats")
+  expect read(write(schedule)) == Reading { schedule, problems: [], skipped: [] }
+}
