@@ -1,0 +1,14 @@
+// How often the lead wants each rival seen.
+import json { Json }
+import ./coverage { Coverage, Target, coverage_of }
+import ./roster { Roster }
+import ./schedule { Robot }
+
+// `own` has the robots that are wanted more or less often than the rest.
+pub data Targets is Json { usual: Target = 4, own: Map<Robot, Target> = Map() }
+
+pub fn Targets.of(self, robot: Str) -> Target { @own.get(robot) else @usual }
+
+pub fn Targets.coverages(self, roster: Roster) -> List<Coverage> {
+  roster.rivals().map(robot => coverage_of(roster, robot, @of(robot)))
+}
