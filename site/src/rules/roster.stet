@@ -55,6 +55,8 @@ pub fn Roster.rivals(self) -> List<Robot> {
   @schedule.robots().filter(robot => robot != @crew.robot)
 }
 
+pub fn Roster.name_of(self, scout: ScoutId) -> Text { @crew.scouts[scout].name }
+
 pub fn Roster.watch_on(self, number: Int, robot: Str) -> Watch? {
   @watches.first_where(watch => watch.is_at(number, robot))
 }

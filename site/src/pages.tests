@@ -1,0 +1,55 @@
+// A small tournament for the page tests, whose figures can be worked out by hand.
+import json
+import test_tabs { BrowserTab, css, open_tab }
+import ./rules/crew { Scout }
+import ./rules/match_list
+import ./rules/roster { Roster }
+import ./rules/targets { Targets }
+import ./rules/tournament { Tournament }
+
+// We are 99. Robot 10 plays five times, 20, 30 and 40 four times, and 50 and 60 fewer.
+pub const six_matches = """
+  Q1  9:00  10 20  vs  30 40
+  Q2  9:10  10 30  vs  50 60
+  Q3  9:20  20 40  vs  10 50
+  Q4  9:30  99 30  vs  20 60
+  Q5  9:40  10 40  vs  30 50
+  Q6  9:50  20 99  vs  10 40
+  """
+
+// Ana only scouts. Ben queues in matches 3 and 5 and drives in 4 and 6. Cal repairs in match 5.
+pub fn small_tournament() -> Tournament {
+  var roster = Roster()
+  roster.set_schedule(match_list.read(six_matches).schedule)
+  roster.change_crew(crew => {
+    (crew.robot, crew.queue_margin, crew.repair_margin) = ("99", 1, 1)
+    crew.scouts = [
+      Scout { name: "Ana" },
+      Scout { name: "Ben", drives: true },
+      Scout { name: "Cal", repairs: true },
+    ]
+  })
+
+  Tournament { name: "Test Open", roster, targets: Targets { usual: 2 } }
+}
+
+pub fn open_with(tournament: Tournament, address: Str = "/") -> BrowserTab {
+  tab = open_tab(address)
+  tab.store(:local, "tournament", json.encode(tournament))
+  tab.reload()
+  tab
+}
+
+pub fn open_menu(tab: BrowserTab, number: Int, robot: Str) {
+  tab.click(css("#match-{number} button[data-robot='{robot}']"))
+}
+
+pub fn pick(tab: BrowserTab, number: Int, robot: Str, choice: Str) {
+  open_menu(tab, number, robot)
+  tab.click(choice)
+}
+
+// Who has each robot in a match, red first.
+pub fn watchers(tab: BrowserTab, number: Int) -> List<Text> {
+  tab.texts(css("#match-{number} .watcher"))
+}

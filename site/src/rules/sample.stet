@@ -1,0 +1,62 @@
+// An invented tournament, halfway through its day, which a first visit shows.
+import random
+import ./crew { Absence, Scout }
+import ./planner
+import ./roster { Roster }
+import ./schedule { Match, Robot, Schedule }
+import ./targets { Targets }
+import ./tournament { Tournament }
+
+const robot_count = 30
+const rounds = 8
+
+pub fn tournament() -> Tournament {
+  var roster = Roster(), targets = Targets { usual: 4 }
+  roster.set_schedule(schedule())
+  roster.change_crew(crew => {
+    crew.robot = robots()[13]
+    crew.scouts = scouts()
+  })
+
+  for at in [4, 21] { targets.own[robots()[at]] = 6 }
+  planner.fill_gaps(edit roster, targets)
+  roster.play_through(18)
+
+  // A real day has its slips.
+  for at, watch in copy roster.watches {
+    if roster.is_played(watch.number) and at % 7 == 3 {
+      roster.set_missed(watch.number, watch.robot, true)
+    }
+  }
+
+  Tournament { name: "Lakeside Regional", roster, targets, is_sample: true }
+}
+
+fn scouts() -> List<Scout> {
+  [
+    Scout { name: "Amara" },
+    Scout { name: "Diego", drives: true },
+    Scout { name: "Jun", absences: [Absence { duty: :judging, first: 22, last: 25 }] },
+    Scout { name: "Priya", repairs: true },
+    Scout { name: "Theo", drives: true, repairs: true },
+  ]
+}
+
+fn robots() -> List<Robot> {
+  List.filled_by(robot_count, at => "{412 + at * 293 + at * at % 47}")
+}
+
+// Each robot plays once in each round, and a match begins every eight minutes from nine o'clock.
+fn schedule() -> Schedule {
+  var rng = random.new(7), order = robots(), matches = List<Match>()
+  for _ in 0..rounds {
+    rng.shuffle(edit order)
+    for six in order.chunks(6) {
+      minutes = 9 * 60 + matches.size * 8
+      time = "{(minutes / 60 - 1) % 12 + 1}:{(minutes % 60).zero_pad(2)}"
+      matches.push(Match { number: matches.size + 1, time, red: six[..3], blue: six[3..] })
+    }
+  }
+
+  Schedule { matches }
+}

@@ -1,0 +1,60 @@
+// The matches, one to a row, with each robot's scout.
+import ../parts/scout_menu { ScoutMenu, Watcher }
+import ../rules/candidates { on_duty }
+import ../rules/coverage { look_at }
+import ../rules/schedule { Alliance, Match }
+import ../state
+
+pub view MatchRows(matches: [Match], label: Str) {
+  <ol class="matches" aria-label={label}>
+    for game in matches { <MatchRow game={game}/> }
+  </ol>
+}
+
+view MatchRow(game: Match) {
+  <li class="match" id="match-{game.number}" class.ours={game.has(state.roster.crew.robot)}>
+    <div class="match-number">
+      <b>"Q{game.number}"</b>
+      <small>{game.time}</small>
+    </div>
+    for alliance in Alliance.all {
+      <div class="alliance {alliance.name}" role="group" aria-label="{alliance.name} alliance">
+        for robot in game.robots_of(alliance) { <Station number={game.number} robot={robot}/> }
+      </div>
+    }
+    if not state.roster.is_played(game.number) { <Duties number={game.number}/> }
+  </li>
+}
+
+view Station(number: Int, robot: Str) {
+  live look = look_at(state.roster, number, robot)
+  live is_urgent =
+    @look == :open and (state.coverage_by_robot.get(robot)?.is_running_out() else false)
+
+  if robot == state.roster.crew.robot {
+    <div class="station own">
+      <b>{robot}</b>
+      <span class="watcher">"Our robot"</span>
+    </div>
+  } else {
+    <ScoutMenu
+      number={number}
+      robot={robot}
+      class="station plain"
+      class.urgent={@is_urgent}
+      data-robot={robot}
+      data-look={@look.name}
+    >
+      <b>{robot}</b>
+      <Watcher number={number} robot={robot} look={@look}/>
+    </ScoutMenu>
+  }
+}
+
+pub view Duties(number: Int) {
+  <ul class="duties">
+    for (duty, names) in on_duty(state.roster, number) key duty.name {
+      <li><b>"{duty.label}: "</b>{names.join(", ")}</li>
+    }
+  </ul>
+}
