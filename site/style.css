@@ -1,4 +1,5 @@
 @import "stet/look";
+@import "./styles/field.css";
 @import "./styles/matches.css";
 
 /* Red and blue belong to the alliances, so the page's own color is neither. */

@@ -1,6 +1,7 @@
 // The changes that several screens can make, with what the lead is told about them.
 import widgets/toasts
 import ./rules/crew { ScoutId }
+import ./rules/schedule { Robot }
 import ./state
 
 pub fn assign(number: Int, robot: Str, scout: ScoutId) {
@@ -13,5 +14,45 @@ pub fn assign(number: Int, robot: Str, scout: ScoutId) {
 pub fn unassign(number: Int, robot: Str) { state.change(it => it.roster.unassign(number, robot)) }
 
 pub fn set_missed(number: Int, robot: Str, is_missed: Bool) {
+  lost_before = unreachable()
   state.change(it => it.roster.set_missed(number, robot, is_missed))
+  announce_unreachable(lost_before)
+}
+
+pub fn play_through(number: Int) {
+  first = state.roster.upcoming().first()?.number else return
+  (made_before, lost_before) = (state.roster.observation_count(), unreachable())
+  state.change(it => it.roster.play_through(number))
+
+  subject = if first == number { "Match {number} is" } else { "Matches {first} to {number} are" }
+  made = state.roster.observation_count() - made_before
+  toasts.show("{subject} over, with {made.with_noun("observation", "observations")} made.")
+  announce_unreachable(lost_before)
+}
+
+pub fn reopen(number: Int) {
+  before = state.roster.watches.size
+  state.change(it => it.roster.go_to(number))
+  announce_dropped(before)
+}
+
+// Says so if a change has cost some of the `before` assignments that there were.
+pub fn announce_dropped(before: Int) {
+  dropped = before - state.roster.watches.size
+  if dropped <= 0 { return }
+  subject =
+    dropped.with_noun("assignment no longer fits, and was", "assignments no longer fit, and were")
+  toasts.show("{subject} dropped.", kind: :warning)
+}
+
+fn unreachable() -> List<Robot> {
+  state.coverages.filter(it => it.standing == :unreachable).map(it => it.robot)
+}
+
+fn announce_unreachable(known: [Robot]) {
+  match unreachable().filter(robot => not known.has(robot)) {
+    [] => {}
+    [robot] => toasts.show("{robot} can no longer reach its target.", kind: :warning)
+    robots => toasts.show("{robots.join(", ")} can no longer reach their targets.", kind: :warning)
+  }
 }

@@ -5,5 +5,5 @@ with test_tabs
 test "a first visit shows the sample tournament" {
   tab = open_tab("/")
   expect tab.texts(css("h1")) == ["Lakeside Regional"]
-  expect tab.count(css(".match")) == 40
+  expect tab.count(css(".match")) == 39
 }

@@ -53,3 +53,7 @@ pub fn pick(tab: BrowserTab, number: Int, robot: Str, choice: Str) {
 pub fn watchers(tab: BrowserTab, number: Int) -> List<Text> {
   tab.texts(css("#match-{number} .watcher"))
 }
+
+pub fn toasts(tab: BrowserTab) -> List<Text> {
+  tab.texts(css(".toast")).map(text => Text(text.replace("×", "").trim()))
+}

@@ -32,7 +32,7 @@
 
 .match + .match { border-top: 1px solid var(--border) }
 .match.ours { box-shadow: inset 4px 0 var(--primary) }
-.match-number { display: grid; line-height: 1.25 }
+.match-number { display: grid; justify-content: start; justify-items: start; gap: 0; line-height: 1.25 }
 .match-number small { color: var(--muted-foreground); white-space: nowrap }
 
 .alliance { display: grid; grid-auto-flow: column; grid-auto-columns: minmax(0, 1fr); gap: 0.25rem }
@@ -70,7 +70,8 @@ button.station:is(:hover, [aria-expanded="true"]) { border-color: var(--alliance
 .duties b { font-weight: 600 }
 
 .scout-menu { min-width: 16rem; font-size: 0.9rem; color: var(--foreground) }
-.scout-menu small { margin-inline-start: auto; padding-inline-start: 1rem; color: var(--muted-foreground) }
+.scout-menu span { flex: 1 }
+.scout-menu small { padding-inline-start: 1rem; color: var(--muted-foreground) }
 .menu-title { padding: 0.4rem 0.6rem; font-weight: 600 }
 
 @container (width < 50rem) {

@@ -125,6 +125,11 @@ pub fn Coverage.unplanned(self) -> Int { max(0, min(@needed(), @remaining) - @pl
 
 pub fn Coverage.is_running_out(self) -> Bool { @standing is :none_to_spare | :one_to_spare }
 
+// Whether a match is one of the few that could still make up the robot's plan.
+pub fn Coverage.is_urgent(self, look: Look) -> Bool {
+  look is :open | :missed and @is_running_out() and @unplanned() > 0
+}
+
 pub fn Coverage.has_one_opinion(self) -> Bool { @observers.size == 1 }
 
 // The brief's own terms, which the claims are written in.

@@ -55,6 +55,10 @@ pub fn Roster.rivals(self) -> List<Robot> {
   @schedule.robots().filter(robot => robot != @crew.robot)
 }
 
+pub fn Roster.observation_count(self) -> Size {
+  @watches.count(watch => @is_played(watch.number) and not watch.is_missed)
+}
+
 pub fn Roster.name_of(self, scout: ScoutId) -> Text { @crew.scouts[scout].name }
 
 pub fn Roster.watch_on(self, number: Int, robot: Str) -> Watch? {

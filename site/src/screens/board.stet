@@ -1,16 +1,21 @@
 // The lead's main screen.
 import ../state
+import ./field { Field }
 import ./match_rows { MatchRows }
 
 pub view Board() {
+  live upcoming = state.roster.upcoming()
   live played = state.roster.schedule.matches.filter(game => state.roster.is_played(game.number))
 
   <div class="board">
     <div class="schedule">
-      <section class="coming">
-        <header><h2>"Still to play"</h2></header>
-        <MatchRows matches={state.roster.upcoming()} label="Still to play"/>
-      </section>
+      <Field/>
+      if @upcoming.size > 1 {
+        <section class="coming">
+          <header><h2>"Coming up"</h2></header>
+          <MatchRows matches={@upcoming[1..]} label="Coming up"/>
+        </section>
+      }
       if not @played.is_empty() {
         <section class="played">
           <header>

@@ -1,4 +1,6 @@
 // The matches, one to a row, with each robot's scout.
+import widgets/menus
+import ../actions
 import ../parts/scout_menu { ScoutMenu, Watcher }
 import ../rules/candidates { on_duty }
 import ../rules/coverage { look_at }
@@ -13,10 +15,7 @@ pub view MatchRows(matches: [Match], label: Str) {
 
 view MatchRow(game: Match) {
   <li class="match" id="match-{game.number}" class.ours={game.has(state.roster.crew.robot)}>
-    <div class="match-number">
-      <b>"Q{game.number}"</b>
-      <small>{game.time}</small>
-    </div>
+    <MatchMenu game={game}/>
     for alliance in Alliance.all {
       <div class="alliance {alliance.name}" role="group" aria-label="{alliance.name} alliance">
         for robot in game.robots_of(alliance) { <Station number={game.number} robot={robot}/> }
@@ -24,6 +23,22 @@ view MatchRow(game: Match) {
     }
     if not state.roster.is_played(game.number) { <Duties number={game.number}/> }
   </li>
+}
+
+view MatchMenu(game: Match) {
+  <menus.Menu class="match-number plain" aria-label="Q{game.number}">
+    view label() {
+      <b>"Q{game.number}"</b>
+      <small>{game.time}</small>
+    }
+    if state.roster.is_played(game.number) {
+      <menus.MenuItem on.click={actions.reopen(game.number)}>"Reopen from here"</menus.MenuItem>
+    } else {
+      <menus.MenuItem on.click={actions.play_through(game.number)}>
+        "Mark as played up to here"
+      </menus.MenuItem>
+    }
+  </menus.Menu>
 }
 
 view Station(number: Int, robot: Str) {

@@ -1,0 +1,61 @@
+import test_tabs { BrowserTab, css }
+import ../pages { open_with, pick, small_tournament, toasts, watchers }
+
+with test_tabs
+
+fn progress(tab: BrowserTab) -> List<Text> { tab.texts(css(".tile .progress small")) }
+
+test "an observation counts once its match is over, unless it was missed" {
+  tab = open_with(small_tournament())
+  pick(tab, 1, "10", "Ana")
+  pick(tab, 1, "30", "Ben")
+  expect tab.texts(css(".idle")) == ["Free: Cal"]
+  expect progress(tab) == ["Seen 0 of 2", "Seen 0 of 2", "Seen 0 of 2", "Seen 0 of 2"]
+  expect tab.count(css(".tile .pips .planned")) == 2
+
+  tab.click("Missed 30")
+  expect tab.count(css(".tile .pips .planned")) == 1
+  tab.click("Match 1 is over")
+  expect toasts(tab) == ["Match 1 is over, with 1 observation made."]
+  expect tab.texts(css(".field h2")) == ["Match 2 9:10"]
+  expect progress(tab) == ["Seen 1 of 2", "Seen 0 of 2", "Seen 0 of 2", "Seen 0 of 2"]
+  expect watchers(tab, 1) == ["Ana", "Not seen", "Missed by Ben", "Not seen"]
+}
+
+test "a miss that comes to light later stops counting at once, and can be taken back" {
+  tab = open_with(small_tournament())
+  pick(tab, 1, "10", "Ana")
+  tab.click("Match 1 is over")
+  pick(tab, 1, "10", "Mark as missed")
+  expect progress(tab)[0] == "Seen 0 of 2"
+  pick(tab, 1, "10", "Not missed after all")
+  expect progress(tab)[0] == "Seen 1 of 2"
+}
+
+test "the lead is told when a target goes out of reach" {
+  tab = open_with(small_tournament())
+  tab.click("Match 1 is over")
+  tab.click("Match 2 is over")
+  expect toasts(tab).has("60 can no longer reach its target.")
+}
+
+test "a match can be reopened, even when the day is over" {
+  var tournament = small_tournament()
+  tournament.roster.assign(6, "10", 0)
+  tournament.roster.play_through(6)
+  tab = open_with(tournament)
+  expect tab.texts(css(".field h2")) == ["Every match has been played"]
+  tab.click("Reopen 6")
+  expect watchers(tab, 6) == ["No scout", "Our robot", "Ana", "No scout"]
+  expect progress(tab) == ["Seen 0 of 2", "Seen 0 of 2", "Seen 0 of 2"]
+}
+
+test "a lead who has fallen behind can catch up in one step" {
+  tab = open_with(small_tournament())
+  pick(tab, 1, "10", "Ana")
+  pick(tab, 3, "10", "Cal")
+  tab.click("Q3")
+  tab.click("Mark as played up to here")
+  expect toasts(tab).has("Matches 1 to 3 are over, with 2 observations made.")
+  expect tab.texts(css(".field h2")) == ["Match 4 9:30"]
+}
