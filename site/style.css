@@ -1,4 +1,5 @@
 @import "stet/look";
+@import "./styles/attention.css";
 @import "./styles/field.css";
 @import "./styles/matches.css";
 
@@ -11,6 +12,7 @@
   --blue: light-dark(#1d5fd1, #7db0ff);
   --caution: light-dark(#9a5200, #fbbf4a);
   --caution-fill: light-dark(#fff1cf, #43320f);
+  --lone: light-dark(#7440c4, #c4a3ff);
   --good: light-dark(#0f766e, #4fd8c4);
   --ground: light-dark(#f3f5f7, #0e1318);
   --panel: light-dark(#ffffff, #181f27);
@@ -36,3 +38,14 @@ body { background: var(--ground) }
 h1, h2, h3, p { margin: 0 }
 h1 { font-size: 1.6rem; overflow-wrap: anywhere }
 h2 { font-size: 1.1rem }
+
+.panel {
+  display: grid;
+  grid-template-columns: minmax(0, 1fr);
+  align-content: start;
+  gap: 0.9rem;
+  padding: 0.9rem 1rem;
+  background: var(--panel);
+  border: 1px solid var(--border);
+  border-radius: var(--radius);
+}

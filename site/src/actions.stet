@@ -1,6 +1,7 @@
 // The changes that several screens can make, with what the lead is told about them.
 import widgets/toasts
 import ./rules/crew { ScoutId }
+import ./rules/outlook
 import ./rules/schedule { Robot }
 import ./state
 
@@ -45,9 +46,7 @@ pub fn announce_dropped(before: Int) {
   toasts.show("{subject} dropped.", kind: :warning)
 }
 
-fn unreachable() -> List<Robot> {
-  state.coverages.filter(it => it.standing == :unreachable).map(it => it.robot)
-}
+fn unreachable() -> List<Robot> { outlook.unreachable(state.coverages).map(it => it.robot) }
 
 fn announce_unreachable(known: [Robot]) {
   match unreachable().filter(robot => not known.has(robot)) {

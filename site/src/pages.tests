@@ -33,6 +33,21 @@ pub fn small_tournament() -> Tournament {
   Tournament { name: "Test Open", roster, targets: Targets { usual: 2 } }
 }
 
+// Ana has seen 10 twice, Ben 30 once and Cal 50 once. Cal missed 40. Ana is booked twice for 20.
+pub fn after_three_matches() -> Tournament {
+  var tournament = small_tournament()
+  for (number, robot, scout) in [
+    (1, "10", 0), (1, "30", 1), (1, "40", 2), (2, "10", 0), (3, "50", 2), (4, "20", 0),
+    (6, "20", 0),
+  ] {
+    tournament.roster.assign(number, robot, scout) catch _ { panic("each of these is free") }
+  }
+
+  tournament.roster.set_missed(1, "40", true)
+  tournament.roster.play_through(3)
+  tournament
+}
+
 pub fn open_with(tournament: Tournament, address: Str = "/") -> BrowserTab {
   tab = open_tab(address)
   tab.store(:local, "tournament", json.encode(tournament))

@@ -11,6 +11,6 @@ pub live coverages = @tournament.targets.coverages(@roster)
 pub live coverage_by_robot = Map.of(@coverages, it => (it.robot, it))
 pub live is_unreadable = @store.is_unreadable
 
-pub fn change<E>(make_change: pure fn(edit Tournament) fails E) fails E {
+pub fn change<R: Owned, E>(make_change: pure fn(edit Tournament) -> R fails E) -> R fails E {
   @store.change(make_change)
 }

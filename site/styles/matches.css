@@ -1,6 +1,6 @@
 /* The board's rows of matches, and the menu that picks a scout. */
 
-.schedule { display: grid; grid-template-columns: minmax(0, 1fr); gap: 1.75rem; container-type: inline-size }
+.schedule { display: grid; grid-template-columns: minmax(0, 1fr); gap: 1.75rem }
 
 .schedule > section > header {
   display: flex;

@@ -31,7 +31,7 @@ pub data Coverage {
   remaining: Size,
   standing: Standing,
   observers: List<ScoutId>,
-}
+} where planned <= remaining
 
 pub fn look_at(roster: Roster, number: Int, robot: Str) -> Look {
   spec counts = is_watched(roster, number, robot)

@@ -1,5 +1,7 @@
 // The lead's main screen.
 import ../state
+import ./attention { OneOpinion, RunningOut, Unreachable }
+import ./plan { Plan }
 import ./field { Field }
 import ./match_rows { MatchRows }
 
@@ -8,8 +10,14 @@ pub view Board() {
   live played = state.roster.schedule.matches.filter(game => state.roster.is_played(game.number))
 
   <div class="board">
+    <div class="now"><Field/></div>
+    <aside aria-label="How the scouting stands">
+      <Plan/>
+      <RunningOut/>
+      <OneOpinion/>
+      <Unreachable/>
+    </aside>
     <div class="schedule">
-      <Field/>
       if @upcoming.size > 1 {
         <section class="coming">
           <header><h2>"Coming up"</h2></header>

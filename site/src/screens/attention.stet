@@ -1,0 +1,87 @@
+// The robots that need the lead's attention, beside the board.
+import icons { Icon }
+import ../parts/pips { Pips }
+import ../rules/coverage { Coverage }
+import ../rules/outlook
+import ../state
+
+pub view RunningOut() {
+  live robots = outlook.running_out(state.coverages)
+
+  <section class="panel running-out">
+    <h2><Icon name={icons.hourglass}/>"Running out of chances" <Count count={@robots.size}/></h2>
+    if @robots.is_empty() { <p class="muted">"No robot is down to its last chances."</p> }
+    <ul>
+      for it in @robots {
+        <Entry coverage={it}>
+          "Needs {it.needed()} more from {it.remaining.with_noun("match", "matches")}"
+          if it.unplanned() > 0 { <em>", and {it.unplanned()} still to book"</em> }
+        </Entry>
+      }
+    </ul>
+  </section>
+}
+
+pub view OneOpinion() {
+  live all = outlook.lone_opinions(state.roster, state.coverages)
+  live stuck = @all.filter(it => it.second is none)
+
+  <section class="panel one-opinion">
+    <h2><Icon name={icons.user_round}/>"Only one opinion" <Count count={@all.size}/></h2>
+    if @all.is_empty() { <p class="muted">"No robot rests on one scout's word."</p> }
+    <ul>
+      for it in @stuck key it.coverage.robot {
+        <Entry coverage={it.coverage}>
+          "Only {it.observer}"
+          <em>
+            if it.coverage.remaining == 0 {
+              ", with no match left"
+            } else {
+              ", and nobody else is booked"
+            }
+          </em>
+        </Entry>
+      }
+    </ul>
+    if @stuck.size < @all.size {
+      <p class="muted">"A second scout is booked for:"</p>
+      <div class="robot-chips">
+        for it in @all key it.coverage.robot {
+          second = it.second else continue
+          <span><b>{it.coverage.robot}</b>" in Q{second.number}"</span>
+        }
+      </div>
+    }
+  </section>
+}
+
+pub view Unreachable() {
+  live robots = outlook.unreachable(state.coverages)
+
+  if not @robots.is_empty() {
+    <section class="panel unreachable">
+      <h2><Icon name={icons.circle_slash}/>"Target unreachable" <Count count={@robots.size}/></h2>
+      <ul>
+        for it in @robots {
+          <Entry coverage={it}>
+            "{it.seen} seen and {it.remaining} to play can't make {it.target}"
+          </Entry>
+        }
+      </ul>
+    </section>
+  }
+}
+
+view Count(count: Int) {
+  <span class="count" class.zero={count == 0}>"{count}"</span>
+}
+
+view Entry(coverage: Coverage, children: view()) {
+  <li>
+    <div class="entry">
+      <b>{coverage.robot}</b>
+      <Pips coverage={coverage}/>
+      <span class="why">children()</span>
+    </div>
+  </li>
+}

@@ -1,0 +1,50 @@
+import test_tabs { css }
+import ../pages { after_three_matches, open_with, pick, small_tournament }
+
+with test_tabs
+
+test "the robots that are running out are listed, with the most pressing first" {
+  tab = open_with(after_three_matches())
+  expect tab.texts(css(".running-out .entry > b")) == ["40", "50", "30", "20"]
+  expect tab.texts(css(".running-out .why")) == [
+    "Needs 2 more from 2 matches, and 2 still to book",
+    "Needs 1 more from 1 match, and 1 still to book",
+    "Needs 1 more from 2 matches, and 1 still to book",
+    "Needs 2 more from 2 matches",
+  ]
+  expect tab.texts(css(".urgent > b")) == ["30", "40", "30", "50", "40"]
+}
+
+test "one scout's opinion is flagged until another has really seen the robot" {
+  tab = open_with(after_three_matches())
+  expect tab.texts(css(".one-opinion .entry > b")) == ["10", "30", "50"]
+  expect tab.texts(css(".one-opinion .why"))[1] == "Only Ben, and nobody else is booked"
+
+  pick(tab, 5, "10", "Ana")
+  expect tab.texts(css(".one-opinion .entry > b")) == ["10", "30", "50"]
+  pick(tab, 6, "10", "Cal")
+  expect tab.texts(css(".one-opinion .entry > b")) == ["30", "50"]
+  expect tab.texts(css(".robot-chips > *")) == ["10 in Q6"]
+  expect tab.texts(css(".one-opinion .count")) == ["3"]
+
+  pick(tab, 3, "10", "Ben")
+  expect tab.texts(css(".one-opinion .count")) == ["2"]
+}
+
+test "a target is unreachable once the sum falls short, and not before" {
+  tab = open_with(after_three_matches())
+  expect tab.texts(css(".unreachable .entry > b")) == ["60"]
+  expect tab.texts(css(".unreachable .why")) == ["0 seen and 1 to play can't make 2"]
+  expect tab.count(css(".unreachable .pips .lost")) == 1
+
+  pick(tab, 3, "50", "Mark as missed")
+  expect tab.texts(css(".unreachable .entry > b")) == ["50", "60"]
+  pick(tab, 2, "60", "Cal")
+  expect tab.texts(css(".unreachable .entry > b")) == ["50"]
+}
+
+test "before the first match, nothing is unreachable and nobody has an opinion" {
+  tab = open_with(small_tournament())
+  expect tab.count(css(".unreachable")) == 0
+  expect tab.is_visible("No robot rests on one scout's word.")
+}
