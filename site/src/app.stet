@@ -1,19 +1,56 @@
-// A roster for a robotics team's scouts. The rules are in rules/, and the saved state in
-// state.stet.
+// A roster for a robotics team's scouts. The rules are in rules/, and what's saved in state.stet.
 import icons { Icon }
+import widgets/shortcuts
 import widgets/toasts
+import widgets/tooltips
 import ./screens/board { Board }
 import ./state
 
+type Shortcut = undo | redo
+
+const commands: List<shortcuts.Command<Shortcut>> = [
+  shortcuts.Command { id: Shortcut.undo, label: "Undo", keys: "mod+z" },
+  shortcuts.Command { id: Shortcut.redo, label: "Redo", keys: "mod+shift+z" },
+]
+
 view Page() {
-  <div class="shell">
+  var listener = shortcuts.Listener()
+
+  <div
+    class="shell"
+    on.keydown={match @listener.press(event, commands) {
+      some(:undo) => state.step_back()
+      some(:redo) => state.step_forward()
+      none => {}
+    }}
+  >
     <header>
       <span class="brand"><Icon name={icons.binoculars}/>"Scouting Roster"</span>
+      <UndoButtons/>
     </header>
     <main class="page">
       <h1>{state.tournament.name}</h1>
       <Board/>
     </main>
     <toasts.ToastList/>
+    <tooltips.Tooltips/>
+  </div>
+}
+
+view UndoButtons() {
+  <div class="row undo-buttons">
+    <button class="ghost" disabled={not state.can_undo} on.click={state.step_back()}>
+      <Icon name={icons.undo_2}/>
+      "Undo"
+    </button>
+    <button
+      class="ghost icon"
+      aria-label="Redo"
+      data-tip="Redo"
+      disabled={not state.can_redo}
+      on.click={state.step_forward()}
+    >
+      <Icon name={icons.redo_2}/>
+    </button>
   </div>
 }

@@ -1,16 +1,39 @@
 // The open tournament, which is saved in the browser. Every change to it goes through `change`.
 import storage
+import extra/undo
 import ./rules/sample
 import ./rules/tournament { Tournament }
 
-live store = storage.slot("tournament", sample.tournament())
+var history = undo.History<Tournament>.new(max_steps: 200)
+
+// Undo would erase another tab's work, so the history ends when that arrives.
+live store = storage.slot("tournament", sample.tournament(), on.outside_change: @history.clear())
 
 pub live tournament = @store.value
 pub live roster = @tournament.roster
 pub live coverages = @tournament.targets.coverages(@roster)
 pub live coverage_by_robot = Map.of(@coverages, it => (it.robot, it))
 pub live is_unreadable = @store.is_unreadable
+pub live can_undo = @history.can_undo()
+pub live can_redo = @history.can_redo()
 
+// Makes a change as one step that can be undone.
 pub fn change<R: Owned, E>(make_change: pure fn(edit Tournament) -> R fails E) -> R fails E {
-  @store.change(make_change)
+  @store.read_again()
+  before = copy @store.value
+  answer = @store.change(make_change)
+  if @store.value != before { @history.record(before) }
+  answer
+}
+
+pub fn step_back() {
+  @store.read_again()
+  var restored = copy @store.value
+  if @history.undo(edit restored) { @store.set(restored) }
+}
+
+pub fn step_forward() {
+  @store.read_again()
+  var restored = copy @store.value
+  if @history.redo(edit restored) { @store.set(restored) }
 }

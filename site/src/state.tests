@@ -1,0 +1,30 @@
+import test_tabs { css, open_tab }
+import ./pages { open_with, pick, small_tournament, watchers }
+
+with test_tabs
+
+test "each change is one step to undo, and one that changes nothing is none" {
+  tab = open_with(small_tournament())
+  expect tab.is_disabled("Undo")
+  pick(tab, 2, "10", "Ana")
+  tab.click("Fill the gaps")
+  tab.click("Fill the gaps")
+  tab.click("Undo")
+  expect watchers(tab, 2) == ["Ana", "No scout", "No scout", "No scout"]
+  tab.press("ctrl+z")
+  expect watchers(tab, 2)[0] == "No scout" and tab.is_disabled("Undo")
+  tab.click("Redo")
+  tab.reload()
+  expect watchers(tab, 2)[0] == "Ana"
+}
+
+test "two tabs keep one roster, and neither can undo the other's work" {
+  first = open_with(small_tournament())
+  second = open_tab("/")
+  pick(first, 2, "10", "Ana")
+  pick(second, 2, "30", "Ana")
+  expect first.is_disabled("Undo")
+  pick(first, 2, "50", "Ben")
+  expect watchers(second, 2) == ["No scout", "Ana", "Ben", "No scout"]
+  expect watchers(first, 2) == watchers(second, 2)
+}
