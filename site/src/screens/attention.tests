@@ -15,6 +15,13 @@ test "the robots that are running out are listed, with the most pressing first" 
   expect tab.texts(css(".urgent > b")) == ["30", "40", "30", "50", "40"]
 }
 
+test "a robot's open matches stand out until it has enough bookings" {
+  tab = open_with(after_three_matches())
+  expect tab.texts(css("#match-5 .urgent > b")) == ["40", "30", "50"]
+  pick(tab, 4, "30", "Cal")
+  expect tab.texts(css("#match-5 .urgent > b")) == ["40", "50"]
+}
+
 test "one scout's opinion is flagged until another has really seen the robot" {
   tab = open_with(after_three_matches())
   expect tab.texts(css(".one-opinion .entry > b")) == ["10", "30", "50"]

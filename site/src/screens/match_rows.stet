@@ -43,8 +43,8 @@ view MatchMenu(game: Match) {
 
 view Station(number: Int, robot: Str) {
   live look = look_at(state.roster, number, robot)
-  live is_urgent =
-    @look == :open and (state.coverage_by_robot.get(robot)?.is_running_out() else false)
+  live is_urgent = not state.roster.is_played(number)
+    and (state.coverage_by_robot.get(robot)?.is_urgent(@look) else false)
 
   if robot == state.roster.crew.robot {
     <div class="station own">
