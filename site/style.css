@@ -2,6 +2,7 @@
 @import "./styles/attention.css";
 @import "./styles/field.css";
 @import "./styles/matches.css";
+@import "./styles/robots.css";
 
 /* Red and blue belong to the alliances, so the page's own color is neither. */
 @palette { color: #0f766e; gray: cool }

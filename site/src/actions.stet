@@ -1,5 +1,6 @@
 // The changes that several screens can make, with what the lead is told about them.
 import widgets/toasts
+import ./rules/coverage { Target }
 import ./rules/crew { ScoutId }
 import ./rules/outlook
 import ./rules/schedule { Robot }
@@ -17,6 +18,12 @@ pub fn unassign(number: Int, robot: Str) { state.change(it => it.roster.unassign
 pub fn set_missed(number: Int, robot: Str, is_missed: Bool) {
   lost_before = unreachable()
   state.change(it => it.roster.set_missed(number, robot, is_missed))
+  announce_unreachable(lost_before)
+}
+
+pub fn set_target(robot: Str, target: Target) {
+  lost_before = unreachable()
+  state.change(it => it.targets.set(robot, target))
   announce_unreachable(lost_before)
 }
 

@@ -3,7 +3,10 @@ import icons { Icon }
 import widgets/shortcuts
 import widgets/toasts
 import widgets/tooltips
+import ./navigation { Screen }
 import ./screens/board { Board }
+import ./screens/robot_sheet { RobotSheet }
+import ./screens/robots { Robots }
 import ./state
 
 type Shortcut = undo | redo
@@ -26,15 +29,36 @@ view Page() {
   >
     <header>
       <span class="brand"><Icon name={icons.binoculars}/>"Scouting Roster"</span>
+      <nav>
+        for screen in Screen.all {
+          <a href="?screen={screen.name}" aria-current={if screen == navigation.screen { "page" }}>
+            <Icon name={icon_of(screen)}/>
+            {screen.label}
+          </a>
+        }
+      </nav>
       <UndoButtons/>
     </header>
     <main class="page">
       <h1>{state.tournament.name}</h1>
-      <Board/>
+      match navigation.screen {
+        :board => <Board/>
+        :robots => <Robots/>
+      }
     </main>
+    if navigation.robot is some(robot) and state.coverage_by_robot.get(robot) is some(coverage) {
+      <RobotSheet coverage={coverage}/>
+    }
     <toasts.ToastList/>
     <tooltips.Tooltips/>
   </div>
+}
+
+fn icon_of(screen: Screen) -> icons.Drawing {
+  match screen {
+    :board => icons.layout_dashboard
+    :robots => icons.bot
+  }
 }
 
 view UndoButtons() {

@@ -31,6 +31,7 @@
   border-radius: 7px;
 }
 
+.entry:hover { background: var(--muted) }
 .entry .progress { justify-self: end }
 .entry .progress small { color: var(--muted-foreground) }
 .entry .why { grid-column: 1 / -1; font-size: 0.82rem; color: var(--muted-foreground) }

@@ -40,11 +40,12 @@
   border-radius: 10px;
 }
 
-.tile > b { font-size: 1.55rem; line-height: 1; letter-spacing: -0.02em }
+.tile-robot { justify-self: start }
+.tile b { font-size: 1.55rem; line-height: 1; letter-spacing: -0.02em }
 .tile .progress { display: grid; gap: 0.25rem }
 .tile .progress small { color: #a9b7c6 }
 .tile.own { background: color-mix(in srgb, var(--alliance) 55%, #121a24); place-content: center; justify-items: center }
-.tile[data-look="missed"] > b { opacity: 0.55 }
+.tile[data-look="missed"] b { opacity: 0.55 }
 
 .tile-scout { justify-content: start; gap: 0.35rem; min-width: 0; padding-inline: 0.35rem; background: #ffffff17; border: 1px solid transparent }
 .tile-scout .avatar { flex: none; width: 1.4rem; height: 1.4rem; font-size: 0.7rem }

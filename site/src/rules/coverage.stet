@@ -10,7 +10,13 @@ pub const max_target = 99
 pub type Target = Int where 0 <= it <= max_target
 
 // What became of a robot's match. One with no scout is `open` until it's played, and then `passed`.
-pub type Look = seen | missed | planned | open | passed
+pub table Look | label: Str {
+  seen         | "Seen"
+  missed       | "Missed"
+  passed       | "Not seen"
+  planned      | "Booked"
+  open         | "No scout yet"
+}
 
 pub data Chance { key number: Int, look: Look, scout: ScoutId? }
 

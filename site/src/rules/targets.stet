@@ -9,6 +9,13 @@ pub data Targets is Json { usual: Target = 4, own: Map<Robot, Target> = Map() }
 
 pub fn Targets.of(self, robot: Str) -> Target { @own.get(robot) else @usual }
 
+// A robot that's put back to the usual target follows that from then on.
+pub fn Targets.set(edit self, robot: Str, target: Target) {
+  claim @of(robot) == target
+
+  if target == @usual { _ = @own.swap_remove(robot) } else { @own[robot] = target }
+}
+
 pub fn Targets.coverages(self, roster: Roster) -> List<Coverage> {
   roster.rivals().map(robot => coverage_of(roster, robot, @of(robot)))
 }

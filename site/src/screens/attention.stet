@@ -1,5 +1,6 @@
 // The robots that need the lead's attention, beside the board.
 import icons { Icon }
+import ../navigation
 import ../parts/pips { Pips }
 import ../rules/coverage { Coverage }
 import ../rules/outlook
@@ -48,7 +49,10 @@ pub view OneOpinion() {
       <div class="robot-chips">
         for it in @all key it.coverage.robot {
           second = it.second else continue
-          <span><b>{it.coverage.robot}</b>" in Q{second.number}"</span>
+          <button class="plain" on.click={navigation.open_robot(it.coverage.robot)}>
+            <b>{it.coverage.robot}</b>
+            " in Q{second.number}"
+          </button>
         }
       </div>
     }
@@ -78,10 +82,10 @@ view Count(count: Int) {
 
 view Entry(coverage: Coverage, children: view()) {
   <li>
-    <div class="entry">
+    <button class="entry plain" on.click={navigation.open_robot(coverage.robot)}>
       <b>{coverage.robot}</b>
       <Pips coverage={coverage}/>
       <span class="why">children()</span>
-    </div>
+    </button>
   </li>
 }

@@ -12,7 +12,7 @@ test "the robots that are running out are listed, with the most pressing first" 
     "Needs 1 more from 2 matches, and 1 still to book",
     "Needs 2 more from 2 matches",
   ]
-  expect tab.texts(css(".urgent > b")) == ["30", "40", "30", "50", "40"]
+  expect tab.texts(css(".urgent b")) == ["30", "40", "30", "50", "40"]
 }
 
 test "a robot's open matches stand out until it has enough bookings" {

@@ -2,6 +2,7 @@
 import avatar
 import icons { Icon }
 import ../actions
+import ../navigation
 import ../parts/pips { Pips }
 import ../parts/scout_menu { ScoutMenu, Watcher }
 import ../rules/coverage { Coverage, look_at }
@@ -80,7 +81,13 @@ view Tile(number: Int, coverage: Coverage) {
   live watch = state.roster.watch_on(number, @robot)
 
   <div class="tile" class.urgent={coverage.is_urgent(@look)} data-look={@look.name}>
-    <b>{@robot}</b>
+    <button
+      class="plain tile-robot"
+      aria-label="Robot {@robot}"
+      on.click={navigation.open_robot(@robot)}
+    >
+      <b>{@robot}</b>
+    </button>
     <Pips coverage={coverage}/>
     <ScoutMenu
       number={number}

@@ -1,0 +1,19 @@
+// Where the lead is. The screen is in the query, so that the page works on any host of plain files.
+import router
+import ./rules/schedule { Robot }
+
+pub table Screen | label: Str {
+  board          | "Board"
+  robots         | "Robots"
+}
+
+pub live screen = Screen.from_name(router.query("screen") else "") else :board
+
+// The robot whose sheet is open.
+pub var robot: Robot? = none
+
+pub fn go_to(screen: Screen) { router.push("?screen={screen.name}") }
+
+pub fn open_robot(robot: Str) { @robot = Text(robot) }
+
+pub fn close_robot() { @robot = none }
