@@ -1,5 +1,6 @@
 @import "stet/look";
 @import "./styles/attention.css";
+@import "./styles/cards.css";
 @import "./styles/field.css";
 @import "./styles/matches.css";
 @import "./styles/robots.css";

@@ -5,6 +5,7 @@ import widgets/toasts
 import widgets/tooltips
 import ./navigation { Screen }
 import ./screens/board { Board }
+import ./screens/cards { Cards }
 import ./screens/robot_sheet { RobotSheet }
 import ./screens/robots { Robots }
 import ./state
@@ -44,6 +45,7 @@ view Page() {
       match navigation.screen {
         :board => <Board/>
         :robots => <Robots/>
+        :cards => <Cards/>
       }
     </main>
     if navigation.robot is some(robot) and state.coverage_by_robot.get(robot) is some(coverage) {
@@ -58,6 +60,7 @@ fn icon_of(screen: Screen) -> icons.Drawing {
   match screen {
     :board => icons.layout_dashboard
     :robots => icons.bot
+    :cards => icons.id_card
   }
 }
 

@@ -5,6 +5,7 @@ import ./rules/schedule { Robot }
 pub table Screen | label: Str {
   board          | "Board"
   robots         | "Robots"
+  cards          | "Cards"
 }
 
 pub live screen = Screen.from_name(router.query("screen") else "") else :board

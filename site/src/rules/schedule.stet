@@ -6,7 +6,10 @@ pub type Robot = Text
 
 pub type MatchNumber = Int where 1 <= it <= 9999
 
-pub type Alliance = red | blue
+pub table Alliance | label: Str {
+  red              | "Red"
+  blue             | "Blue"
+}
 
 // `time` is as it was pasted, and is empty if the list gave none.
 pub data Match is Json {
