@@ -4,6 +4,7 @@
 @import "./styles/field.css";
 @import "./styles/matches.css";
 @import "./styles/robots.css";
+@import "./styles/scouts.css";
 
 /* Red and blue belong to the alliances, so the page's own color is neither. */
 @palette { color: #0f766e; gray: cool }

@@ -1,7 +1,7 @@
 // The changes that several screens can make, with what the lead is told about them.
 import widgets/toasts
 import ./rules/coverage { Target }
-import ./rules/crew { ScoutId }
+import ./rules/crew { Crew, Scout, ScoutId }
 import ./rules/outlook
 import ./rules/schedule { Robot }
 import ./state
@@ -42,6 +42,16 @@ pub fn reopen(number: Int) {
   before = state.roster.watches.size
   state.change(it => it.roster.go_to(number))
   announce_dropped(before)
+}
+
+pub fn change_crew(make_change: pure fn(edit Crew)) {
+  before = state.roster.watches.size
+  state.change(it => it.roster.change_crew(make_change))
+  announce_dropped(before)
+}
+
+pub fn change_scout(id: ScoutId, make_change: pure fn(edit Scout)) {
+  change_crew(crew => make_change(edit crew.scouts[id]))
 }
 
 // Says so if a change has cost some of the `before` assignments that there were.

@@ -8,6 +8,7 @@ import ./screens/board { Board }
 import ./screens/cards { Cards }
 import ./screens/robot_sheet { RobotSheet }
 import ./screens/robots { Robots }
+import ./screens/scouts { Scouts }
 import ./state
 
 type Shortcut = undo | redo
@@ -45,6 +46,7 @@ view Page() {
       match navigation.screen {
         :board => <Board/>
         :robots => <Robots/>
+        :scouts => <Scouts/>
         :cards => <Cards/>
       }
     </main>
@@ -60,6 +62,7 @@ fn icon_of(screen: Screen) -> icons.Drawing {
   match screen {
     :board => icons.layout_dashboard
     :robots => icons.bot
+    :scouts => icons.users
     :cards => icons.id_card
   }
 }

@@ -90,6 +90,10 @@ pub fn Crew.id_of(self, name: Str) -> ScoutId? {
   @scouts.find_where(scout => unicode.name_key(scout.name) == unicode.name_key(name))
 }
 
+pub fn Crew.can_be_called(self, id: ScoutId, name: Str) -> Bool {
+  not name.is_empty() and (@id_of(name) else id) == id
+}
+
 // Adds a scout, and returns false if they're here already. Someone who comes back keeps their id,
 // so that they never count as a second pair of eyes.
 pub fn Crew.enlist(edit self, name: Str) -> Bool {

@@ -59,6 +59,17 @@ pub fn Roster.observation_count(self) -> Size {
   @watches.count(watch => @is_played(watch.number) and not watch.is_missed)
 }
 
+pub data Load { seen: Size, missed: Size, booked: Size }
+
+pub fn Roster.load_of(self, scout: ScoutId) -> Load {
+  theirs = @watches.filter(watch => watch.scout == scout)
+  Load {
+    seen: theirs.count(watch => not watch.is_missed and @is_played(watch.number)),
+    missed: theirs.count(watch => watch.is_missed),
+    booked: theirs.count(watch => not watch.is_missed and not @is_played(watch.number)),
+  }
+}
+
 pub fn Roster.name_of(self, scout: ScoutId) -> Text { @crew.scouts[scout].name }
 
 pub fn Roster.watch_on(self, number: Int, robot: Str) -> Watch? {
