@@ -5,6 +5,7 @@
 @import "./styles/matches.css";
 @import "./styles/robots.css";
 @import "./styles/scouts.css";
+@import "./styles/setup.css";
 
 /* Red and blue belong to the alliances, so the page's own color is neither. */
 @palette { color: #0f766e; gray: cool }

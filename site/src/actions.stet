@@ -27,6 +27,12 @@ pub fn set_target(robot: Str, target: Target) {
   announce_unreachable(lost_before)
 }
 
+pub fn set_usual_target(target: Target) {
+  lost_before = unreachable()
+  state.change(it => it.targets.usual = target)
+  announce_unreachable(lost_before)
+}
+
 pub fn play_through(number: Int) {
   first = state.roster.upcoming().first()?.number else return
   (made_before, lost_before) = (state.roster.observation_count(), unreachable())

@@ -1,5 +1,6 @@
 // A roster for a robotics team's scouts. The rules are in rules/, and what's saved in state.stet.
 import icons { Icon }
+import widgets/dialog
 import widgets/shortcuts
 import widgets/toasts
 import widgets/tooltips
@@ -9,6 +10,7 @@ import ./screens/cards { Cards }
 import ./screens/robot_sheet { RobotSheet }
 import ./screens/robots { Robots }
 import ./screens/scouts { Scouts }
+import ./screens/setup { Setup }
 import ./state
 
 type Shortcut = undo | redo
@@ -48,11 +50,13 @@ view Page() {
         :robots => <Robots/>
         :scouts => <Scouts/>
         :cards => <Cards/>
+        :setup => <Setup/>
       }
     </main>
     if navigation.robot is some(robot) and state.coverage_by_robot.get(robot) is some(coverage) {
       <RobotSheet coverage={coverage}/>
     }
+    <dialog.ConfirmDialog/>
     <toasts.ToastList/>
     <tooltips.Tooltips/>
   </div>
@@ -64,6 +68,7 @@ fn icon_of(screen: Screen) -> icons.Drawing {
     :robots => icons.bot
     :scouts => icons.users
     :cards => icons.id_card
+    :setup => icons.settings_2
   }
 }
 

@@ -7,6 +7,7 @@ pub table Screen | label: Str {
   robots         | "Robots"
   scouts         | "Scouts"
   cards          | "Cards"
+  setup          | "Setup"
 }
 
 pub live screen = Screen.from_name(router.query("screen") else "") else :board

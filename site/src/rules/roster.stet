@@ -174,6 +174,13 @@ pub fn Roster.set_schedule(edit self, take schedule: Schedule) {
   @revise(schedule, copy @crew, min(@played_through, last_number))
 }
 
+// What a new list would leave, for the lead to see before she uses it.
+pub fn Roster.with_schedule(self, schedule: Schedule) -> Roster {
+  var revised = copy self
+  revised.set_schedule(schedule)
+  revised
+}
+
 // Changes what the watches depend on, and drops just those that can no longer stand.
 fn Roster.revise(edit self, take schedule: Schedule, take crew: Crew, played_through: Int) {
   claim @schedule == schedule and @crew == crew and @played_through == played_through

@@ -1,0 +1,124 @@
+// Where the lead pastes the match list, and sees what it would do before she uses it.
+import widgets/dialog
+import widgets/toasts
+import ../rules/match_list { Reading }
+import ../rules/schedule { Schedule }
+import ../state
+
+const example = """
+  Q1  9:00  254 1678 971  vs  118 148 2056
+  Q2  9:08  33 67 217  vs  469 1114 610
+  """
+
+const lines_shown = 5
+
+// What's been typed and not yet used. It's kept here so that it outlasts a look at another screen.
+var draft: Text? = none
+
+live text = @draft else match_list.write(state.roster.schedule)
+live reading = match_list.read(@text)
+live is_changed = @reading.schedule != state.roster.schedule
+
+live is_usable =
+  @is_changed and @reading.problems.is_empty() and not @reading.schedule.matches.is_empty()
+
+pub view ListEditor() {
+  <form class="panel list-editor" on.submit={use_list()}>
+    <h2>"Match list"</h2>
+    <label>
+      <span class="muted">
+        "Paste it from the event's site or a spreadsheet. Each line has a match number, then the red robots, then the blue."
+      </span>
+      <textarea
+        aria-label="Match list"
+        spellcheck="false"
+        wrap="off"
+        placeholder={example}
+        disabled={state.tournament.is_sample}
+        value={@text}
+        on.input={@draft = Text(value)}
+      ></textarea>
+    </label>
+    <Preview reading={@reading}/>
+    <footer>
+      <button class="primary" disabled={not @is_usable}>"Use this list"</button>
+      if @draft is not none {
+        <button type="button" on.click={discard()}>"Discard changes"</button>
+      }
+    </footer>
+  </form>
+}
+
+pub fn discard() { @draft = none }
+
+view Preview(reading: Reading) {
+  live gaps = match_list.gaps(reading.schedule)
+    .map(((first, last)) => if first == last { "{first}" } else { "{first} to {last}" })
+
+  <div class="preview" role="status">
+    if reading.schedule.matches.first() is some(first) {
+      <p class="summary">
+        <b>{reading.schedule.matches.size.with_noun("match", "matches")}</b>
+        " and "
+        <b>{reading.schedule.robots().size.with_noun("robot", "robots")}</b>
+        ". Match {first.number} is "
+        <b class="red">{first.red.join(" ")}</b>
+        " against "
+        <b class="blue">{first.blue.join(" ")}</b>
+        "."
+      </p>
+    }
+    for problem in reading.problems[..min(lines_shown, reading.problems.size)] {
+      <p class="alert danger">{problem.text()}</p>
+    }
+    if reading.problems.size > lines_shown {
+      <p class="alert danger">"And {reading.problems.size - lines_shown} more."</p>
+    }
+    if reading.problems.is_empty() and not @gaps.is_empty() {
+      <p class="alert warning">"Match numbers missing from the list: {@gaps.join(", ")}."</p>
+    }
+    if reading.skipped.first() is some(line) {
+      <p class="muted skipped">
+        "Skipped {reading.skipped.size.with_noun("line", "lines")} with no match, such as “{line}”."
+      </p>
+    }
+    if @is_usable { <Consequences schedule={reading.schedule}/> }
+  </div>
+}
+
+view Consequences(schedule: Schedule) {
+  live after = state.roster.with_schedule(schedule)
+  live dropped = state.roster.watches.size - @after.watches.size
+
+  if @dropped > 0 {
+    <p class="alert warning">
+      "This list would drop {@dropped.with_noun("assignment", "assignments")}."
+    </p>
+  }
+  if @after.last_played() is some(last) {
+    <p class="alert">
+      "Matches up to {last.number} stay played. For another event, start a new tournament first."
+    </p>
+  }
+}
+
+action use_list() {
+  skip if running
+
+  if not @is_usable { return }
+  schedule = copy @reading.schedule
+  lost = state.roster.observation_count() - state.roster.with_schedule(schedule).observation_count()
+  if lost > 0 {
+    is_sure = await dialog.confirm(
+      "Lose {lost.with_noun("observation", "observations")}?",
+      detail: "Your scouts have seen robots in matches that this list doesn't have them in.",
+      accept: "Use it anyway",
+      is_destructive: true,
+    )
+    if not is_sure { return }
+  }
+
+  state.change(it => it.roster.set_schedule(schedule))
+  discard()
+  toasts.show("The list has {schedule.matches.size.with_noun("match", "matches")}.", kind: :success)
+}

@@ -1,0 +1,86 @@
+import test_tabs { BrowserTab, css }
+import ../pages { after_three_matches, open_with, six_matches, toasts, watchers }
+
+with test_tabs
+
+fn open_setup() -> BrowserTab { open_with(after_three_matches(), "/?screen=setup") }
+
+fn enter(tab: BrowserTab, label: Str, text: Str) {
+  tab.type(label, text)
+  tab.press("enter")
+}
+
+fn alerts(tab: BrowserTab) -> List<Text> { tab.texts(css(".preview .alert")) }
+
+test "the list in use is shown and summed up" {
+  tab = open_setup()
+  expect tab.value("Match list") == six_matches and tab.is_disabled("Use this list")
+  expect tab.texts(css(".summary")) == ["6 matches and 7 robots. Match 1 is 10 20 against 30 40."]
+  expect tab.is_visible("We play in 2 matches.")
+}
+
+test "a faulty or empty list can't be used, and waits while the lead looks elsewhere" {
+  tab = open_setup()
+  tab.type("Match list", "")
+  expect tab.is_disabled("Use this list")
+  tab.type("Match list", "Day 2\n1 10 20 30 40\n2 10 20 30")
+  tab.click("Board")
+  tab.click("Setup")
+  expect alerts(tab) == ["Line 3 has 3 robots after its match number, and needs 4 or 6."]
+  expect tab.texts(css(".skipped")) == ["Skipped 1 line with no match, such as “Day 2”."]
+  expect tab.is_disabled("Use this list")
+  tab.click("Discard changes")
+  expect tab.value("Match list") == six_matches
+}
+
+test "a revised list says what it will drop, and keeps the rest" {
+  tab = open_setup()
+  tab.type("Match list", six_matches.replace("20 99", "70 99") + "\nQ9 10 20 30 40")
+  expect alerts(tab) == [
+    "Match numbers missing from the list: 7 to 8.",
+    "This list would drop 1 assignment.",
+    "Matches up to 3 stay played. For another event, start a new tournament first.",
+  ]
+  tab.click("Use this list")
+  tab.click("Board")
+  expect watchers(tab, 4)[2] == "Ana"
+  expect watchers(tab, 6) == ["No scout", "Our robot", "No scout", "No scout"]
+  expect watchers(tab, 9).size == 4
+}
+
+test "the lead is asked before a list loses observations" {
+  tab = open_setup()
+  tab.type("Match list", six_matches.replace("Q1 ", "Q7 "))
+  tab.click("Use this list")
+  expect tab.is_visible("Lose 2 observations?")
+  tab.click("Cancel")
+  expect tab.is_disabled("Undo")
+  tab.click("Use this list")
+  tab.click("Use it anyway")
+  tab.click("Board")
+  expect tab.texts(css(".legend li"))[0] == "2 made"
+}
+
+test "our team's number is checked, and a wrong one loses no observation" {
+  tab = open_setup()
+  enter(tab, "Our team's number", "the best")
+  expect tab.value("Our team's number") == "99"
+  enter(tab, "Our team's number", "frc77")
+  expect tab.is_visible("77 isn't in the match list.")
+  enter(tab, "Our team's number", "10")
+  enter(tab, "Our team's number", "99")
+  tab.click("Board")
+  expect tab.texts(css(".legend li"))[0] == "4 made"
+}
+
+test "the target and the length of each duty can be changed" {
+  tab = open_setup()
+  enter(tab, "Observations of each rival", "3")
+  expect toasts(tab) == ["20, 40, 50 can no longer reach their targets."]
+  enter(tab, "Matches that drivers spend queueing", "0")
+  enter(tab, "Matches that the pit crew spends on repairs", "2")
+  tab.click("Board")
+  expect tab.texts(css(".plan h2")) == ["4 of 18 observations"]
+  expect tab.texts(css("#match-5 .duties li")) == ["Repairs: Cal"]
+  expect tab.texts(css("#match-6 .duties li")) == ["Driving: Ben", "Repairs: Cal"]
+}
