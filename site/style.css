@@ -6,6 +6,7 @@
 @import "./styles/robots.css";
 @import "./styles/scouts.css";
 @import "./styles/setup.css";
+@import "./styles/welcome.css";
 
 /* Red and blue belong to the alliances, so the page's own color is neither. */
 @palette { color: #0f766e; gray: cool }

@@ -11,6 +11,7 @@ import ./screens/robot_sheet { RobotSheet }
 import ./screens/robots { Robots }
 import ./screens/scouts { Scouts }
 import ./screens/setup { Setup }
+import ./screens/welcome
 import ./state
 
 type Shortcut = undo | redo
@@ -31,27 +32,10 @@ view Page() {
       none => {}
     }}
   >
-    <header>
-      <span class="brand"><Icon name={icons.binoculars}/>"Scouting Roster"</span>
-      <nav>
-        for screen in Screen.all {
-          <a href="?screen={screen.name}" aria-current={if screen == navigation.screen { "page" }}>
-            <Icon name={icon_of(screen)}/>
-            {screen.label}
-          </a>
-        }
-      </nav>
-      <UndoButtons/>
-    </header>
+    <TopBar/>
     <main class="page">
-      <h1>{state.tournament.name}</h1>
-      match navigation.screen {
-        :board => <Board/>
-        :robots => <Robots/>
-        :scouts => <Scouts/>
-        :cards => <Cards/>
-        :setup => <Setup/>
-      }
+      <Heading/>
+      <Content/>
     </main>
     if navigation.robot is some(robot) and state.coverage_by_robot.get(robot) is some(coverage) {
       <RobotSheet coverage={coverage}/>
@@ -60,6 +44,60 @@ view Page() {
     <toasts.ToastList/>
     <tooltips.Tooltips/>
   </div>
+}
+
+view TopBar() {
+  <header>
+    <span class="brand"><Icon name={icons.binoculars}/>"Scouting Roster"</span>
+    <nav>
+      for screen in Screen.all {
+        <a href="?screen={screen.name}" aria-current={if screen == navigation.screen { "page" }}>
+          <Icon name={icon_of(screen)}/>
+          {screen.label}
+        </a>
+      }
+    </nav>
+    <UndoButtons/>
+  </header>
+}
+
+view Heading() {
+  live roster = state.roster
+  live matches = @roster.schedule.matches.size
+
+  <div class="page-top">
+    <hgroup>
+      <h1>
+        if state.tournament.name.is_empty() { "Your tournament" } else { {state.tournament.name} }
+      </h1>
+      if @matches > 0 {
+        <p>
+          if not @roster.crew.robot.is_empty() { "Team {@roster.crew.robot} · " }
+          "{state.coverages.size.with_noun("rival", "rivals")} · "
+          "{@matches - @roster.upcoming().size} of {@matches.with_noun("match", "matches")} played"
+        </p>
+      }
+    </hgroup>
+    if state.tournament.is_sample { <welcome.SampleNotice/> }
+  </div>
+  if state.is_unreadable {
+    <p class="alert danger unreadable" role="alert">
+      "What this browser had saved couldn't be read. If you have a backup, open it in Setup."
+    </p>
+  }
+}
+
+view Content() {
+  live has_list = not state.roster.schedule.matches.is_empty()
+
+  if not welcome.is_ready { <welcome.FirstSteps/> }
+  match navigation.screen {
+    :board => if @has_list { <Board/> }
+    :robots => if @has_list { <Robots/> }
+    :scouts => <Scouts/>
+    :cards => if @has_list { <Cards/> }
+    :setup => <Setup/>
+  }
 }
 
 fn icon_of(screen: Screen) -> icons.Drawing {

@@ -1,4 +1,5 @@
 import test_tabs { css, open_tab }
+import ./pages { six_matches }
 
 with test_tabs
 
@@ -6,4 +7,47 @@ test "a first visit shows the sample tournament" {
   tab = open_tab("/")
   expect tab.texts(css("h1")) == ["Lakeside Regional"]
   expect tab.count(css(".match")) == 39
+  expect tab.count(css(".sample-notice")) == 1
+}
+
+test "a lead goes from the sample to the end of her own day" {
+  tab = open_tab("/")
+  tab.click("Start your own")
+  tab.type("Match list", six_matches)
+  tab.click("Use this list")
+  tab.type("Tournament", "Test Open")
+  tab.type("Our team's number", "99")
+  tab.type("Observations of each rival", "2")
+  tab.click("Board")
+  expect tab.texts(css(".first-steps .done a"))
+    == ["Paste the match list", "Give your team's number"]
+
+  tab.click("Add your scouts")
+  tab.type("Who's scouting?", "Ana, Ben, Cal")
+  tab.click("Add")
+  tab.click("Board")
+  expect tab.count(css(".first-steps, .sample-notice")) == 0
+  tab.click("Fill the gaps")
+  for number in 1..=6 { tab.click("Match {number} is over") }
+  expect tab.texts(css("h1")) == ["Test Open"]
+  expect tab.texts(css(".page-top p")) == ["Team 99 · 6 rivals · 6 of 6 matches played"]
+  expect tab.texts(css(".plan h2")) == ["12 of 12 observations"]
+  expect tab.texts(css(".count")) == ["0", "0"]
+}
+
+test "a screen with nothing to show says what to do first" {
+  tab = open_tab("/")
+  tab.click("Start your own")
+  for screen in ["Board", "Robots", "Cards"] {
+    tab.click(screen)
+    expect tab.is_visible("Paste the match list")
+  }
+}
+
+test "the lead is told if what was saved can't be read" {
+  tab = open_tab("/")
+  expect tab.count(css(".unreadable")) == 0
+  tab.store(:local, "tournament", "\{")
+  tab.reload()
+  expect tab.count(css(".unreadable")) == 1
 }

@@ -1,5 +1,6 @@
 // Everything that's saved about one event.
 import json { Json }
+import ./crew { Crew, Scout }
 import ./roster { Roster }
 import ./targets { Targets }
 
@@ -8,4 +9,17 @@ pub data Tournament is Json {
   roster: Roster,
   targets: Targets = Targets {},
   is_sample: Bool = false,
+}
+
+// A blank tournament to follow this one. A team's own scouts and settings carry over.
+pub fn Tournament.next(self) -> Tournament {
+  claim result.roster.watches.is_empty() and result.roster.schedule.matches.is_empty()
+
+  var roster = Roster()
+  if @is_sample { return Tournament { roster } }
+
+  staying = @roster.crew.scouts.filter(scout => not scout.has_left)
+  scouts = staying.map(scout => Scout { ..scout, absences: [] })
+  roster.change_crew(crew => crew = Crew { ..@roster.crew, scouts })
+  Tournament { roster, targets: Targets { usual: @targets.usual } }
 }

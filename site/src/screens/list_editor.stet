@@ -25,6 +25,9 @@ live is_usable =
 pub view ListEditor() {
   <form class="panel list-editor" on.submit={use_list()}>
     <h2>"Match list"</h2>
+    if state.tournament.is_sample {
+      <p class="alert">"This list is the sample's. Choose “Start your own” to paste yours."</p>
+    }
     <label>
       <span class="muted">
         "Paste it from the event's site or a spreadsheet. Each line has a match number, then the red robots, then the blue."

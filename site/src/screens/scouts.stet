@@ -13,11 +13,6 @@ pub view Scouts() {
   live crew = state.roster.crew
 
   <AddScouts/>
-  if @crew.robot.is_empty() and @crew.scouts.any(it => it.drives or it.repairs) {
-    <p class="alert warning">
-      "Give your team's number in Setup, so that driving and repairs can be worked out."
-    </p>
-  }
   if not state.roster.schedule.matches.is_empty() and not @crew.present().is_empty() { <DayKey/> }
   <ul class="crew" tabindex="-1">
     for id in @crew.present() { <ScoutPanel id={id} scout={@crew.scouts[id]}/> }

@@ -7,6 +7,7 @@ import ../rules/coverage { Target, max_target }
 import ../rules/crew { Margin, max_margin }
 import ../rules/match_list
 import ../state
+import ./keeping { Keeping }
 import ./list_editor { ListEditor }
 
 pub view Setup() {
@@ -15,6 +16,7 @@ pub view Setup() {
     <div class="stack">
       <Event/>
       <Aims/>
+      <Keeping/>
     </div>
   </div>
 }

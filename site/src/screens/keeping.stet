@@ -1,0 +1,93 @@
+// Backups, and moving on to another tournament.
+import browser
+import icons { Icon }
+import json
+import uploads
+import widgets/dialog
+import widgets/toasts
+import ../navigation
+import ../rules/sample
+import ../rules/tournament { Tournament }
+import ../state
+import ./list_editor
+
+pub view Keeping() {
+  <section class="panel keeping">
+    <h2>"Your data"</h2>
+    <p class="muted">"It's saved in this browser only. A backup can carry it to another device."</p>
+    <div class="row">
+      <button on.click={download()}><Icon name={icons.download}/>"Save a backup"</button>
+      <uploads.FileButton
+        accept=".json,application/json"
+        multiple={false}
+        on.files={for file in value { read_backup(file) }}
+      >
+        <Icon name={icons.upload}/>
+        "Open a backup"
+      </uploads.FileButton>
+      <button on.click={start_afresh()}>"New tournament"</button>
+      <button on.click={show_sample()}>"Load the sample"</button>
+    </div>
+  </section>
+}
+
+fn download() {
+  Files.download(File([json.encode(state.tournament)], "scouting-roster.json"))
+}
+
+// A backup that has been read, and is waiting for the lead to agree to it.
+var backup: Tournament? = none
+
+// Decoding tests the roster's claims, so a file that breaks a rule is refused.
+action read_backup(file: File) {
+  skip if running
+
+  text = (await Files.read_text(file)) else ""
+  @backup = json.try_decode<Tournament>(text)
+  if @backup is none {
+    toasts.show("That file isn't a backup that this page can read.", kind: :warning)
+  }
+}
+
+// The action can't ask this itself. The file button replaces its field after each choice, and a
+// question that began in that field would be withdrawn.
+task offer_backup {
+  run while @backup is not none
+
+  restored = copy (@backup else return)
+  if await replace_with(restored, "Open the backup") {
+    toasts.show("The backup is open.", kind: :success)
+  }
+
+  @backup = none
+}
+
+pub action start_afresh() {
+  skip if running
+
+  if await replace_with(state.tournament.next(), "Start a new one") { navigation.go_to(:setup) }
+}
+
+action show_sample() {
+  skip if running
+
+  if await replace_with(sample.tournament(), "Load the sample") { navigation.go_to(:board) }
+}
+
+// Asks first, unless there's only the sample to lose. Returns false if the lead thinks better of
+// it.
+fn replace_with(take next: Tournament, accept: Str) -> Bool {
+  if not state.tournament.is_sample {
+    is_sure = await dialog.confirm(
+      "Replace this tournament?",
+      detail: "Its match list and observations will go. Save a backup first if you want to keep them.",
+      accept: accept,
+      is_destructive: true,
+    )
+    if not is_sure { return false }
+  }
+
+  state.change(it => it = copy next)
+  list_editor.discard()
+  true
+}

@@ -1,0 +1,49 @@
+import test_tabs { BrowserTab, css }
+import ../pages { after_three_matches, open_with, small_tournament, toasts }
+
+with test_tabs
+
+fn open_backup(tab: BrowserTab, text: Str) {
+  tab.add_file("backup.json", "application/json", text.bytes)
+  tab.type(css("input[type=file]"), "backup.json")
+}
+
+test "a backup holds the whole tournament" {
+  tab = open_with(after_three_matches(), "/?screen=setup")
+  tab.click("Save a backup")
+  expect json.try_decode<Tournament>(tab.downloads()[0].text()) == after_three_matches()
+}
+
+test "a backup takes the tournament's place once the lead agrees" {
+  tab = open_with(small_tournament(), "/?screen=setup")
+  open_backup(tab, json.encode(after_three_matches()))
+  tab.click("Open the backup")
+  tab.click("Board")
+  expect tab.texts(css(".plan h2")) == ["4 of 12 observations"]
+}
+
+test "a file that's no backup, or has a scout on two robots, is refused" {
+  doubled = json.encode(after_three_matches()).replace(`"30","scout":1`, `"30","scout":0`)
+  for text in ["\{}", "hello", doubled] {
+    tab = open_with(small_tournament(), "/?screen=setup")
+    open_backup(tab, text)
+    expect toasts(tab) == ["That file isn't a backup that this page can read."]
+    expect tab.is_disabled("Undo")
+  }
+}
+
+test "a new tournament keeps the scouts, drops a half-typed list, and can be undone" {
+  tab = open_with(after_three_matches(), "/?screen=setup")
+  tab.type("Match list", "1 2")
+  tab.click("New tournament")
+  tab.click("Cancel")
+  expect tab.value("Match list") == "1 2"
+
+  tab.click("New tournament")
+  tab.click("Start a new one")
+  expect tab.value("Match list") == "" and tab.value("Our team's number") == "99"
+  tab.click("Scouts")
+  expect tab.is_checked("Ben drives") and tab.count(css(".scout")) == 3
+  tab.click("Undo")
+  expect tab.texts(css("#scout-0 .load")) == ["2 seen · 0 missed · 2 booked"]
+}
