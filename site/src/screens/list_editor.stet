@@ -1,4 +1,5 @@
 // Where the lead pastes the match list, and sees what it would do before she uses it.
+import extra/code_view
 import widgets/dialog
 import widgets/toasts
 import ../rules/match_list { Reading }
@@ -12,47 +13,54 @@ const example = """
 
 const lines_shown = 5
 
-// What's been typed and not yet used. It's kept here so that it outlasts a look at another screen.
-var draft: Text? = none
+// This is kept outside the view, so that a half-corrected list outlasts a look at another screen.
+var text = ""
 
-live text = @draft else match_list.write(state.roster.schedule)
+live saved_text = match_list.write(state.roster.schedule)
 live reading = match_list.read(@text)
 live is_changed = @reading.schedule != state.roster.schedule
 
 live is_usable =
   @is_changed and @reading.problems.is_empty() and not @reading.schedule.matches.is_empty()
 
+task follow_saved_list {
+  restart on @saved_text
+  discard()
+}
+
 pub view ListEditor() {
+  live line_sizes = @text.lines().map(line => line.size)
+  live marks = @reading.problems.map(it => {
+    code_view.Mark { line: it.line_number, start: 0, end: @line_sizes[it.line_number - 1] }
+  })
+
   <form class="panel list-editor" on.submit={use_list()}>
     <h2>"Match list"</h2>
     if state.tournament.is_sample {
       <p class="alert">"This list is the sample's. Choose “Start your own” to paste yours."</p>
     }
-    <label>
-      <span class="muted">
-        "Paste it from the event's site or a spreadsheet. Each line has a match number, then the red robots, then the blue."
-      </span>
-      <textarea
-        aria-label="Match list"
-        spellcheck="false"
-        wrap="off"
-        placeholder={example}
-        disabled={state.tournament.is_sample}
-        value={@text}
-        on.input={@draft = Text(value)}
-      ></textarea>
-    </label>
+    <p class="muted">
+      "Paste it from the event's site or a spreadsheet. "
+      "Each line has a match number, then the red robots, then the blue."
+    </p>
+    <code_view.CodeField
+      aria-label="Match list"
+      placeholder={example}
+      disabled={state.tournament.is_sample}
+      marks={@marks}
+      value={edit @text}
+    />
     <Preview reading={@reading}/>
     <footer>
       <button class="primary" disabled={not @is_usable}>"Use this list"</button>
-      if @draft is not none {
+      if @text != @saved_text {
         <button type="button" on.click={discard()}>"Discard changes"</button>
       }
     </footer>
   </form>
 }
 
-pub fn discard() { @draft = none }
+pub fn discard() { @text = copy @saved_text }
 
 view Preview(reading: Reading) {
   live gaps = match_list.gaps(reading.schedule)

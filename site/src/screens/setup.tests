@@ -84,3 +84,12 @@ test "the target and the length of each duty can be changed" {
   expect tab.texts(css("#match-5 .duties li")) == ["Repairs: Cal"]
   expect tab.texts(css("#match-6 .duties li")) == ["Driving: Ben", "Repairs: Cal"]
 }
+
+test "Undo puts the earlier list back in the editor" {
+  tab = open_setup()
+  tab.type("Match list", six_matches + "\n7,10,20,30,40")
+  tab.click("Use this list")
+  expect tab.value("Match list") == six_matches + "\nQ7  10 20  vs  30 40"
+  tab.click("Undo")
+  expect tab.value("Match list") == six_matches
+}
