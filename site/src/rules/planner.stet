@@ -3,7 +3,7 @@
 import ./allotment { Want, allot }
 import ./coverage { coverage_of, look_at }
 import ./crew { ScoutId }
-import ./roster { Roster, Watch }
+import ./roster { Roster }
 import ./schedule { Match, Robot }
 import ./targets { Targets }
 
@@ -37,11 +37,7 @@ fn is_open(roster: Roster, game: Match, robot: Str) -> Bool {
 fn robots_to_watch(roster: Roster, targets: Targets) -> List<(Int, List<Robot>)> {
   (games, rivals) = (roster.upcoming(), targets.coverages(roster))
   wants = rivals.map(rival => {
-    var options = List<Size>()
-    for at, game in games {
-      if is_open(roster, game, rival.robot) { options.push(at) }
-    }
-
+    options = positions_where(games, game => is_open(roster, game, rival.robot))
     Want { has: rival.seen + rival.planned, target: rival.target, options }
   })
 
@@ -49,21 +45,35 @@ fn robots_to_watch(roster: Roster, targets: Targets) -> List<(Int, List<Robot>)>
   List.filled_by(games.size, at => (games[at].number, chosen[at].map(robot => rivals[robot].robot)))
 }
 
-// The robots that have had the fewest different scouts get first pick.
+// Gives each of these robots a scout, who is new to it wherever that can be arranged.
 fn staff(edit roster: Roster, number: Int, robots: [Robot]) {
-  for robot in robots.sorted_by(robot => Set.of(eyes_on(roster, robot)).size) {
+  scouts = idle_scouts(roster, number).sorted_by(scout => workload(roster, scout))
+  wants = robots.map(robot => {
+    eyes = Set.of(eyes_on(roster, robot))
+    options = positions_where(scouts, scout => not eyes.has(scout))
+    Want { has: eyes.size, target: eyes.size + 1, options }
+  })
+
+  for at, chosen in allot(wants, List.filled(scouts.size, 1)) {
+    for robot in chosen { book(edit roster, number, robots[robot], scouts[at]) }
+  }
+
+  for robot in robots {
+    if roster.watch_on(number, robot) is not none { continue }
     scout = freshest(roster, robot, idle_scouts(roster, number))
       else panic("a match is allotted no more robots than it has scouts")
     book(edit roster, number, robot, scout)
   }
 }
 
+fn workload(roster: Roster, scout: ScoutId) -> Size {
+  roster.watches.count(watch => watch.scout == scout)
+}
+
 // Picks whoever has had this robot least often, and among those, whoever has the least to do.
 fn freshest(roster: Roster, robot: Str, scouts: [ScoutId]) -> ScoutId? {
   eyes = eyes_on(roster, robot)
-  scouts.min_by(scout => {
-    (eyes.count(other => other == scout), roster.watches.count(watch => watch.scout == scout))
-  })
+  scouts.min_by(scout => (eyes.count(other => other == scout), workload(roster, scout)))
 }
 
 // A robot that would end with one scout's opinion gets another look, even beyond its target.
@@ -83,4 +93,13 @@ fn book(edit roster: Roster, number: Int, robot: Str, scout: ScoutId) {
   roster.assign(number, robot, scout) catch _ {
     panic("an idle scout can watch any rival that's playing")
   }
+}
+
+fn positions_where<T>(items: [T], is_wanted: fn(T) -> Bool) -> List<Size> {
+  var positions = List<Size>()
+  for at, item in items {
+    if is_wanted(item) { positions.push(at) }
+  }
+
+  positions
 }

@@ -7,6 +7,16 @@ test "each robot gets different eyes, and the work is shared" {
   for robot in ["A", "B"] { expect eyes_on(roster, robot).sorted() == [ana, ben, cal] }
 }
 
+test "a robot doesn't take the only scout who would be new to another" {
+  // Ben has done least, so A would pick him. But Cal is driving, and B has had Ana already.
+  var roster = roster_of(["AB", "ABU"])
+  roster.assign(1, "A", cal)
+  roster.assign(1, "B", ana)
+  roster.play_through(1)
+  fill_gaps(edit roster, Targets { usual: 2 })
+  expect eyes_on(roster, "A") == [cal, ana] and eyes_on(roster, "B") == [ana, ben]
+}
+
 test "a robot's own target is used, and one of 0 leaves it alone" {
   var roster = roster_of(["AB", "AB", "CB"]), targets = Targets { usual: 1 }
   targets.own["A"] = 0
