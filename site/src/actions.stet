@@ -75,6 +75,8 @@ fn announce_unreachable(known: [Robot]) {
   match unreachable().filter(robot => not known.has(robot)) {
     [] => {}
     [robot] => toasts.show("{robot} can no longer reach its target.", kind: :warning)
+    robots if robots.size > 4 =>
+      toasts.show("{robots.size} robots can no longer reach their targets.", kind: :warning)
     robots => toasts.show("{robots.join(", ")} can no longer reach their targets.", kind: :warning)
   }
 }

@@ -51,3 +51,12 @@ test "the lead is told if what was saved can't be read" {
   tab.reload()
   expect tab.count(css(".unreadable")) == 1
 }
+
+test "every screen fits a phone" {
+  tab = open_tab("/")
+  tab.resize(360, 740)
+  for screen in Screen.all {
+    tab.click(screen.label)
+    expect not tab.overflows_horizontally(css("html"))
+  }
+}

@@ -19,6 +19,9 @@
 .count { margin-inline-start: auto; padding: 0 0.55rem; border-radius: 1rem; background: var(--tone); color: var(--panel); font-size: 0.85rem }
 .count.zero { background: var(--muted); color: var(--muted-foreground) }
 
+.folded > li:nth-child(n + 6) { display: none }
+.more { justify-self: start; font-size: 0.85rem }
+
 .entry {
   display: grid;
   grid-template-columns: auto 1fr;

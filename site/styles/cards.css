@@ -2,7 +2,7 @@
 
 .card-tools [role="tablist"] { max-width: 100%; overflow-x: auto }
 
-.cards { display: grid; grid-template-columns: repeat(auto-fill, minmax(14.5rem, 1fr)); align-items: start; gap: 0.9rem; padding: 0 }
+.cards { display: grid; grid-template-columns: repeat(auto-fill, minmax(13.5rem, 1fr)); align-items: start; gap: 0.9rem; padding: 0 }
 .cards:not(:has(> :nth-child(2))) { grid-template-columns: minmax(0, 28rem); justify-content: center }
 
 .scout-card { background: var(--panel); border: 1px solid var(--border); border-radius: 14px; overflow: hidden }
@@ -20,7 +20,7 @@
   grid-template-columns: 2.5rem auto minmax(0, 1fr);
   align-items: center;
   gap: 0.4rem;
-  min-height: 2.2rem;
+  min-height: 2.4rem;
   margin: 0;
   padding: 0.2rem 0.5rem 0.2rem 0.8rem;
   border-top: 1px solid var(--border);

@@ -1,9 +1,10 @@
 /* The table of rivals, and one rival's sheet. */
 
-.robot-link { font-weight: 700; font-size: 1rem }
+.robots :is(tr, thead, th) { --row-background: var(--panel); background: var(--panel) }
+.robot-link { text-decoration-color: var(--border); font-weight: 700; font-size: 1rem }
 .lone { padding: 0.1rem 0.5rem; margin-inline-end: -0.5rem; border-radius: 1rem; font-weight: 700; color: var(--lone); background: color-mix(in srgb, var(--lone) 14%, transparent) }
 
-.timeline { display: inline-flex; gap: 4px; vertical-align: middle }
+.timeline { display: inline-flex; flex-wrap: wrap; gap: 4px; vertical-align: middle }
 
 /* Each look has its own shape, so that color isn't the only cue. */
 .look { display: inline-block; flex: none; box-sizing: border-box; width: 15px; height: 15px; border-radius: 50% }
@@ -23,7 +24,8 @@
 .robot-sheet[open] { display: grid; grid-template-columns: minmax(0, 1fr); align-content: start; gap: 1rem }
 .robot-sheet > * { margin: 0 }
 .robot-sheet > header { display: flex; align-items: center; gap: 0.75rem }
-.robot-sheet h2 { font-size: 1.5rem }
+.robot-sheet .badge { margin-inline-end: auto }
+.robot-sheet h2 { flex: none; margin: 0; font-size: 1.5rem }
 .robot-sheet .pips { flex: 1 }
 .robot-sheet .pips i { height: 10px }
 

@@ -1,12 +1,13 @@
 /* The crew's screen. */
 
 .add-scouts { grid-template-columns: minmax(0, 28rem) auto; justify-content: start; align-items: end; gap: 0.6rem }
-.add-scouts > * { margin: 0 }
+.add-scouts > * { align-self: end; margin: 0 }
 
 .crew { display: grid; gap: 0.75rem; margin: 0; padding: 0; list-style: none; outline: none }
 .scout { margin: 0; gap: 0.6rem }
-.scout-name { width: 11rem; font-size: 1.05rem; font-weight: 650; background: none; box-shadow: none }
+.scout-name { width: 11rem; margin-inline-start: -0.7rem; font-size: 1.05rem; font-weight: 650; background: none; box-shadow: none }
 .scout-name:not(:hover, :focus) { border-color: transparent }
+.scout > .row:first-child { --gap: 0.4rem 1rem }
 .load { font-size: 0.88rem }
 
 .day { display: flex; gap: min(2px, 0.15vw); height: 1.4rem }
@@ -20,3 +21,9 @@
 
 .absences { --gap: 0.4rem }
 .absence { display: inline-flex; align-items: center; padding-inline-start: 0.7rem; border-radius: 1rem; font-size: 0.85rem; background: var(--muted) }
+
+@media (width < 44rem) {
+  .scout-name { flex: 1 0 55% }
+  .scout > .row:first-child > label { order: 1 }
+  .load { order: 2; flex-basis: 100% }
+}

@@ -5,6 +5,7 @@
 .page-top hgroup p { color: var(--muted-foreground); font-size: 0.9rem }
 
 .sample-notice { display: flex; align-items: center; gap: 1rem; padding: 0.45rem 0.45rem 0.45rem 0.9rem; font-size: 0.9rem; border-radius: 14px; background: color-mix(in srgb, var(--good) 13%, transparent) }
+@media (width < 44rem) { .sample-notice { flex: 1; justify-content: space-between } }
 .sample-notice button { flex: none; background: var(--panel) }
 
 .first-steps ol { display: grid; grid-template-columns: repeat(auto-fit, minmax(15rem, 1fr)); gap: 1rem; margin: 0; padding: 0; list-style: none }

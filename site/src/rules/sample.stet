@@ -24,11 +24,13 @@ pub fn tournament() -> Tournament {
 
   // A real day has its slips.
   for at, watch in copy roster.watches {
-    if roster.is_played(watch.number) and at % 7 == 3 {
+    if roster.is_played(watch.number) and at % 9 == 3 {
       roster.set_missed(watch.number, watch.robot, true)
     }
   }
 
+  // The lead noticed this robot too late in the day.
+  targets.own[robots()[18]] = 6
   Tournament { name: "Lakeside Regional", roster, targets, is_sample: true }
 }
 
@@ -37,6 +39,7 @@ fn scouts() -> List<Scout> {
     Scout { name: "Amara" },
     Scout { name: "Diego", drives: true },
     Scout { name: "Jun", absences: [Absence { duty: :judging, first: 22, last: 25 }] },
+    Scout { name: "Noor" },
     Scout { name: "Priya", repairs: true },
     Scout { name: "Theo", drives: true, repairs: true },
   ]

@@ -6,20 +6,22 @@ import ../rules/coverage { Coverage }
 import ../rules/outlook
 import ../state
 
+const entries_shown = 5
+
 pub view RunningOut() {
   live robots = outlook.running_out(state.coverages)
 
   <section class="panel running-out">
     <h2><Icon name={icons.hourglass}/>"Running out of chances" <Count count={@robots.size}/></h2>
     if @robots.is_empty() { <p class="muted">"No robot is down to its last chances."</p> }
-    <ul>
+    <Entries count={@robots.size}>
       for it in @robots {
         <Entry coverage={it}>
           "Needs {it.needed()} more from {it.remaining.with_noun("match", "matches")}"
-          if it.unplanned() > 0 { <em>", and {it.unplanned()} still to book"</em> }
+          if it.unplanned() > 0 { ", with " <em>"{it.unplanned()} to book"</em> }
         </Entry>
       }
-    </ul>
+    </Entries>
   </section>
 }
 
@@ -30,20 +32,20 @@ pub view OneOpinion() {
   <section class="panel one-opinion">
     <h2><Icon name={icons.user_round}/>"Only one opinion" <Count count={@all.size}/></h2>
     if @all.is_empty() { <p class="muted">"No robot rests on one scout's word."</p> }
-    <ul>
+    <Entries count={@stuck.size}>
       for it in @stuck key it.coverage.robot {
         <Entry coverage={it.coverage}>
-          "Only {it.observer}"
+          "Only {it.observer}, "
           <em>
             if it.coverage.remaining == 0 {
-              ", with no match left"
+              "with no match left"
             } else {
-              ", and nobody else is booked"
+              "and nobody else is booked"
             }
           </em>
         </Entry>
       }
-    </ul>
+    </Entries>
     if @stuck.size < @all.size {
       <p class="muted">"A second scout is booked for:"</p>
       <div class="robot-chips">
@@ -65,19 +67,31 @@ pub view Unreachable() {
   if not @robots.is_empty() {
     <section class="panel unreachable">
       <h2><Icon name={icons.circle_slash}/>"Target unreachable" <Count count={@robots.size}/></h2>
-      <ul>
+      <Entries count={@robots.size}>
         for it in @robots {
           <Entry coverage={it}>
             "{it.seen} seen and {it.remaining} to play can't make {it.target}"
           </Entry>
         }
-      </ul>
+      </Entries>
     </section>
   }
 }
 
 view Count(count: Int) {
   <span class="count" class.zero={count == 0}>"{count}"</span>
+}
+
+// A long list is folded, so that it doesn't bury those below it. The style sheet hides the rest.
+view Entries(count: Int, children: view()) {
+  var is_open = false
+
+  <ul class.folded={not @is_open}>children()</ul>
+  if count > entries_shown {
+    <button class="link more" aria-expanded={@is_open} on.click={@is_open = not @is_open}>
+      if @is_open { "Show fewer" } else { "Show {count - entries_shown} more" }
+    </button>
+  }
 }
 
 view Entry(coverage: Coverage, children: view()) {

@@ -7,9 +7,9 @@ test "the robots that are running out are listed, with the most pressing first" 
   tab = open_with(after_three_matches())
   expect tab.texts(css(".running-out .entry > b")) == ["40", "50", "30", "20"]
   expect tab.texts(css(".running-out .why")) == [
-    "Needs 2 more from 2 matches, and 2 still to book",
-    "Needs 1 more from 1 match, and 1 still to book",
-    "Needs 1 more from 2 matches, and 1 still to book",
+    "Needs 2 more from 2 matches, with 2 to book",
+    "Needs 1 more from 1 match, with 1 to book",
+    "Needs 1 more from 2 matches, with 1 to book",
     "Needs 2 more from 2 matches",
   ]
   expect tab.texts(css(".urgent b")) == ["30", "40", "30", "50", "40"]
@@ -54,4 +54,17 @@ test "before the first match, nothing is unreachable and nobody has an opinion" 
   tab = open_with(small_tournament())
   expect tab.count(css(".unreachable")) == 0
   expect tab.is_visible("No robot rests on one scout's word.")
+}
+
+test "a long list is folded until it's asked for" {
+  var tournament = small_tournament()
+  for rival in tournament.targets.coverages(tournament.roster) {
+    tournament.targets.set(rival.robot, rival.remaining)
+  }
+
+  tab = open_with(tournament)
+  expect tab.texts(css(".running-out .count")) == ["6"]
+  expect tab.texts(css(".running-out .entry > b")).size == entries_shown
+  tab.click("Show 1 more")
+  expect tab.texts(css(".running-out .entry > b")).size == 6
 }

@@ -13,9 +13,9 @@ pub view Board() {
     <div class="now"><Field/></div>
     <aside aria-label="How the scouting stands">
       <Plan/>
+      <Unreachable/>
       <RunningOut/>
       <OneOpinion/>
-      <Unreachable/>
     </aside>
     <div class="schedule">
       if @upcoming.size > 1 {

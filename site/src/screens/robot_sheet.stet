@@ -24,7 +24,7 @@ pub view RobotSheet(coverage: Coverage) {
     <header>
       <h2>"Robot {@robot}"</h2>
       <StandingBadge standing={coverage.standing}/>
-      <button class="ghost icon end" aria-label="Close" on.click={navigation.close_robot()}>
+      <button class="ghost icon" aria-label="Close" on.click={navigation.close_robot()}>
         <Icon name={icons.x}/>
       </button>
     </header>

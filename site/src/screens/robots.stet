@@ -34,14 +34,21 @@ pub view Robots() {
   live standings =
     Standing.all.map(it => data_table.FilterOption { value: it.name, label: it.label })
   live columns = [
-    column("robot", "Robot"),
-    column("standing", "Standing", options: @standings, searchable: false),
-    column("matches", "Its matches", has_data: false),
-    column("seen", "Seen", searchable: false),
-    column("target", "Target", searchable: false),
-    column("booked", "Booked", searchable: false),
-    column("left", "Left", searchable: false),
-    column("opinions", "Opinions", searchable: false),
+    column("robot", "Robot", width: 90),
+    column(
+      "standing",
+      "Standing",
+      options: @standings,
+      width: 140,
+      cell_class: "card-top",
+      searchable: false,
+    ),
+    column("matches", "Its matches", width: 255, cell_class: "wrap", has_data: false),
+    column("seen", "Seen", width: 88, searchable: false),
+    column("target", "Target", width: 88, searchable: false),
+    column("booked", "Booked", width: 88, cell_class: "wide-only", searchable: false),
+    column("left", "Left", width: 88, cell_class: "wide-only", searchable: false),
+    column("opinions", "Opinions", width: 105, cell_class: "wide-only", searchable: false),
     column("observers", "Seen by", cell_class: "wrap"),
   ]
   live table =

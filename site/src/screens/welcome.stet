@@ -8,7 +8,9 @@ pub view SampleNotice() {
   <div class="sample-notice">
     <p>
       <b>"This is a sample day. "</b>
-      "Fill the gaps, mark a miss or end the match, and watch what changes."
+      <span class="wide-only">
+        "Fill the gaps, mark a miss or end the match, and watch what changes."
+      </span>
     </p>
     <button on.click={keeping.start_afresh()}>
       "Start your own"<Icon name={icons.arrow_right}/>
