@@ -1,5 +1,6 @@
 // A roster for a robotics team's scouts. The rules are in rules/, and what's saved in state.stet.
 import icons { Icon }
+import site
 import widgets/dialog
 import widgets/shortcuts
 import widgets/toasts
@@ -13,6 +14,9 @@ import ./screens/scouts { Scouts }
 import ./screens/setup { Setup }
 import ./screens/welcome
 import ./state
+
+// An arena's Wi-Fi is seldom any good, so the page opens without a network once it's been loaded.
+const config = site.Config { base: "./", offline: site.Offline { files: ["icon.svg"] } }
 
 type Shortcut = undo | redo
 
