@@ -4,34 +4,29 @@ import ./rules/coverage { Target }
 import ./rules/crew { Crew, Scout, ScoutId }
 import ./rules/outlook
 import ./rules/schedule { Robot }
+import ./rules/tournament { Tournament }
 import ./state
 
 pub fn assign(number: Int, robot: Str, scout: ScoutId) {
   // The page offers only what's allowed, so a refusal means that another tab got in first.
-  state.change(it => it.roster.assign(number, robot, scout)) catch _ {
+  change_coverage(it => it.roster.assign(number, robot, scout)) catch _ {
     toasts.show("That scout can't watch {robot} in match {number} any more.", kind: :warning)
   }
 }
 
-pub fn unassign(number: Int, robot: Str) { state.change(it => it.roster.unassign(number, robot)) }
+pub fn unassign(number: Int, robot: Str) {
+  change_coverage(it => it.roster.unassign(number, robot))
+}
 
 pub fn set_missed(number: Int, robot: Str, is_missed: Bool) {
-  lost_before = unreachable()
-  state.change(it => it.roster.set_missed(number, robot, is_missed))
-  announce_unreachable(lost_before)
+  change_coverage(it => it.roster.set_missed(number, robot, is_missed))
 }
 
 pub fn set_target(robot: Str, target: Target) {
-  lost_before = unreachable()
-  state.change(it => it.targets.set(robot, target))
-  announce_unreachable(lost_before)
+  change_coverage(it => it.targets.set(robot, target))
 }
 
-pub fn set_usual_target(target: Target) {
-  lost_before = unreachable()
-  state.change(it => it.targets.usual = target)
-  announce_unreachable(lost_before)
-}
+pub fn set_usual_target(target: Target) { change_coverage(it => it.targets.usual = target) }
 
 pub fn play_through(number: Int) {
   first = state.roster.upcoming().first()?.number else return
@@ -61,12 +56,19 @@ pub fn change_scout(id: ScoutId, make_change: pure fn(edit Scout)) {
 }
 
 // Says so if a change has cost some of the `before` assignments that there were.
-pub fn announce_dropped(before: Int) {
+fn announce_dropped(before: Int) {
   dropped = before - state.roster.watches.size
   if dropped <= 0 { return }
   subject =
     dropped.with_noun("assignment no longer fits, and was", "assignments no longer fit, and were")
   toasts.show("{subject} dropped.", kind: :warning)
+}
+
+// Makes a change, and says so if it has put a target out of reach.
+fn change_coverage<E>(make_change: pure fn(edit Tournament) fails E) fails E {
+  lost_before = unreachable()
+  state.change(make_change)
+  announce_unreachable(lost_before)
 }
 
 fn unreachable() -> List<Robot> { outlook.unreachable(state.coverages).map(it => it.robot) }

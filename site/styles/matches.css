@@ -11,6 +11,8 @@
   margin-bottom: 0.6rem;
 }
 
+.played { scroll-margin-top: 4.5rem }
+
 .matches {
   margin: 0;
   padding: 0;

@@ -20,12 +20,19 @@ pub view Board() {
     <div class="schedule">
       if @upcoming.size > 1 {
         <section class="coming">
-          <header><h2>"Coming up"</h2></header>
+          <header>
+            <h2>"Coming up"</h2>
+            if not @played.is_empty() {
+              <button class="link" on.click={Window.scroll_to("played")}>
+                "Correct a played match"
+              </button>
+            }
+          </header>
           <MatchRows matches={@upcoming[1..]} label="Coming up"/>
         </section>
       }
       if not @played.is_empty() {
-        <section class="played">
+        <section class="played" id="played">
           <header>
             <h2>"Played"</h2>
             <p class="muted">"Newest first. Choose a robot to correct who saw it."</p>

@@ -36,19 +36,22 @@ pub view Field() {
 view Controls(current: Int?) {
   <div class="row">
     if state.roster.last_played() is some(last) {
-      <button class="ghost" on.click={actions.reopen(last.number)}>
+      <button class="ghost" on.click={if is_first_click(event) { actions.reopen(last.number) }}>
         <Icon name={icons.chevron_left}/>
         "Reopen {last.number}"
       </button>
     }
     if current is some(number) {
-      <button class="primary" on.click={actions.play_through(number)}>
+      <button class="primary" on.click={if is_first_click(event) { actions.play_through(number) }}>
         "Match {number} is over"
         <Icon name={icons.chevron_right}/>
       </button>
     }
   </div>
 }
+
+// These buttons move on to another match, so a double click would count one that nobody has seen.
+fn is_first_click(click: PointerEvent) -> Bool { click.click_count <= 1 }
 
 view Lineup(game: Match) {
   live idle = planner.idle_scouts(state.roster, game.number).map(id => state.roster.name_of(id))

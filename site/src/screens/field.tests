@@ -1,5 +1,5 @@
 import test_tabs { BrowserTab, css }
-import ../pages { open_with, pick, small_tournament, toasts, watchers }
+import ../pages { after_three_matches, open_with, pick, small_tournament, toasts, watchers }
 
 with test_tabs
 
@@ -58,4 +58,26 @@ test "a lead who has fallen behind can catch up in one step" {
   tab.click("Mark as played up to here")
   expect toasts(tab).has("Matches 1 to 3 are over, with 2 observations made.")
   expect tab.texts(css(".field h2")) == ["Match 4 9:30"]
+}
+
+test "a double click ends just one match" {
+  tab = open_with(small_tournament())
+  tab.double_click("Match 1 is over")
+  expect tab.texts(css(".field h2")) == ["Match 2 9:10"]
+}
+
+test "the lead is told if reopening a match drops a scout who has left since" {
+  var tournament = small_tournament()
+  tournament.roster.assign(1, "10", 0)
+  tournament.roster.play_through(1)
+  tournament.roster.change_crew(crew => crew.scouts[0].has_left = true)
+  tab = open_with(tournament)
+  tab.click("Reopen 1")
+  expect toasts(tab) == ["1 assignment no longer fits, and was dropped."]
+}
+
+test "a correction that puts a target out of reach is announced too" {
+  tab = open_with(after_three_matches())
+  pick(tab, 3, "50", "Take the scout off")
+  expect toasts(tab) == ["50 can no longer reach its target."]
 }
