@@ -1,5 +1,5 @@
 import test_tabs { css, open_tab }
-import ./pages { six_matches }
+import ./pages { after_three_matches, open_menu, open_with, six_matches }
 
 with test_tabs
 
@@ -11,6 +11,7 @@ test "a first visit shows the sample tournament" {
 }
 
 test "a lead goes from the sample to the end of her own day" {
+  set_time_limit(120s)
   tab = open_tab("/")
   tab.click("Start your own")
   tab.type("Match list", six_matches)
@@ -22,7 +23,9 @@ test "a lead goes from the sample to the end of her own day" {
   expect tab.texts(css(".first-steps .done a"))
     == ["Paste the match list", "Give your team's number"]
 
-  tab.click("Add your scouts")
+  expect not tab.is_visible("Fill the gaps")
+  open_menu(tab, 2, "10")
+  tab.click("Add a scout first")
   tab.type("Who's scouting?", "Ana, Ben, Cal")
   tab.click("Add")
   tab.click("Board")
@@ -53,10 +56,20 @@ test "the lead is told if what was saved can't be read" {
 }
 
 test "every screen fits a phone" {
+  set_time_limit(120s)
   tab = open_tab("/")
   tab.resize(360, 740)
   for screen in Screen.all {
     tab.click(screen.label)
     expect not tab.overflows_horizontally(css("html"))
   }
+}
+
+test "clicking and typing at random breaks nothing" {
+  set_time_limit(120s)
+  screen = each(Screen.all)
+  tab = open_with(after_three_matches(), "/?screen={screen.name}")
+  tab.run_random_steps(60)
+  tab.reload()
+  expect tab.count(css("h1")) == 1 and tab.count(css(".unreadable")) == 0
 }

@@ -15,6 +15,11 @@ pub live screen = Screen.from_name(router.query("screen") else "") else :board
 // The robot whose sheet is open.
 pub var robot: Robot? = none
 
+task close_robot_on_leaving {
+  restart on @screen
+  @robot = none
+}
+
 pub fn go_to(screen: Screen) { router.push("?screen={screen.name}") }
 
 pub fn open_robot(robot: Str) { @robot = Text(robot) }

@@ -19,6 +19,9 @@ view Choices(number: Int, robot: Str) {
   live verb = if state.roster.is_played(number) { "watched" } else { "watches" }
 
   <p class="menu-title">"Who {@verb} {robot} in match {number}?"</p>
+  if state.roster.crew.present().is_empty() {
+    <menus.MenuLink href="?screen=scouts">"Add a scout first"</menus.MenuLink>
+  }
   for candidate in candidates(state.roster, number, robot) {
     <menus.RadioItem
       checked={@watch?.scout == candidate.id}

@@ -73,6 +73,15 @@ pub fn gaps(schedule: Schedule) -> List<(Int, Int)> {
   runs
 }
 
+// The robots that play just once in a list where others play often. They're likely to be typing
+// mistakes, or scores that were taken for robots.
+pub fn strays(schedule: Schedule) -> List<Robot> {
+  counts =
+    Map.of(schedule.robots(), robot => (robot, schedule.matches.count(game => game.has(robot))))
+  if counts.all((_, count) => count < 4) { return [] }
+  counts.keys().filter(robot => counts.get(robot) == 1)
+}
+
 fn parts_of(raw: Str) -> Line {
   var line = Line {}, previous = ""
   for word in unicode.split_where(raw, is_separator) {

@@ -53,6 +53,12 @@ test "missing matches are found" {
   expect gaps(read("2 5 6 7 8\n3 5 6 7 8\n5 5 6 7 8\n9 5 6 7 8").schedule) == [(4, 4), (6, 8)]
 }
 
+test "a robot that plays once is a stray, unless the list is too short to tell" {
+  three = "1 5 6 7 8\n2 5 6 7 8\n3 5 6 7 88"
+  expect strays(read(three).schedule).is_empty()
+  expect strays(read("{three}\n4 5 6 7 8").schedule) == ["88"]
+}
+
 test "every line of any text is a match, a problem, a heading or blank" (text: Text) {
   reading = read(text)
   lines = text.lines().count(line => not unicode.trim(line).is_empty())

@@ -63,6 +63,7 @@ pub view ListEditor() {
 pub fn discard() { @text = copy @saved_text }
 
 view Preview(reading: Reading) {
+  live strays = match_list.strays(reading.schedule)
   live gaps = match_list.gaps(reading.schedule)
     .map(((first, last)) => if first == last { "{first}" } else { "{first} to {last}" })
 
@@ -87,6 +88,11 @@ view Preview(reading: Reading) {
     }
     if reading.problems.is_empty() and not @gaps.is_empty() {
       <p class="alert warning">"Match numbers missing from the list: {@gaps.join(", ")}."</p>
+    }
+    if not @strays.is_empty() {
+      <p class="alert warning">
+        "Check for typos or scores. These play only once: {@strays.join(", ")}."
+      </p>
     }
     if reading.skipped.first() is some(line) {
       <p class="muted skipped">

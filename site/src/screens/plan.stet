@@ -28,7 +28,9 @@ pub view Plan() {
         <li><i data-share={share.name}></i>"{count} {share.label}"</li>
       }
     </ul>
-    if not state.roster.upcoming().is_empty() { <PlanButtons/> }
+    if not state.roster.upcoming().is_empty() and not state.roster.crew.present().is_empty() {
+      <PlanButtons/>
+    }
   </section>
 }
 

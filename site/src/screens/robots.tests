@@ -64,7 +64,10 @@ test "Back returns to the board, and Undo still works there" {
   tab = open_with(after_three_matches())
   tab.click("Match 4 is over")
   tab.click("Robots")
+  tab.click("10")
+  expect tab.count(css(".robot-sheet")) == 1
   tab.back()
+  expect tab.count(css(".robot-sheet")) == 0
   tab.click("Undo")
   expect tab.texts(css(".field h2")) == ["Match 4 9:30"]
 }

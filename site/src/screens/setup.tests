@@ -38,6 +38,7 @@ test "a revised list says what it will drop, and keeps the rest" {
   tab.type("Match list", six_matches.replace("20 99", "70 99") + "\nQ9 10 20 30 40")
   expect alerts(tab) == [
     "Match numbers missing from the list: 7 to 8.",
+    "Check for typos or scores. These play only once: 70.",
     "This list would drop 1 assignment.",
     "Matches up to 3 stay played. For another event, start a new tournament first.",
   ]
@@ -67,6 +68,7 @@ test "our team's number is checked, and a wrong one loses no observation" {
   expect tab.value("Our team's number") == "99"
   enter(tab, "Our team's number", "frc77")
   expect tab.is_visible("77 isn't in the match list.")
+  expect tab.texts(css(".first-steps li:not(.done) a")) == ["Give your team's number"]
   enter(tab, "Our team's number", "10")
   enter(tab, "Our team's number", "99")
   tab.click("Board")

@@ -19,7 +19,14 @@ pub view SampleNotice() {
 }
 
 live has_list = not state.roster.schedule.matches.is_empty()
-live has_team = not state.roster.crew.robot.is_empty()
+
+// A number that isn't in the list would leave the drivers free for their own matches.
+live has_team = if @has_list {
+  state.roster.schedule.robots().has(state.roster.crew.robot)
+} else {
+  not state.roster.crew.robot.is_empty()
+}
+
 live has_scouts = not state.roster.crew.present().is_empty()
 
 pub live is_ready = @has_list and @has_team and @has_scouts
