@@ -107,6 +107,10 @@ pub fn Roster.assign(edit self, number: Int, robot: Str, scout: ScoutId) {
       or (watch.number == number and (watch.robot == robot or watch.scout == scout))
   }
 
+  claim every watch in @watches {
+    watch == Watch { number, robot, scout } or (old @watches).has(watch)
+  }
+
   claim identical(self, Roster { ..old self, watches: @watches })
 
   added = Watch { number, robot, scout }

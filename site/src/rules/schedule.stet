@@ -64,12 +64,27 @@ pub fn Schedule.is_playing(self, robot: Str, number: Int) -> Bool {
 
 // Every robot that plays, with shorter numbers first, so that 99 comes before 100.
 pub fn Schedule.robots(self) -> List<Robot> {
+  claim every game in @matches {
+    every robot in game.robots() { result.has(robot) }
+  }
+
   var robots = List<Robot>()
-  for game in @matches {
-    for robot in game.robots() {
-      if not robots.has(robot) { robots.push(robot) }
+  for at, game in @matches {
+    invariant every done in @matches[..at] {
+      every robot in done.robots() { robots.has(robot) }
     }
+
+    add_new(edit robots, game.robots())
   }
 
   robots.sorted_by(robot => (robot.size, robot[..]))
+}
+
+fn add_new(edit robots: List<Robot>, more: [Robot]) {
+  claim every robot in old robots { robots.has(robot) }
+  claim every robot in more { robots.has(robot) }
+
+  for robot in more {
+    if not robots.has(robot) { robots.push(robot) }
+  }
 }

@@ -17,5 +17,12 @@ pub fn Targets.set(edit self, robot: Str, target: Target) {
 }
 
 pub fn Targets.coverages(self, roster: Roster) -> List<Coverage> {
+  // No rival is overlooked.
+  claim every game in roster.schedule.matches {
+    every robot in game.robots() {
+      robot == roster.crew.robot or result.has(coverage_of(roster, robot, @of(robot)))
+    }
+  }
+
   roster.rivals().map(robot => coverage_of(roster, robot, @of(robot)))
 }
