@@ -38,6 +38,15 @@ test "one scout's opinion is flagged until another has really seen the robot" {
   expect tab.texts(css(".one-opinion .count")) == ["2"]
 }
 
+test "a second opinion is the first booking of another scout that hasn't been missed" {
+  tab = open_with(after_three_matches())
+  pick(tab, 5, "30", "Ana")
+  pick(tab, 4, "30", "Cal")
+  expect tab.texts(css(".robot-chips > *")) == ["30 in Q4"]
+  tab.click("Missed 30")
+  expect tab.texts(css(".robot-chips > *")) == ["30 in Q5"]
+}
+
 test "a target is unreachable once the sum falls short, and not before" {
   tab = open_with(after_three_matches())
   expect tab.texts(css(".unreachable .entry > b")) == ["60"]

@@ -1,5 +1,5 @@
 import test_tabs { css }
-import ../pages { open_menu, open_with, pick, small_tournament, watchers }
+import ../pages { after_three_matches, open_menu, open_with, pick, small_tournament, watchers }
 
 with test_tabs
 
@@ -33,4 +33,11 @@ test "the menu puts the best scout first, and won't offer one who is on duty" {
   tab.click("Cal")
   open_menu(tab, 3, "20")
   expect tab.texts(css(".scout-menu small")) == ["Fresh eyes", "Leaves 10", "Queueing"]
+}
+
+test "a scout who missed a robot still has fresh eyes for it" {
+  tab = open_with(after_three_matches())
+  open_menu(tab, 6, "40")
+  expect tab.texts(css(".scout-menu span")) == ["Cal", "Ana", "Ben"]
+  expect tab.texts(css(".scout-menu small")) == ["Fresh eyes", "Leaves 20", "Driving"]
 }

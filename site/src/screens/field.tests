@@ -19,6 +19,7 @@ test "an observation counts once its match is over, unless it was missed" {
   expect toasts(tab) == ["Match 1 is over, with 1 observation made."]
   expect tab.texts(css(".field h2")) == ["Match 2 9:10"]
   expect progress(tab) == ["Seen 1 of 2", "Seen 0 of 2", "Seen 0 of 2", "Seen 0 of 2"]
+  expect tab.count(css(".tile .pips .seen")) == 1 and tab.count(css(".tile .pips i")) == 8
   expect watchers(tab, 1) == ["Ana", "Not seen", "Missed by Ben", "Not seen"]
 }
 
