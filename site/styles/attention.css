@@ -54,6 +54,11 @@
 .plan-buttons { display: flex; gap: 0.4rem; margin-top: 0.25rem }
 .plan-buttons .primary { flex: 1 }
 
+/* The warnings stay beside whichever match the lead is working on. */
+@media screen and (width >= 62rem) {
+  .board > aside { position: sticky; top: 4rem; max-height: calc(100dvh - 4.75rem); overflow-y: auto; scrollbar-width: thin }
+}
+
 @media (width < 62rem) {
   .board { grid-template-columns: minmax(0, 1fr); grid-template-rows: none }
   .board > aside { grid-area: auto; grid-template-columns: repeat(auto-fit, minmax(min(18rem, 100%), 1fr)) }

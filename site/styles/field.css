@@ -19,6 +19,10 @@
 .field h2 small { color: #a9b7c6; font-size: 1rem; font-weight: 500 }
 .field button.primary { background: #5eead4; border-color: transparent; color: #06231f; font-weight: 700 }
 
+.day-verdict { display: flex; flex-wrap: wrap; gap: 0.75rem 3rem; margin: 0 }
+.day-verdict dt { color: #c2cedb }
+.day-verdict dd { margin: 0; font-size: 2.4rem; font-weight: 700; line-height: 1.15 }
+
 .lineup { display: grid; grid-template-columns: repeat(2, minmax(0, 1fr)); gap: 0.8rem 1.25rem }
 .lineup > footer { grid-column: 1 / -1; display: flex; flex-wrap: wrap; justify-content: space-between; gap: 0 1rem }
 .lineup :is(.duties, .idle) { display: flex; flex-wrap: wrap; gap: 0 1rem; font-size: 0.85rem; color: #c2cedb }

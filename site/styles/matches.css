@@ -32,6 +32,10 @@
   padding: 0.45rem 0.75rem;
 }
 
+@container (width >= 50rem) {
+  .played .match { grid-template-columns: 4.2rem minmax(0, 1fr) minmax(0, 1fr) }
+}
+
 .match + .match { border-top: 1px solid var(--border) }
 .match.ours { box-shadow: inset 4px 0 var(--primary) }
 .match-number { display: grid; justify-content: start; justify-items: start; gap: 0; line-height: 1.25 }

@@ -29,8 +29,18 @@ pub view Field() {
       }
       <Controls current={@current.map(game => Int(game.number))}/>
     </header>
-    if @current is some(game) { <Lineup game={game}/> }
+    if @current is some(game) { <Lineup game={game}/> } else { <Verdict/> }
   </section>
+}
+
+view Verdict() {
+  live met = state.coverages.count(it => it.standing == :met)
+  live compared = state.coverages.count(it => it.observers.size > 1)
+
+  <dl class="day-verdict">
+    <div><dt>"Seen often enough"</dt><dd>"{@met} of {state.coverages.size}"</dd></div>
+    <div><dt>"Seen by different eyes"</dt><dd>"{@compared} of {state.coverages.size}"</dd></div>
+  </dl>
 }
 
 view Controls(current: Int?) {

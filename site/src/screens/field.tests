@@ -82,3 +82,10 @@ test "a correction that puts a target out of reach is announced too" {
   pick(tab, 3, "50", "Take the scout off")
   expect toasts(tab) == ["50 can no longer reach its target."]
 }
+
+test "the day ends with how many rivals were seen enough, and by more than one scout" {
+  var tournament = after_three_matches()
+  tournament.roster.assign(5, "30", 0)
+  tournament.roster.play_through(6)
+  expect open_with(tournament).texts(css(".day-verdict dd")) == ["3 of 6", "1 of 6"]
+}
