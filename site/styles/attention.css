@@ -1,6 +1,13 @@
 /* The board's side column: the totals, and the robots that need attention. */
 
-.board { display: grid; grid-template-columns: minmax(0, 1fr) 21rem; grid-template-rows: auto 1fr; align-items: start; gap: 1.5rem 1.25rem }
+.board {
+  display: grid;
+  grid-template-columns: minmax(0, 1fr) 21rem;
+  grid-template-rows: auto 1fr;
+  align-items: start;
+  gap: 1.5rem 1.25rem;
+}
+
 .board > :is(.now, .schedule) { grid-column: 1; container-type: inline-size }
 .board > aside { grid-area: 1 / 2 / span 2; display: grid; gap: 0.75rem }
 
@@ -16,7 +23,15 @@
 .one-opinion { --tone: var(--lone) }
 .unreachable { --tone: var(--red) }
 
-.count { margin-inline-start: auto; padding: 0 0.55rem; border-radius: 1rem; background: var(--tone); color: var(--panel); font-size: 0.85rem }
+.count {
+  margin-inline-start: auto;
+  padding: 0 0.55rem;
+  border-radius: 1rem;
+  background: var(--tone);
+  color: var(--panel);
+  font-size: 0.85rem;
+}
+
 .count.zero { background: var(--muted); color: var(--muted-foreground) }
 
 .folded > li:nth-child(n + 6) { display: none }
@@ -41,11 +56,26 @@
 .entry em { color: var(--tone); font-style: normal; font-weight: 600 }
 
 .robot-chips { display: flex; flex-wrap: wrap; gap: 0.3rem }
-.robot-chips > * { display: block; padding: 0.15rem 0.55rem; border-radius: 1rem; font-size: 0.8rem; background: color-mix(in srgb, var(--tone) 12%, transparent) }
+
+.robot-chips > * {
+  display: block;
+  padding: 0.15rem 0.55rem;
+  border-radius: 1rem;
+  font-size: 0.8rem;
+  background: color-mix(in srgb, var(--tone) 12%, transparent);
+}
 
 .shares { display: flex; gap: 2px; height: 12px; border-radius: 6px; overflow: hidden }
 .legend { display: grid; grid-template-columns: 1fr 1fr; font-size: 0.85rem }
-.legend i { display: inline-block; width: 0.7em; height: 0.7em; margin-inline-end: 0.45em; border-radius: 3px }
+
+.legend i {
+  display: inline-block;
+  width: 0.7em;
+  height: 0.7em;
+  margin-inline-end: 0.45em;
+  border-radius: 3px;
+}
+
 [data-share="made"] { background: var(--good) }
 [data-share="booked"] { background: color-mix(in srgb, var(--good) 32%, transparent) }
 [data-share="unplanned"] { background: #f5b02e }
@@ -56,10 +86,20 @@
 
 /* The warnings stay beside whichever match the lead is working on. */
 @media screen and (width >= 62rem) {
-  .board > aside { position: sticky; top: 4rem; max-height: calc(100dvh - 4.75rem); overflow-y: auto; scrollbar-width: thin }
+  .board > aside {
+    position: sticky;
+    top: 4rem;
+    max-height: calc(100dvh - 4.75rem);
+    overflow-y: auto;
+    scrollbar-width: thin;
+  }
 }
 
 @media (width < 62rem) {
   .board { grid-template-columns: minmax(0, 1fr); grid-template-rows: none }
-  .board > aside { grid-area: auto; grid-template-columns: repeat(auto-fit, minmax(min(18rem, 100%), 1fr)) }
+
+  .board > aside {
+    grid-area: auto;
+    grid-template-columns: repeat(auto-fit, minmax(min(18rem, 100%), 1fr));
+  }
 }

@@ -19,7 +19,10 @@ body { background: var(--ground) }
 .red { --alliance: var(--red) }
 .blue { --alliance: var(--blue) }
 
-.shell > header { padding-inline: max(var(--gutter), (100% - 84rem) / 2 + var(--gutter)); background: var(--panel) }
+.shell > header {
+  padding-inline: max(var(--gutter), (100% - 84rem) / 2 + var(--gutter));
+  background: var(--panel);
+}
 
 .page {
   display: grid;

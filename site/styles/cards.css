@@ -2,11 +2,35 @@
 
 .card-tools [role="tablist"] { max-width: 100%; overflow-x: auto }
 
-.cards { display: grid; grid-template-columns: repeat(auto-fill, minmax(13.5rem, 1fr)); align-items: start; gap: 0.9rem; padding: 0 }
-.cards:not(:has(> :nth-child(2))) { grid-template-columns: minmax(0, 28rem); justify-content: center }
+.cards {
+  display: grid;
+  grid-template-columns: repeat(auto-fill, minmax(13.5rem, 1fr));
+  align-items: start;
+  gap: 0.9rem;
+  padding: 0;
+}
 
-.scout-card { background: var(--panel); border: 1px solid var(--border); border-radius: 14px; overflow: hidden }
-.scout-card > header { display: flex; align-items: center; gap: 0.6rem; padding: 0.75rem 0.5rem 0.75rem 0.8rem; background: #121a24; color: #f2f6fa }
+.cards:not(:has(> :nth-child(2))) {
+  grid-template-columns: minmax(0, 28rem);
+  justify-content: center;
+}
+
+.scout-card {
+  background: var(--panel);
+  border: 1px solid var(--border);
+  border-radius: 14px;
+  overflow: hidden;
+}
+
+.scout-card > header {
+  display: flex;
+  align-items: center;
+  gap: 0.6rem;
+  padding: 0.75rem 0.5rem 0.75rem 0.8rem;
+  background: #121a24;
+  color: #f2f6fa;
+}
+
 .scout-card > header button { color: inherit }
 .scout-card > header button:hover { background: #ffffff26 }
 .scout-card hgroup { flex: 1; min-width: 0; line-height: 1.25 }
@@ -29,11 +53,28 @@
 .scout-card li > small { min-width: 2.4rem; color: var(--muted-foreground); white-space: nowrap }
 .scout-card li.past { opacity: 0.6 }
 
-.job { padding: 0.15rem 0.55rem; border-radius: 6px; font-size: 0.82rem; color: var(--muted-foreground) }
-.job.watch { display: flex; align-items: baseline; justify-content: space-between; color: var(--alliance); background: color-mix(in srgb, var(--alliance) 11%, transparent) }
+.job {
+  padding: 0.15rem 0.55rem;
+  border-radius: 6px;
+  font-size: 0.82rem;
+  color: var(--muted-foreground);
+}
+
+.job.watch {
+  display: flex;
+  align-items: baseline;
+  justify-content: space-between;
+  color: var(--alliance);
+  background: color-mix(in srgb, var(--alliance) 11%, transparent);
+}
+
 .job.watch strong { font-size: 1.05rem }
 .job.missed strong { text-decoration: line-through }
-.job.duty { color: var(--foreground); background: repeating-linear-gradient(135deg, var(--muted) 0 5px, transparent 5px 10px) }
+
+.job.duty {
+  color: var(--foreground);
+  background: repeating-linear-gradient(135deg, var(--muted) 0 5px, transparent 5px 10px);
+}
 
 /* On paper, each card has its own sheet, with room beside each robot for notes. */
 @media print {
@@ -45,6 +86,13 @@
   .scout-card + .scout-card { break-before: page }
   .scout-card > header { background: none; color: black }
   .scout-card hgroup p { color: inherit }
-  .scout-card li { grid-template-columns: 2.8rem 4.5rem 9rem; min-height: 0; padding-block: 0; break-inside: avoid }
+
+  .scout-card li {
+    grid-template-columns: 2.8rem 4.5rem 9rem;
+    min-height: 0;
+    padding-block: 0;
+    break-inside: avoid;
+  }
+
   .scout-card li:has(.watch) { min-height: 2.8rem }
 }

@@ -13,22 +13,64 @@
   box-shadow: 0 0 0 1px #ffffff14 inset;
 }
 
-.field > header { display: flex; flex-wrap: wrap; align-items: center; justify-content: space-between; gap: 0.75rem }
-.field hgroup p { color: #5eead4; font-size: 0.72rem; font-weight: 700; letter-spacing: 0.12em; text-transform: uppercase }
+.field > header {
+  display: flex;
+  flex-wrap: wrap;
+  align-items: center;
+  justify-content: space-between;
+  gap: 0.75rem;
+}
+
+.field hgroup p {
+  color: #5eead4;
+  font-size: 0.72rem;
+  font-weight: 700;
+  letter-spacing: 0.12em;
+  text-transform: uppercase;
+}
+
 .field h2 { margin: 0; font-size: 1.8rem; line-height: 1.15 }
 .field h2 small { color: #a9b7c6; font-size: 1rem; font-weight: 500 }
-.field button.primary { background: #5eead4; border-color: transparent; color: #06231f; font-weight: 700 }
+
+.field button.primary {
+  background: #5eead4;
+  border-color: transparent;
+  color: #06231f;
+  font-weight: 700;
+}
 
 .day-verdict { display: flex; flex-wrap: wrap; gap: 0.75rem 3rem; margin: 0 }
 .day-verdict dt { color: #c2cedb }
 .day-verdict dd { margin: 0; font-size: 2.4rem; font-weight: 700; line-height: 1.15 }
 
 .lineup { display: grid; grid-template-columns: repeat(2, minmax(0, 1fr)); gap: 0.8rem 1.25rem }
-.lineup > footer { grid-column: 1 / -1; display: flex; flex-wrap: wrap; justify-content: space-between; gap: 0 1rem }
-.lineup :is(.duties, .idle) { display: flex; flex-wrap: wrap; gap: 0 1rem; font-size: 0.85rem; color: #c2cedb }
+
+.lineup > footer {
+  grid-column: 1 / -1;
+  display: flex;
+  flex-wrap: wrap;
+  justify-content: space-between;
+  gap: 0 1rem;
+}
+
+.lineup :is(.duties, .idle) {
+  display: flex;
+  flex-wrap: wrap;
+  gap: 0 1rem;
+  font-size: 0.85rem;
+  color: #c2cedb;
+}
+
 .lineup .idle { display: block }
 
-.end-zone { --alliance: #ff6673; display: grid; grid-auto-flow: column; grid-auto-columns: minmax(0, 1fr); gap: 0.45rem }
+.end-zone {
+  --alliance: #ff6673;
+  display: grid;
+  grid-auto-flow: column;
+  grid-auto-columns: minmax(0, 1fr);
+  gap: 0.45rem;
+}
+
 .end-zone.blue { --alliance: #5c9dff }
 
 .tile {
@@ -48,13 +90,33 @@
 .tile b { font-size: 1.55rem; line-height: 1; letter-spacing: -0.02em }
 .tile .progress { display: grid; gap: 0.25rem }
 .tile .progress small { color: #a9b7c6 }
-.tile.own { background: color-mix(in srgb, var(--alliance) 55%, #121a24); place-content: center; justify-items: center }
+
+.tile.own {
+  background: color-mix(in srgb, var(--alliance) 55%, #121a24);
+  place-content: center;
+  justify-items: center;
+}
+
 .tile[data-look="missed"] b { opacity: 0.55 }
 
-.tile-scout { justify-content: start; gap: 0.35rem; min-width: 0; padding-inline: 0.35rem; background: #ffffff17; border: 1px solid transparent }
+.tile-scout {
+  justify-content: start;
+  gap: 0.35rem;
+  min-width: 0;
+  padding-inline: 0.35rem;
+  background: #ffffff17;
+  border: 1px solid transparent;
+}
+
 .tile-scout .avatar { flex: none; width: 1.4rem; height: 1.4rem; font-size: 0.7rem }
 .tile-scout .watcher { min-width: 0; font-size: 0.88rem }
-.tile[data-look="open"] .tile-scout { justify-content: center; background: none; border: 1px dashed #ffffff4d }
+
+.tile[data-look="open"] .tile-scout {
+  justify-content: center;
+  background: none;
+  border: 1px dashed #ffffff4d;
+}
+
 .tile.urgent .tile-scout { border-color: #fbbf4a }
 .tile.urgent .tile-scout .watcher { color: #fbbf4a }
 .tile[data-look="missed"] .watcher svg { display: none }
@@ -65,10 +127,20 @@
 .progress { display: inline-flex; align-items: center; gap: 0.5rem }
 .progress small { font-size: 0.75rem; white-space: nowrap }
 .pips { display: flex; gap: 2px; min-width: 4rem; overflow: hidden }
-.pips i { flex: 1; height: 6px; border-radius: 2px; background: color-mix(in srgb, currentColor 16%, transparent) }
+
+.pips i {
+  flex: 1;
+  height: 6px;
+  border-radius: 2px;
+  background: color-mix(in srgb, currentColor 16%, transparent);
+}
+
 .pips i.seen { background: var(--good) }
 .pips i.planned { background: none; box-shadow: inset 0 0 0 1px var(--good) }
-.pips i.lost { background: repeating-linear-gradient(120deg, var(--red) 0 2px, transparent 2px 4px) }
+
+.pips i.lost {
+  background: repeating-linear-gradient(120deg, var(--red) 0 2px, transparent 2px 4px);
+}
 
 @container (width < 44rem) {
   .field { padding: 0.9rem 0.7rem }

@@ -38,7 +38,15 @@
 
 .match + .match { border-top: 1px solid var(--border) }
 .match.ours { box-shadow: inset 4px 0 var(--primary) }
-.match-number { display: grid; justify-content: start; justify-items: start; gap: 0; line-height: 1.25 }
+
+.match-number {
+  display: grid;
+  justify-content: start;
+  justify-items: start;
+  gap: 0;
+  line-height: 1.25;
+}
+
 .match-number small { color: var(--muted-foreground); white-space: nowrap }
 
 .alliance { display: grid; grid-auto-flow: column; grid-auto-columns: minmax(0, 1fr); gap: 0.25rem }
@@ -56,7 +64,11 @@
 }
 
 .station b { color: var(--alliance); font-size: 1rem }
-.station:is([data-look="planned"], [data-look="seen"]) { background: color-mix(in srgb, var(--alliance) 11%, transparent) }
+
+.station:is([data-look="planned"], [data-look="seen"]) {
+  background: color-mix(in srgb, var(--alliance) 11%, transparent);
+}
+
 .station:is([data-look="open"], [data-look="passed"]) b { font-weight: 500 }
 .station.urgent { background: var(--caution-fill); border: 1px dashed var(--caution) }
 .station.urgent .watcher { color: var(--caution); font-weight: 600 }
@@ -64,14 +76,34 @@ button.station:is(:hover, [aria-expanded="true"]) { border-color: var(--alliance
 .station.own { background: var(--alliance) }
 .station.own :is(b, .watcher) { color: var(--panel) }
 
-.watcher { display: flex; align-items: center; gap: 0.2em; max-width: 100%; font-size: 0.8rem; position: relative }
+.watcher {
+  display: flex;
+  align-items: center;
+  gap: 0.2em;
+  max-width: 100%;
+  font-size: 0.8rem;
+  position: relative;
+}
+
 .watcher > :is(span, s) { overflow: hidden; text-overflow: ellipsis; white-space: nowrap }
 .watcher svg { flex: none; width: 1em; height: 1em; stroke-width: 3 }
-.watcher:is([data-look="open"], [data-look="passed"], [data-look="missed"]) { color: var(--muted-foreground) }
+
+.watcher:is([data-look="open"], [data-look="passed"], [data-look="missed"]) {
+  color: var(--muted-foreground);
+}
+
 .watcher[data-look="seen"] svg { color: var(--good) }
 .watcher[data-look="missed"] svg { color: var(--red) }
 
-.duties { margin: 0; padding: 0; list-style: none; font-size: 0.75rem; line-height: 1.3; color: var(--muted-foreground) }
+.duties {
+  margin: 0;
+  padding: 0;
+  list-style: none;
+  font-size: 0.75rem;
+  line-height: 1.3;
+  color: var(--muted-foreground);
+}
+
 .duties li { margin: 0 }
 .duties b { font-weight: 600 }
 

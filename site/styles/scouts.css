@@ -1,11 +1,26 @@
 /* The crew's screen. */
 
-.add-scouts { grid-template-columns: minmax(0, 28rem) auto; justify-content: start; align-items: end; gap: 0.6rem }
+.add-scouts {
+  grid-template-columns: minmax(0, 28rem) auto;
+  justify-content: start;
+  align-items: end;
+  gap: 0.6rem;
+}
+
 .add-scouts > * { align-self: end; margin: 0 }
 
 .crew { display: grid; gap: 0.75rem; margin: 0; padding: 0; list-style: none; outline: none }
 .scout { margin: 0; gap: 0.6rem }
-.scout-name { width: 11rem; margin-inline-start: -0.7rem; font-size: 1.05rem; font-weight: 650; background: none; box-shadow: none }
+
+.scout-name {
+  width: 11rem;
+  margin-inline-start: -0.7rem;
+  font-size: 1.05rem;
+  font-weight: 650;
+  background: none;
+  box-shadow: none;
+}
+
 .scout-name:not(:hover, :focus) { border-color: transparent }
 .scout > .row:first-child { --gap: 0.4rem 1rem }
 .load { font-size: 0.88rem }
@@ -17,10 +32,21 @@
 [data-job="watch"] { background: color-mix(in srgb, var(--good) 38%, transparent) }
 [data-job="watch"].past { background: var(--good) }
 [data-job="missed"] { background: var(--red) }
-[data-job="duty"] { background: repeating-linear-gradient(135deg, #8a97a688 0 3px, transparent 3px 6px) }
+
+[data-job="duty"] {
+  background: repeating-linear-gradient(135deg, #8a97a688 0 3px, transparent 3px 6px);
+}
 
 .absences { --gap: 0.4rem }
-.absence { display: inline-flex; align-items: center; padding-inline-start: 0.7rem; border-radius: 1rem; font-size: 0.85rem; background: var(--muted) }
+
+.absence {
+  display: inline-flex;
+  align-items: center;
+  padding-inline-start: 0.7rem;
+  border-radius: 1rem;
+  font-size: 0.85rem;
+  background: var(--muted);
+}
 
 @media (width < 44rem) {
   .scout-name { flex: 1 0 55% }
