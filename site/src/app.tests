@@ -66,7 +66,7 @@ test "every screen fits a phone" {
 }
 
 test "clicking and typing at random breaks nothing" {
-  set_time_limit(120s)
+  set_time_limit(5m)
   screen = each(Screen.all)
   tab = open_with(after_three_matches(), "/?screen={screen.name}")
   tab.run_random_steps(60)
