@@ -35,6 +35,22 @@ pub type Roster {
     watch.number <= @played_through
       or (watch.robot != @crew.robot and @crew.duty(@schedule, watch.scout, watch.number) is none)
   }
+  // A miss is a record of what happened. Only the lead's own corrections can take it back, and each
+  // of those says which watches it touches.
+  claim every method except [assign, unassign, set_missed] { keeps_misses(old self, self) }
+
+spec fn keeps_misses(was: Roster, now: Roster) -> Bool {
+  every watch in was.watches {
+    not watch.is_missed or now.watches.has(watch) or is_ruled_out(watch, now)
+  }
+}
+
+// A scout who leaves stays in the crew's list, so the last case needs a whole new crew.
+spec fn is_ruled_out(watch: Watch, roster: Roster) -> Bool {
+  not roster.schedule.is_playing(watch.robot, watch.number)
+    or (watch.robot == roster.crew.robot and watch.number > roster.played_through)
+    or watch.scout >= roster.crew.scouts.size
+}
 
 pub Roster is Json
 
@@ -100,8 +116,12 @@ pub fn Roster.assign(edit self, number: Int, robot: Str, scout: ScoutId) {
   spec is_free = old (robot != @crew.robot and @crew.duty(@schedule, scout, number) is none)
   spec is_known = old (@schedule.is_playing(robot, number) and scout < @crew.scouts.size)
   claim succeeds == (is_known and (is_free or number <= @played_through))
-  claim if fails { identical(self, old self) }
-  claim if succeeds { @watches.has(Watch { number, robot, scout }) }
+  spec has_it_already = any watch in old @watches {
+    watch.is_at(number, robot) and watch.scout == scout
+  }
+
+  claim if fails or has_it_already { identical(self, old self) }
+  claim if succeeds and not has_it_already { @watches.has(Watch { number, robot, scout }) }
   claim every watch in old @watches {
     @watches.has(watch)
       or (watch.number == number and (watch.robot == robot or watch.scout == scout))
