@@ -29,9 +29,13 @@ These are proved for every roster, by the claims in site/src/rules:
 
 - **A scout watches at most one robot in a match, and only one that's playing in it.** A robot has
   at most one scout in a match. In a match still to come, nobody is booked while on duty, or for
-  the team's own robot. An assignment that's allowed is never refused. (roster.stet, crew.stet)
+  the team's own robot. An assignment that's allowed is never refused, and choosing the scout who
+  already has the robot changes nothing. (roster.stet, crew.stet)
 - **A missed observation stops counting at once,** as an observation, as a booking and as that
   scout's opinion. (coverage.stet)
+- **A miss stays, in any match,** through clearing the bookings, a change of duties, the scout's
+  leaving, and ending or reopening a match, unless the list or the team's number rules its robot
+  out. That planning keeps it is only tested. (roster.stet)
 - **A target is unreachable exactly when the observations made plus the robot's remaining matches
   fall short of it.** Unless the match list or a played match is corrected, such a target is never
   met, and any other is met if the robot is watched in every match that it has left. (coverage.stet)
@@ -46,13 +50,28 @@ breaks it.
 These are only tested:
 
 - **Reading the match list,** with examples and generated lists.
-- **The planner.** It can't break the rules above, since it books as the lead does. That it keeps
-  her bookings, prefers fresh eyes and adds a second opinion is tested. Its sharing of matches among
-  robots is compared with a full search on small cases, and finds as many observations.
+- **The planner.** It can't break the first rule above, since it books as the lead does. That it
+  keeps her bookings and misses, prefers fresh eyes and adds a second opinion is tested. Its sharing
+  of matches among robots is compared with a full search on small cases, and finds as many
+  observations.
 - **All that the page draws,** and its handlers, saving and Undo. Page tests read the figures back
   from a six-match tournament that was worked out by hand.
 
 Printing, opening offline and the speed at 130 matches were tried by hand, and have no tests.
+
+## Misses
+
+A miss is a record of what happened, and not a booking. The robot never counts as seen or booked in
+that match unless the lead changes that herself.
+
+- The planner books neither that robot nor that scout in that match.
+- A miss goes only when she withdraws it, takes the scout off, gives that robot another scout or
+  that scout another robot in that match by hand, or undoes it, or when its robot is ruled out.
+- A revised list rules a robot out by taking it out of the match. The team's number rules its own
+  robot out of the matches still to come, including one that's reopened later. Only then is a miss
+  counted among the assignments that a change drops.
+- If she withdraws a miss in an unplayed match while its scout has a duty then or has left, the
+  robot has no scout, and the page says that an assignment was dropped.
 
 ## Where the brief was silent
 
@@ -66,7 +85,7 @@ Printing, opening offline and the speed at 130 matches were tried by hand, and h
 - A new duty or a revised list drops just the assignments that no longer fit, and the page says how
   many. It asks first if a list would lose observations.
 - A played match can be corrected whatever the duties were. Reopening one puts it under the duties
-  again, which drops any scout who has one then or has left since.
+  again, which drops the booking of any scout who has one then or has left since.
 - What a scout saw still counts after they leave, and they come back as the same pair of eyes.
 - When scouts are short, the planner serves the robots seen least. It keeps a robot's last match in
   reserve where it can, and goes beyond a target of two or more to get a second opinion.

@@ -19,7 +19,9 @@ pub fn unassign(number: Int, robot: Str) {
 }
 
 pub fn set_missed(number: Int, robot: Str, is_missed: Bool) {
+  before = state.roster.watches.size
   change_coverage(it => it.roster.set_missed(number, robot, is_missed))
+  announce_dropped(before)
 }
 
 pub fn set_target(robot: Str, target: Target) {

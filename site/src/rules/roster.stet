@@ -4,8 +4,8 @@ import json { Json }
 import ./crew { Crew, ScoutId }
 import ./schedule { Match, Robot, Schedule }
 
-// One scout's job in the match with this number. Once that has been played, the watch is an
-// observation, unless it was missed.
+// One scout's job in the match with this number. It's a booking until that has been played, and
+// then an observation. One that was missed is neither, in any match.
 pub data Watch is Json { number: Int, robot: Robot, scout: ScoutId, is_missed: Bool = false }
 
 pub fn Watch.is_at(self, number: Int, robot: Str) -> Bool { @number == number and @robot == robot }
@@ -30,13 +30,13 @@ pub type Roster {
   claim every watch in @watches { @schedule.is_playing(watch.robot, watch.number) }
   claim every watch in @watches { watch.scout < @crew.scouts.size }
   // Nobody is booked while they're needed elsewhere, or to watch the team's own robot. What's past
-  // is a record of what happened, so a later change of duties leaves it alone.
+  // or missed is a record of what happened, so a later change of duties leaves it alone.
   claim every watch in @watches {
     watch.number <= @played_through
-      or (watch.robot != @crew.robot and @crew.duty(@schedule, watch.scout, watch.number) is none)
+      or (watch.robot != @crew.robot
+        and (watch.is_missed or @crew.duty(@schedule, watch.scout, watch.number) is none))
   }
-  // A miss is a record of what happened. Only the lead's own corrections can take it back, and each
-  // of those says which watches it touches.
+  // Only the lead's own corrections take a miss back, and each says which watches it touches.
   claim every method except [assign, unassign, set_missed] { keeps_misses(old self, self) }
 
 spec fn keeps_misses(was: Roster, now: Roster) -> Bool {
@@ -106,12 +106,13 @@ fn refusal_of(watch: Watch, schedule: Schedule, crew: Crew, played_through: Int)
   if watch.scout >= crew.scouts.size { return :unknown_scout }
   if watch.number <= played_through { return none }
   if watch.robot == crew.robot { return :own_robot }
+  if watch.is_missed { return none }
   if crew.duty(schedule, watch.scout, watch.number) is not none { return :on_duty }
   none
 }
 
 // Puts a scout on a robot. They leave any other robot in that match, and take over from whoever
-// had this one.
+// had this one. If they have it already, nothing changes, so a miss stays a miss.
 pub fn Roster.assign(edit self, number: Int, robot: Str, scout: ScoutId) {
   spec is_free = old (robot != @crew.robot and @crew.duty(@schedule, scout, number) is none)
   spec is_known = old (@schedule.is_playing(robot, number) and scout < @crew.scouts.size)
@@ -135,6 +136,7 @@ pub fn Roster.assign(edit self, number: Int, robot: Str, scout: ScoutId) {
 
   added = Watch { number, robot, scout }
   if @refusal(added) is some(reason) { fail reason }
+  if @watch_on(number, robot)?.scout == scout { return }
   @watches.retain(
     watch => watch.number != number or (watch.robot != robot and watch.scout != scout)
   )
@@ -148,20 +150,31 @@ pub fn Roster.unassign(edit self, number: Int, robot: Str) {
 }
 
 pub fn Roster.clear_upcoming(edit self) {
-  claim @watches == (old @watches).filter(watch => watch.number <= @played_through)
+  claim @watches
+    == (old @watches).filter(watch => watch.number <= @played_through or watch.is_missed)
 
   played_through = @played_through
-  @watches.retain(watch => watch.number <= played_through)
+  @watches.retain(watch => watch.number <= played_through or watch.is_missed)
 }
 
+// Withdrawing a miss in a match to come would book its scout again. If they're needed elsewhere by
+// now, the robot is left with no scout.
 pub fn Roster.set_missed(edit self, number: Int, robot: Str, is_missed: Bool) {
+  spec is_away = any watch in old @watches {
+    watch.is_at(number, robot) and (old @crew).duty(old @schedule, watch.scout, number) is not none
+  }
+
   claim identical(self, Roster { ..old self, watches: @watches })
-  claim @watches.size == old @watches.size
-  claim every at, watch in old @watches {
-    @watches[at] == if watch.is_at(number, robot) { Watch { ..watch, is_missed } } else { watch }
+  claim if is_away and not is_missed and number > @played_through {
+    @watches == (old @watches).filter(watch => not watch.is_at(number, robot))
+  } else {
+    @watches.size == old @watches.size and every at, watch in old @watches {
+      @watches[at] == if watch.is_at(number, robot) { Watch { ..watch, is_missed } } else { watch }
+    }
   }
 
   at = @watches.find_where(watch => watch.is_at(number, robot)) else return
+  if @refusal(Watch { ..@watches[at], is_missed }) is not none { return @unassign(number, robot) }
   @watches[at].is_missed = is_missed
 }
 
