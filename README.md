@@ -13,7 +13,9 @@ loaded. It's written in Stet, whose pages are experimental, and has only been tr
 A first visit shows a sample day. Choose **Start your own**, and then:
 
 1. In **Setup**, paste the match list and give your team's number. A line is a match number and
-   then four or six robots, red first. It may have a time, and after six robots, two scores.
+   then four or six robots, red first. It may have a time, and after six robots, two scores. Six
+   numbers after the match's are always six robots, so a four-robot list must be pasted without its
+   scores.
 2. In **Scouts**, add names and tick who drives or repairs. **Call away** covers anything else.
 3. On the **Board**, press **Fill the gaps**, or choose any robot to pick its scout by hand. As the
    day goes on, mark any misses and end each match. The side column shows the robots that are

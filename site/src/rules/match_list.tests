@@ -20,6 +20,10 @@ test "a time is kept, and a date or a field's number isn't taken for a robot" {
     == [Match { number: 3, time: "9:05 AM", red: ["1234A", "99B"], blue: ["7", "8"] }]
 }
 
+test "six numbers after a match's number are always six robots" {
+  expect write(read("Q1 10 20 vs 30 40 88 102").schedule) == "Q1  10 20 30  vs  40 88 102"
+}
+
 test "headings are skipped, and said to be" {
   header = "Match Red 1 Red 2 Red 3 Blue 1 Blue 2 Blue 3"
   reading = read("2027 Lakeside Regional\n{header}\n\n2 5 6 7 8\nLunch 12:00\n1 5 6 7 8")
