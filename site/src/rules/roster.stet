@@ -38,6 +38,9 @@ pub type Roster {
   }
   // Only the lead's own corrections take a miss back, and each says which watches it touches.
   claim every method except [assign, unassign, set_missed] { keeps_misses(old self, self) }
+  // A scout who leaves stays in the crew's list, so a watch never loses its scout. This covers each
+  // change that the page passes to `change_crew`.
+  claim every method { @crew.scouts.size >= old @crew.scouts.size }
 
 spec fn keeps_misses(was: Roster, now: Roster) -> Bool {
   every watch in was.watches {
@@ -45,16 +48,14 @@ spec fn keeps_misses(was: Roster, now: Roster) -> Bool {
   }
 }
 
-// A scout who leaves stays in the crew's list, so the last case needs a whole new crew.
 spec fn is_ruled_out(watch: Watch, roster: Roster) -> Bool {
   not roster.schedule.is_playing(watch.robot, watch.number)
     or (watch.robot == roster.crew.robot and watch.number > roster.played_through)
-    or watch.scout >= roster.crew.scouts.size
 }
 
 pub Roster is Json
 
-pub fn Roster.new() -> Roster { Roster {} }
+pub fn Roster.new(take crew: Crew = Crew {}) -> Roster { Roster { crew } }
 
 pub fn Roster.is_played(self, number: Int) -> Bool { number <= @played_through }
 
@@ -191,17 +192,11 @@ pub fn Roster.go_to(edit self, number: Int) {
 }
 
 pub fn Roster.change_crew(edit self, change: fn(edit Crew)) {
+  // No change of duties can lose an observation.
+  claim every watch in old @watches { watch.number > @played_through or @watches.has(watch) }
+
   var crew = copy @crew
   change(edit crew)
-  @set_crew(crew)
-}
-
-fn Roster.set_crew(edit self, take crew: Crew) {
-  // No change of duties can lose an observation.
-  claim every watch in old @watches {
-    if watch.number <= @played_through and watch.scout < crew.scouts.size { @watches.has(watch) }
-  }
-
   @revise(copy @schedule, crew, @played_through)
 }
 
@@ -220,6 +215,7 @@ pub fn Roster.with_schedule(self, schedule: Schedule) -> Roster {
 
 // Changes what the watches depend on, and drops just those that can no longer stand.
 fn Roster.revise(edit self, take schedule: Schedule, take crew: Crew, played_through: Int) {
+  proved require crew.scouts.size >= @crew.scouts.size
   claim @schedule == schedule and @crew == crew and @played_through == played_through
   claim @watches
     == (old @watches).filter(watch => { refusal_of(watch, schedule, crew, played_through) is none })

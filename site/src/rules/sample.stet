@@ -1,6 +1,6 @@
 // An invented tournament, halfway through its day, which a first visit shows.
 import random
-import ./crew { Absence, Scout }
+import ./crew { Absence, Crew, Scout }
 import ./planner
 import ./roster { Roster }
 import ./schedule { Match, Robot, Schedule }
@@ -11,13 +11,9 @@ const robot_count = 30
 const rounds = 8
 
 pub fn tournament() -> Tournament {
-  var roster = Roster(), targets = Targets { usual: 4 }
+  var roster = Roster(crew: Crew { robot: robots()[13], scouts: scouts() })
+  var targets = Targets { usual: 4 }
   roster.set_schedule(schedule())
-  roster.change_crew(crew => {
-    crew.robot = robots()[13]
-    crew.scouts = scouts()
-  })
-
   for at in [4, 21] { targets.own[robots()[at]] = 6 }
   planner.fill_gaps(edit roster, targets)
   roster.play_through(18)

@@ -15,11 +15,10 @@ pub data Tournament is Json {
 pub fn Tournament.next(self) -> Tournament {
   claim result.roster.watches.is_empty() and result.roster.schedule.matches.is_empty()
 
-  var roster = Roster()
-  if @is_sample { return Tournament { roster } }
+  if @is_sample { return Tournament { roster: Roster() } }
 
   staying = @roster.crew.scouts.filter(scout => not scout.has_left)
   scouts = staying.map(scout => Scout { ..scout, absences: [] })
-  roster.change_crew(crew => crew = Crew { ..@roster.crew, scouts })
+  roster = Roster(crew: Crew { ..@roster.crew, scouts })
   Tournament { roster, targets: Targets { usual: @targets.usual } }
 }
