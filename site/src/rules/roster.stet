@@ -53,6 +53,16 @@ spec fn is_ruled_out(watch: Watch, roster: Roster) -> Bool {
     or (watch.robot == roster.crew.robot and watch.number > roster.played_through)
 }
 
+// A change to what the watches depend on adds none, alters none, and drops only those that have to
+// go.
+spec fn keeps_what_fits(was: Roster, now: Roster) -> Bool {
+  now.watches == was.watches.filter(watch => {
+    is_booking = watch.number > now.played_through and not watch.is_missed
+    not is_ruled_out(watch, now)
+      and not (is_booking and now.crew.duty(now.schedule, watch.scout, watch.number) is not none)
+  })
+}
+
 pub Roster is Json
 
 pub fn Roster.new(take crew: Crew = Crew {}) -> Roster { Roster { crew } }
@@ -145,7 +155,8 @@ pub fn Roster.assign(edit self, number: Int, robot: Str, scout: ScoutId) {
 }
 
 pub fn Roster.unassign(edit self, number: Int, robot: Str) {
-  claim @watches == (old @watches).filter(watch => not watch.is_at(number, robot))
+  claim @watches == (old @watches).filter(watch => watch.number != number or watch.robot != robot)
+  claim identical(self, Roster { ..old self, watches: @watches })
 
   @watches.retain(watch => not watch.is_at(number, robot))
 }
@@ -153,6 +164,7 @@ pub fn Roster.unassign(edit self, number: Int, robot: Str) {
 pub fn Roster.clear_upcoming(edit self) {
   claim @watches
     == (old @watches).filter(watch => watch.number <= @played_through or watch.is_missed)
+  claim identical(self, Roster { ..old self, watches: @watches })
 
   played_through = @played_through
   @watches.retain(watch => watch.number <= played_through or watch.is_missed)
@@ -180,7 +192,8 @@ pub fn Roster.set_missed(edit self, number: Int, robot: Str, is_missed: Bool) {
 }
 
 pub fn Roster.play_through(edit self, number: Int) {
-  claim @played_through == number
+  claim @played_through == number and @schedule == old @schedule and @crew == old @crew
+  claim keeps_what_fits(old self, self)
   claim if number >= old @played_through { @watches == old @watches }
 
   @revise(copy @schedule, copy @crew, number)
@@ -188,37 +201,82 @@ pub fn Roster.play_through(edit self, number: Int) {
 
 // Makes a match the one on the field, whether that means going forward or back.
 pub fn Roster.go_to(edit self, number: Int) {
+  claim @schedule == old @schedule and @crew == old @crew
+  claim every game in @schedule.matches { @is_played(game.number) == (game.number < number) }
+  claim keeps_what_fits(old self, self)
+
+  // Only a match that's reopened can lose anything.
+  claim every watch in old @watches {
+    number <= watch.number <= old @played_through or @watches.has(watch)
+  }
+
   @play_through(@schedule.matches.last_where(game => game.number < number)?.number else 0)
 }
 
 pub fn Roster.change_crew(edit self, change: fn(edit Crew)) {
+  claim @crew == changed(old @crew, change)
+  claim @schedule == old @schedule and @played_through == old @played_through
+  claim keeps_what_fits(old self, self)
+
   // No change of duties can lose an observation.
   claim every watch in old @watches { watch.number > @played_through or @watches.has(watch) }
 
-  var crew = copy @crew
+  @revise(copy @schedule, changed(@crew, change), @played_through)
+}
+
+fn changed(take crew: Crew, change: fn(edit Crew)) -> Crew {
   change(edit crew)
-  @revise(copy @schedule, crew, @played_through)
+  crew
 }
 
 // A match that's added after the end of this list hasn't been played, however long the last was.
 pub fn Roster.set_schedule(edit self, take schedule: Schedule) {
+  claim takes_list(old self, self, schedule)
+
+  // An observation goes only if the new list doesn't have its robot in that match.
+  claim every watch in old @watches {
+    if watch.number <= old @played_through and schedule.is_playing(watch.robot, watch.number) {
+      @watches.has(watch) and watch.number <= @played_through
+    }
+  }
+
   last_number = schedule.matches.last()?.number else 0
   @revise(schedule, copy @crew, min(@played_through, last_number))
 }
 
+spec fn takes_list(was: Roster, now: Roster, schedule: Schedule) -> Bool {
+  now.schedule == schedule
+    and now.crew == was.crew
+    and now.played_through <= (schedule.matches.last()?.number else 0)
+    and every game in schedule.matches { now.is_played(game.number) == was.is_played(game.number) }
+    and keeps_what_fits(was, now)
+}
+
 // What a new list would leave, for the lead to see before she uses it.
 pub fn Roster.with_schedule(self, schedule: Schedule) -> Roster {
+  claim takes_list(self, result, schedule)
+
   var revised = copy self
   revised.set_schedule(schedule)
   revised
+}
+
+// The page asks before it uses a list that would lose any.
+pub fn Roster.observations_lost_by(self, schedule: Schedule) -> Int {
+  claim result == @watches.count(watch => {
+    watch.number <= @played_through
+      and not watch.is_missed
+      and not schedule.is_playing(watch.robot, watch.number)
+  })
+
+  @observation_count() - @with_schedule(schedule).observation_count()
 }
 
 // Changes what the watches depend on, and drops just those that can no longer stand.
 fn Roster.revise(edit self, take schedule: Schedule, take crew: Crew, played_through: Int) {
   proved require crew.scouts.size >= @crew.scouts.size
   claim @schedule == schedule and @crew == crew and @played_through == played_through
-  claim @watches
-    == (old @watches).filter(watch => { refusal_of(watch, schedule, crew, played_through) is none })
+  claim keeps_what_fits(old self, self)
 
   @watches.retain(watch => refusal_of(watch, schedule, crew, played_through) is none)
   @schedule = schedule

@@ -124,7 +124,7 @@ action use_list() {
 
   if not @is_usable { return }
   schedule = copy @reading.schedule
-  lost = state.roster.observation_count() - state.roster.with_schedule(schedule).observation_count()
+  lost = state.roster.observations_lost_by(schedule)
   if lost > 0 {
     is_sure = await dialog.confirm(
       "Lose {lost.with_noun("observation", "observations")}?",
