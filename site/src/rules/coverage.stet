@@ -1,6 +1,7 @@
 // How well a robot has been seen, and what chances it has left. All of this is worked out afresh
 // from the roster, so there's no tally that could go on counting a missed observation.
 import ./crew { ScoutId }
+import ./lists { has_no_repeats }
 import ./roster { Roster }
 import ./schedule { Robot }
 
@@ -43,6 +44,11 @@ pub fn look_at(roster: Roster, number: Int, robot: Str) -> Look {
   spec counts = is_watched(roster, number, robot)
   claim (result == :seen) == (counts and number <= roster.played_through)
   claim (result == :planned) == (counts and number > roster.played_through)
+  claim (result == :missed) == any watch in roster.watches {
+    watch.number == number and watch.robot == robot and watch.is_missed
+  }
+
+  claim if result is :open | :passed { (result == :open) == (number > roster.played_through) }
 
   match roster.watch_on(number, robot) {
     some(watch) if watch.is_missed => :missed
@@ -68,7 +74,15 @@ pub fn coverage_of(roster: Roster, robot: Str, target: Target) -> Coverage {
   claim (result.standing == :unreachable) == (made + left < target)
   claim (result.standing == :met) == (made >= target)
   claim result.is_running_out() == (made < target and target <= made + left <= target + 1)
-  claim result.observers == observers_of(roster, robot)
+  claim (result.standing == :none_to_spare) == (made < target and made + left == target)
+  claim (result.standing == :on_course)
+    == (made < target and target <= made + result.planned and made + left > target + 1)
+  claim every scout: ScoutId {
+    result.observers.has(scout) == has_seen(roster, scout, robot)
+  }
+
+  claim has_no_repeats(result.observers)
+  claim result.has_one_opinion() == rests_on_one_scout(roster, robot)
 
   var seen: Size = 0, planned: Size = 0, remaining: Size = 0
   for game in roster.schedule.matches {
@@ -101,18 +115,8 @@ fn standing_of(needed: Int, planned: Size, remaining: Size) -> Standing {
 
 // The scouts who have really seen a robot, each listed once.
 fn observers_of(roster: Roster, robot: Str) -> List<ScoutId> {
-  claim every scout: ScoutId {
-    result.has(scout) == any watch in roster.watches {
-      watch.scout == scout
-        and watch.robot == robot
-        and watch.number <= roster.played_through
-        and not watch.is_missed
-    }
-  }
-
-  claim every later in 0..result.size {
-    every earlier in 0..later { result[earlier] != result[later] }
-  }
+  claim every scout: ScoutId { result.has(scout) == has_seen(roster, scout, robot) }
+  claim has_no_repeats(result)
 
   var observers = List<ScoutId>()
   for watch in roster.watches {
@@ -144,6 +148,23 @@ pub spec fn is_watched(roster: Roster, number: Int, robot: Str) -> Bool {
   any watch in roster.watches {
     watch.number == number and watch.robot == robot and not watch.is_missed
   }
+}
+
+pub spec fn has_seen(roster: Roster, scout: ScoutId, robot: Str) -> Bool {
+  any watch in roster.watches {
+    watch.scout == scout
+      and watch.robot == robot
+      and watch.number <= roster.played_through
+      and not watch.is_missed
+  }
+}
+
+pub spec fn is_sole_observer(roster: Roster, scout: ScoutId, robot: Str) -> Bool {
+  every other: ScoutId { has_seen(roster, other, robot) == (other == scout) }
+}
+
+pub spec fn rests_on_one_scout(roster: Roster, robot: Str) -> Bool {
+  any watch in roster.watches { is_sole_observer(roster, watch.scout, robot) }
 }
 
 pub spec fn observations_made(roster: Roster, robot: Str) -> Int {

@@ -1,6 +1,11 @@
 // How the whole day is going: the totals, and the robots that need the lead's attention.
-import ./coverage { Coverage }
+import ./coverage {
+  Coverage, coverage_of, has_seen, is_sole_observer, matches_left, observations_made,
+  rests_on_one_scout,
+}
 import ./roster { Roster, Watch }
+import ./targets { Targets }
+import ./crew { ScoutId }
 
 // What has become of the observations that the targets ask for. Extra ones aren't counted, so that
 // a robot that's seen often can't make up for one that isn't.
@@ -9,6 +14,14 @@ pub data Totals { wanted: Int, made: Int, booked: Int, unplanned: Int, out_of_re
 pub fn totals(coverages: [Coverage]) -> Totals {
   claim result.wanted == coverages.sum(it => it.target)
   claim result.made + result.booked + result.unplanned + result.out_of_reach == result.wanted
+  claim result.made == coverages.sum(it => min(it.target, it.seen))
+  claim result.made + result.booked == coverages.sum(it => min(it.target, it.seen + it.planned))
+  claim result.out_of_reach == coverages.sum(it => max(0, it.target - it.seen - it.remaining))
+
+  // The page says that every target in reach is covered only when that's so.
+  claim (result.unplanned == 0) == every it in coverages {
+    it.seen + it.planned >= it.target or it.planned == it.remaining
+  }
 
   var sum = Totals { wanted: 0, made: 0, booked: 0, unplanned: 0, out_of_reach: 0 }
   for it in coverages {
@@ -31,6 +44,8 @@ pub fn running_out(coverages: [Coverage]) -> List<Coverage> {
 }
 
 pub fn unreachable(coverages: [Coverage]) -> List<Coverage> {
+  claim is_permutation(result, coverages.filter(it => it.standing == :unreachable))
+
   coverages.filter(it => it.standing == :unreachable)
 }
 
@@ -38,6 +53,19 @@ pub fn unreachable(coverages: [Coverage]) -> List<Coverage> {
 pub data LoneOpinion { coverage: Coverage, observer: Text, second: Watch? }
 
 pub fn lone_opinions(roster: Roster, coverages: [Coverage]) -> List<LoneOpinion> {
+  claim result.map(it => it.coverage) == coverages.filter(it => it.has_one_opinion())
+  claim every it in coverages {
+    if it.has_one_opinion() {
+      any lone in result { lone.coverage.robot == it.robot }
+    }
+  }
+
+  claim every it in result {
+    scout = it.coverage.observers[0]
+    it.observer == roster.crew.scouts[scout].name
+      and is_first_other_look(roster, it.coverage.robot, scout, it.second)
+  }
+
   coverages.filter(it => it.has_one_opinion()).map(coverage => {
     observer = coverage.observers[0]
     others = roster.watches.filter(watch => {
@@ -50,4 +78,53 @@ pub fn lone_opinions(roster: Roster, coverages: [Coverage]) -> List<LoneOpinion>
       second: others.min_by(it => it.number),
     }
   })
+}
+
+spec fn is_first_other_look(roster: Roster, robot: Str, scout: ScoutId, found: Watch?) -> Bool {
+  is_first = every watch in roster.watches {
+    if watch.robot == robot and watch.scout != scout and not watch.is_missed {
+      found is some(first) and first.number <= watch.number
+    }
+  }
+
+  is_first
+    and if found is some(first) {
+      roster.watches.has(first)
+        and first.robot == robot
+        and first.scout != scout
+        and not first.is_missed
+    }
+}
+
+// The board's three warnings, from the roster to the robots that each one lists.
+pub proof fn warnings_name_the_right_robots(roster: Roster, targets: Targets, robot: Str) {
+  spec coverages = targets.coverages(roster)
+  spec target = targets.of(robot)
+  spec made = observations_made(roster, robot)
+  spec most = made + matches_left(roster, robot)
+  claim unreachable(coverages).any(it => it.robot == robot)
+    == (roster.is_rival(robot) and most < target)
+  claim running_out(coverages).any(it => it.robot == robot)
+    == (roster.is_rival(robot) and made < target <= most <= target + 1)
+  claim if lone_opinions(roster, coverages) returns listed {
+    listed.any(it => it.coverage.robot == robot)
+      == (roster.is_rival(robot) and rests_on_one_scout(roster, robot))
+  }
+}
+
+// The scout who is named is the one who saw the robot, and a second opinion that's promised is
+// still to come.
+pub proof fn a_lone_opinion_is_told_truly(roster: Roster, targets: Targets) {
+  claim every it in lone_opinions(roster, targets.coverages(roster)) {
+    is_sole_observer(roster, it.coverage.observers[0], it.coverage.robot)
+      and if it.second is some(second) { second.number > roster.played_through }
+  }
+
+  prove every it in lone_opinions(roster, targets.coverages(roster)) {
+    is_sole_observer(roster, it.coverage.observers[0], it.coverage.robot)
+  }
+
+  prove every it in lone_opinions(roster, targets.coverages(roster)) {
+    if it.second is some(second) { not has_seen(roster, second.scout, it.coverage.robot) }
+  }
 }

@@ -2,6 +2,7 @@
 // here, each of which is proved to keep its claims.
 import json { Json }
 import ./crew { Crew, ScoutId }
+import ./lists { has_no_repeats }
 import ./schedule { Match, Robot, Schedule }
 
 // One scout's job in the match with this number. It's a booking until that has been played, and
@@ -78,7 +79,14 @@ pub fn Roster.last_played(self) -> Match? {
   @schedule.matches.last_where(game => @is_played(game.number))
 }
 
+pub spec fn Roster.is_rival(self, robot: Str) -> Bool {
+  @schedule.has(robot) and robot != @crew.robot
+}
+
 pub fn Roster.rivals(self) -> List<Robot> {
+  claim every robot: Robot { result.has(robot) == @is_rival(robot) }
+  claim has_no_repeats(result)
+
   @schedule.robots().filter(robot => robot != @crew.robot)
 }
 

@@ -1,5 +1,6 @@
 // The tournament's match list. `match` is a keyword, so a variable that holds one is called `game`.
 import json { Json }
+import ./lists { has_no_repeats }
 
 // A robot goes by its team's number. That's text, since some leagues have numbers such as 1234A.
 pub type Robot = Text
@@ -21,7 +22,11 @@ pub data Match is Json {
 
 pub fn Match.has(self, robot: Str) -> Bool { @red.has(robot) or @blue.has(robot) }
 
-pub fn Match.robots(self) -> List<Robot> { @red + @blue }
+pub fn Match.robots(self) -> List<Robot> {
+  claim every robot: Robot { result.has(robot) == @has(robot) }
+
+  @red + @blue
+}
 
 pub fn Match.robots_of(self, alliance: Alliance) -> List<Robot> {
   if alliance == :red { @red } else { @blue }
@@ -62,16 +67,19 @@ pub fn Schedule.is_playing(self, robot: Str, number: Int) -> Bool {
   @matches.any(game => game.number == number and game.has(robot))
 }
 
+pub spec fn Schedule.has(self, robot: Str) -> Bool {
+  any game in @matches { game.has(robot) }
+}
+
 // Every robot that plays, with shorter numbers first, so that 99 comes before 100.
 pub fn Schedule.robots(self) -> List<Robot> {
-  claim every game in @matches {
-    every robot in game.robots() { result.has(robot) }
-  }
+  claim every robot: Robot { result.has(robot) == @has(robot) }
+  claim has_no_repeats(result)
 
   var robots = List<Robot>()
   for at, game in @matches {
-    invariant every done in @matches[..at] {
-      every robot in done.robots() { robots.has(robot) }
+    invariant every robot: Robot {
+      robots.has(robot) == any done in @matches[..at] { done.has(robot) }
     }
 
     add_new(edit robots, game.robots())
@@ -83,6 +91,8 @@ pub fn Schedule.robots(self) -> List<Robot> {
 fn add_new(edit robots: List<Robot>, more: [Robot]) {
   claim every robot in old robots { robots.has(robot) }
   claim every robot in more { robots.has(robot) }
+  claim every robot in robots { (old robots).has(robot) or more.has(robot) }
+  claim if has_no_repeats(old robots) { has_no_repeats(robots) }
 
   for robot in more {
     if not robots.has(robot) { robots.push(robot) }
