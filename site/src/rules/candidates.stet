@@ -1,6 +1,6 @@
 // What the lead needs to know about each scout when she picks one for a robot.
 import ./crew { Duty, ScoutId }
-import ./roster { Roster }
+import ./roster { Roster, Watch }
 import ./schedule { Robot }
 
 pub data Candidate {
@@ -16,6 +16,15 @@ pub data Candidate {
 // The best choices come first. Duties don't bind a match that's been played, where the lead is
 // only recording what happened.
 pub fn candidates(roster: Roster, number: Int, robot: Str) -> List<Candidate> {
+  claim is_permutation(result.map(it => it.id), roster.crew.present())
+
+  // The menu offers a scout for a rival exactly when the roster would take them.
+  claim if roster.schedule.is_playing(robot, number) and robot != roster.crew.robot {
+    every it in result {
+      (it.duty is none) == (roster.refusal(Watch { number, robot, scout: it.id }) is none)
+    }
+  }
+
   found = roster.crew.present().map(id => Candidate {
     id,
     name: roster.name_of(id),

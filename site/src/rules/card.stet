@@ -13,7 +13,7 @@ pub data Line { key number: Int, time: Text, job: Job }
 pub fn card_of(roster: Roster, scout: ScoutId, matches: [Match]) -> List<Line> {
   claim result.size == matches.size
   claim every at, game in matches {
-    result[at].number == game.number and result[at].job == job_in(roster, scout, game)
+    result[at] == Line { number: game.number, time: game.time, job: job_in(roster, scout, game) }
   }
 
   matches.map(game => Line {
@@ -40,6 +40,17 @@ fn job_in(roster: Roster, scout: ScoutId, game: Match) -> Job {
     })
   }
 
+  // The station is where that robot stands.
+  claim if result is :watch(it) {
+    side = if it.alliance == :red { game.red } else { game.blue }
+    1 <= it.position <= side.size and side[it.position - 1] == it.robot
+  }
+
+  // With no robot, it has their duty, and says that they're free only if they have none.
+  spec needed_for = roster.crew.duty(roster.schedule, scout, game.number)
+  claim if result is :duty(it) { needed_for == it }
+  claim if result is :free { needed_for is none }
+
   if roster.watch_by(game.number, scout) is some(watch) { return :watch(sighting_of(watch, game)) }
   if roster.crew.duty(roster.schedule, scout, game.number) is some(duty) {
     :duty(duty)
@@ -54,7 +65,11 @@ fn sighting_of(watch: Watch, game: Match) -> Sighting {
   Sighting { robot: watch.robot, alliance, position: at + 1, is_missed: watch.is_missed }
 }
 
-pub fn Sighting.station(self) -> Text { "{@alliance.label} {@position}" }
+pub fn Sighting.station(self) -> Text {
+  claim result == if @alliance == :red { "Red {@position}" } else { "Blue {@position}" }
+
+  "{@alliance.label} {@position}"
+}
 
 pub fn Job.text(self) -> Text {
   match self {
@@ -72,4 +87,19 @@ pub fn as_text(name: Str, lines: [Line]) -> Text {
   })
 
   "{name}'s scouting card\n{rows.join("\n")}"
+}
+
+// Scouts who follow their cards never double up on a robot, and never skip a duty to watch one.
+pub proof fn cards_can_be_followed(roster: Roster, scout: ScoutId, other: ScoutId, game: Match) {
+  require roster.schedule.matches.has(game)
+
+  claim if job_in(roster, scout, game) is :watch(mine)
+      and job_in(roster, other, game) is :watch(theirs) {
+    scout == other or mine.robot != theirs.robot
+  }
+
+  claim if job_in(roster, scout, game) is :watch(it) and not it.is_missed {
+    game.number <= roster.played_through
+      or roster.crew.duty(roster.schedule, scout, game.number) is none
+  }
 }

@@ -1,6 +1,7 @@
 // The school's own team: who scouts, and when each of them is needed somewhere else.
 import json { Json }
 import unicode
+import ./lists { has_no_repeats }
 import ./schedule { Schedule }
 
 // A scout's position in the crew. Nobody is ever taken out of that list, so an id is never reused.
@@ -42,6 +43,14 @@ pub data Crew is Json {
 // Returns what keeps a scout out of the stands during a match, or none if they're free to watch.
 pub fn Crew.duty(self, schedule: Schedule, id: ScoutId, number: Int) -> Duty? {
   claim (result is none) == (id < @scouts.size and not @is_needed(schedule, @scouts[id], number))
+  claim if result is some(duty) and @scouts.get(id) is some(scout) {
+    @has_duty(schedule, scout, number, duty)
+  }
+
+  // Whatever else they have on, a driver is told to drive in the team's own match.
+  claim if @scouts.get(id) is some(scout) and scout.drives and not scout.has_left {
+    if schedule.is_playing(@robot, number) { result == :driving }
+  }
 
   scout = @scouts.get(id) else return :gone
   if scout.has_left { return :gone }
@@ -76,8 +85,30 @@ spec fn Crew.is_needed(self, schedule: Schedule, scout: Scout, number: Int) -> B
     or any away in scout.absences { away.first <= number <= away.last }
 }
 
+// Whether it would be true to give this duty as the reason why a scout is needed.
+spec fn Crew.has_duty(self, schedule: Schedule, scout: Scout, number: Int, duty: Duty) -> Bool {
+  is_with_robot = any ours in schedule.matches {
+    ours.has(@robot) and match duty {
+      :driving => scout.drives and ours.number == number
+      :queueing => scout.drives and 1 <= ours.number - number <= @queue_margin
+      :repairs => scout.repairs and 1 <= number - ours.number <= @repair_margin
+      else => false
+    }
+  }
+
+  is_with_robot
+    or (duty == :gone and scout.has_left)
+    or any away in scout.absences { away.duty == duty and away.first <= number <= away.last }
+}
+
 // The scouts who are still on the roster.
 pub fn Crew.present(self) -> List<ScoutId> {
+  claim every id: ScoutId {
+    result.has(id) == (id < @scouts.size and not @scouts[id].has_left)
+  }
+
+  claim has_no_repeats(result)
+
   var ids = List<ScoutId>()
   for id, scout in @scouts {
     if not scout.has_left { ids.push(id) }
@@ -97,6 +128,15 @@ pub fn Crew.can_be_called(self, id: ScoutId, name: Str) -> Bool {
 // Adds a scout, and returns false if they're here already. Someone who comes back keeps their id,
 // so that they never count as a second pair of eyes.
 pub fn Crew.enlist(edit self, name: Str) -> Bool {
+  claim match (old self).id_of(name) {
+    some(id) => @scouts.size == old @scouts.size and not @scouts[id].has_left
+    none => @scouts == old @scouts + [Scout { name }]
+  }
+
+  claim every id, scout in old @scouts {
+    @scouts[id] == scout or @scouts[id] == Scout { ..scout, has_left: false }
+  }
+
   if @id_of(name) is some(id) { return replace(edit @scouts[id].has_left, false) }
   @scouts.push(Scout { name })
   true

@@ -57,11 +57,13 @@ spec fn is_ruled_out(watch: Watch, roster: Roster) -> Bool {
 // A change to what the watches depend on adds none, alters none, and drops only those that have to
 // go.
 spec fn keeps_what_fits(was: Roster, now: Roster) -> Bool {
-  now.watches == was.watches.filter(watch => {
-    is_booking = watch.number > now.played_through and not watch.is_missed
-    not is_ruled_out(watch, now)
-      and not (is_booking and now.crew.duty(now.schedule, watch.scout, watch.number) is not none)
-  })
+  now.watches == was.watches.filter(watch => fits(watch, now))
+}
+
+spec fn fits(watch: Watch, roster: Roster) -> Bool {
+  is_booking = watch.number > roster.played_through and not watch.is_missed
+  is_away = roster.crew.duty(roster.schedule, watch.scout, watch.number) is not none
+  not is_ruled_out(watch, roster) and not (is_booking and is_away)
 }
 
 pub Roster is Json
@@ -72,6 +74,8 @@ pub fn Roster.is_played(self, number: Int) -> Bool { number <= @played_through }
 
 // The matches that are still to be played, starting with the one that's on the field.
 pub fn Roster.upcoming(self) -> List<Match> {
+  claim result == @schedule.matches.filter(game => game.number > @played_through)
+
   @schedule.matches.filter(game => not @is_played(game.number))
 }
 
@@ -97,6 +101,12 @@ pub fn Roster.observation_count(self) -> Size {
 pub data Load { seen: Size, missed: Size, booked: Size }
 
 pub fn Roster.load_of(self, scout: ScoutId) -> Load {
+  claim result.seen == @watches.count(
+    watch => watch.scout == scout and watch.number <= @played_through and not watch.is_missed
+  )
+  claim result.missed == @watches.count(watch => watch.scout == scout and watch.is_missed)
+  claim result.seen + result.missed + result.booked == @watches.count(watch => watch.scout == scout)
+
   theirs = @watches.filter(watch => watch.scout == scout)
   Load {
     seen: theirs.count(watch => not watch.is_missed and @is_played(watch.number)),
@@ -117,6 +127,8 @@ pub fn Roster.watch_by(self, number: Int, scout: ScoutId) -> Watch? {
 
 // Returns why a watch can't be on the roster, or none if it can.
 pub fn Roster.refusal(self, watch: Watch) -> Refusal? {
+  claim (result is none) == (watch.scout < @crew.scouts.size and fits(watch, self))
+
   refusal_of(watch, @schedule, @crew, @played_through)
 }
 
