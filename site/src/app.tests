@@ -73,3 +73,14 @@ test "clicking and typing at random breaks nothing" {
   tab.reload()
   expect tab.count(css("h1")) == 1 and tab.count(css(".unreadable")) == 0
 }
+
+test "the page opens without a network once it's been loaded, and goes on saving" {
+  tab = open_with(after_three_matches())
+  tab.set_network(:offline)
+  tab.visit("/?screen=cards")
+  expect tab.texts(css(".scout-card h2")) == ["Ana", "Ben", "Cal"]
+  tab.click("Board")
+  tab.click("Match 4 is over")
+  tab.reload()
+  expect tab.texts(css(".plan h2")) == ["5 of 12 observations"]
+}

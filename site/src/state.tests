@@ -28,3 +28,14 @@ test "two tabs keep one roster, and neither can undo the other's work" {
   expect watchers(second, 2) == ["No scout", "Ana", "Ben", "No scout"]
   expect watchers(first, 2) == watchers(second, 2)
 }
+
+test "the lead is told if a change can't be saved" {
+  tab = open_with(small_tournament())
+  warning = "Your changes couldn't be saved on this device."
+  pick(tab, 2, "10", "Ana")
+  expect not tab.screen().contains(warning)
+  tab.set_storage_full(true)
+  pick(tab, 2, "30", "Ben")
+  expect tab.screen().contains(warning)
+  expect watchers(tab, 2)[..2] == ["Ana", "Ben"]
+}

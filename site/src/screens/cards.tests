@@ -3,6 +3,9 @@ import ../pages { after_three_matches, open_with, pick }
 
 with test_tabs
 
+// A sheet's width inside its margins, in pixels.
+const paper_width = 720
+
 fn jobs(tab: BrowserTab, name: Str) -> List<Text> {
   tab.click(name)
   tab.texts(css(".job"))
@@ -34,4 +37,34 @@ test "a card is copied as a message" {
     Q5 at 9:40: Free
     Q6 at 9:50: Watch 20 (Red 1)
     """
+}
+
+test "only the cards are printed, with all of their lines" {
+  tab = open_with(after_three_matches(), "/?screen=cards")
+  tab.click("Copy Ana's card")
+  extras = ["nav", "h1", ".card-tools", ".scout-card button", ".toast"]
+  expect extras.all(it => not tab.texts(css(it)).is_empty())
+
+  tab.set_printing(true)
+  expect extras.filter(it => not tab.texts(css(it)).is_empty()).is_empty()
+  expect tab.texts(css(".scout-card h2")) == ["Ana", "Ben", "Cal"]
+  expect tab.texts(css(".job")) == [
+    "20 Blue 1", "Free", "20 Red 1", "Driving", "Queueing", "Driving", "Free", "Repairs", "Free",
+  ]
+}
+
+test "the chosen scout's card is printed alone, with room for notes beside each robot" {
+  tab = open_with(after_three_matches(), "/?screen=cards")
+  tab.click("Ana")
+  tab.resize(paper_width, 960)
+  tab.set_printing(true)
+  expect tab.texts(css(".scout-card h2")) == ["Ana"]
+  expect not tab.overflows_horizontally(css("html"))
+
+  (lines, robots) = (tab.bounding_boxes(css("li:has(.watch)")), tab.bounding_boxes(css(".watch")))
+  expect robots.size == 2
+  for at, line in lines {
+    room = line.x + line.width - (robots[at].x + robots[at].width)
+    expect room > F64(paper_width) / 2.0 and line.height > 40.0
+  }
 }
