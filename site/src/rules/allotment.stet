@@ -22,9 +22,6 @@ pub fn allot(wants: [Want], room: [Size]) -> List<List<Size>> {
     invariant is_tally(counts, allotment.chosen, wants)
 
     for robot, want in wants {
-      invariant allotment.room == room and is_allowed(allotment.chosen, wants, room)
-      invariant is_tally(counts, allotment.chosen, wants)
-
       if counts[robot] != level or level >= want.target { continue }
       var tried = Set<Size>()
       if allotment.place(wants, robot, edit tried) { counts[robot] += 1 }

@@ -1,7 +1,6 @@
 // How the whole day is going: the totals, and the robots that need the lead's attention.
 import ./coverage {
-  Coverage, coverage_of, has_seen, is_sole_observer, matches_left, observations_made,
-  rests_on_one_scout,
+  Coverage, has_seen, is_sole_observer, matches_left, observations_made, rests_on_one_scout,
 }
 import ./roster { Roster, Watch }
 import ./targets { Targets }

@@ -1,7 +1,7 @@
 // Fills a roster's gaps. The planner only proposes: each watch goes through `Roster.assign`, so
 // nothing here can break the roster's rules. That it never replaces a watch is proved here.
-import ./allotment { Want, allot, slots_of }
-import ./coverage { coverage_of, look_at }
+import ./allotment { Want, allot }
+import ./coverage { look_at }
 import ./crew { ScoutId }
 import ./lists { has_no_repeats }
 import ./roster { Roster, Watch }
@@ -15,17 +15,8 @@ pub fn fill_gaps(edit roster: Roster, targets: Targets) {
   // So nothing that the lead has booked, seen or marked as missed is lost.
   claim every watch in old roster.watches { roster.watches.has(watch) }
 
-  plan = robots_to_watch(roster, targets)
-  for at, (number, robots) in plan {
-    invariant only_adds_bookings(old roster, roster)
-    invariant every later in at..plan.size { can_staff(roster, plan[later].0, plan[later].1) }
-
-    staff(edit roster, number, robots)
-  }
-
+  for (number, robots) in robots_to_watch(roster, targets) { staff(edit roster, number, robots) }
   for robot in roster.rivals() {
-    invariant only_adds_bookings(old roster, roster)
-
     if targets.of(robot) >= 2 { add_second_opinion(edit roster, robot) }
   }
 }
@@ -94,6 +85,8 @@ fn staff(edit roster: Roster, number: Int, robots: [Robot]) {
   })
 
   seats = allot(wants, List.filled(scouts.size, 1))
+
+  // Each robot wants just one more scout, so no booking below takes the place of an earlier one.
   prove every later in 0..seats.size {
     every earlier in 0..later {
       every robot in seats[later] { not seats[earlier].has(robot) }
@@ -101,7 +94,6 @@ fn staff(edit roster: Roster, number: Int, robots: [Robot]) {
   }
 
   for at, chosen in seats {
-    invariant only_books_in(number, old roster, roster)
     invariant every later in at..seats.size {
       has_no_robot(roster, number, scouts[later])
         and every robot in seats[later] { has_no_scout(roster, number, robots[robot]) }
@@ -111,8 +103,6 @@ fn staff(edit roster: Roster, number: Int, robots: [Robot]) {
   }
 
   for robot in robots {
-    invariant only_books_in(number, old roster, roster)
-
     if roster.watch_on(number, robot) is not none { continue }
     scout = freshest(roster, robot, idle_scouts(roster, number))
       else panic("a match is allotted no more robots than it has scouts")

@@ -77,13 +77,7 @@ pub fn Schedule.robots(self) -> List<Robot> {
   claim has_no_repeats(result)
 
   var robots = List<Robot>()
-  for at, game in @matches {
-    invariant every robot: Robot {
-      robots.has(robot) == any done in @matches[..at] { done.has(robot) }
-    }
-
-    add_new(edit robots, game.robots())
-  }
+  for game in @matches { add_new(edit robots, game.robots()) }
 
   robots.sorted_by(robot => (robot.size, robot[..]))
 }
