@@ -241,6 +241,14 @@ pub fn Roster.change_crew(edit self, change: fn(edit Crew)) {
   // No change of duties can lose an observation.
   claim every watch in old @watches { watch.number > @played_through or @watches.has(watch) }
 
+  // Nor can it hand observations to other scouts by reordering the list, which would change the
+  // names in two places or more.
+  claim every a, first in old @crew.scouts {
+    every b, second in old @crew.scouts {
+      a == b or @crew.scouts[a].name == first.name or @crew.scouts[b].name == second.name
+    }
+  }
+
   @revise(copy @schedule, changed(@crew, change), @played_through)
 }
 
