@@ -32,34 +32,60 @@ These are proved for every roster, by the claims in site/src/rules:
 - **A scout watches at most one robot in a match, and only one that's playing in it.** A robot has
   at most one scout in a match. In a match still to come, nobody is booked while on duty, or for
   the team's own robot. An assignment that's allowed is never refused, and choosing the scout who
-  already has the robot changes nothing. (roster.stet, crew.stet)
+  already has the robot changes nothing. For a rival, the menu's choices are the scouts who haven't
+  left, and a choice is open exactly when it's allowed. (roster.stet, crew.stet, candidates.stet)
 - **A missed observation stops counting at once,** as an observation, as a booking and as that
   scout's opinion. (coverage.stet)
-- **A miss stays, in any match,** through clearing the bookings, a change of duties, the scout's
-  leaving, and ending or reopening a match, unless the list or the team's number rules its robot
-  out. That planning keeps it is only tested. (roster.stet)
+- **A miss stays, in any match,** through planning, clearing the bookings, a change of duties, the
+  scout's leaving, and ending or reopening a match, unless the list or the team's number rules its
+  robot out. (roster.stet, planner.stet)
 - **A target is unreachable exactly when the observations made plus the robot's remaining matches
   fall short of it.** Unless the match list or a played match is corrected, such a target is never
   met, and any other is met if the robot is watched in every match that it has left. (coverage.stet)
-- A robot is running out of chances exactly when its target is unmet and in reach, with at most one
-  match to spare. Every rival in the list is assessed. (coverage.stet, outlook.stet, targets.stet)
-- A change of duties keeps every observation that has been made. (roster.stet)
-- A scout's card names a robot in a match exactly when the roster has them on it. (card.stet)
+- **The board's warnings list exactly the right rivals:** those that are unreachable, those whose
+  target is unmet and in reach with at most one match to spare, and those that just one scout has
+  seen. That scout is the one who is named, and the second opinion is the first booking of another.
+  (outlook.stet)
+- The totals count each rival once, and no other robot. Each of made, booked, still to book and out
+  of reach is exact. (targets.stet, outlook.stet)
+- **Planning only adds bookings, to matches still to come.** The lead's bookings, her misses, the
+  past and the rest of the roster stay as they were. (planner.stet, allotment.stet)
+- **A change of duties keeps every observation.** No change takes a scout out of the crew's list or
+  reorders it. A revised list keeps each observation whose robot is still in that match, and the
+  number that it would lose is exact. Ending a match drops nothing, and reopening one leaves the
+  earlier matches alone. Each of these drops just the assignments that no longer fit. Taking a scout
+  off and clearing the bookings change nothing else. (roster.stet)
+- **A scout's card** names a robot in a match exactly when the roster has them on it, with the
+  station where that robot stands. Otherwise it gives a duty that they really have then, or says
+  Free if they have none. No two cards name the same robot in a match. (card.stet, crew.stet)
 
-A saved roster or a backup is checked against the first of these as it's read, and refused if it
-breaks it.
+Where the proofs stop:
+
+- They're about calls that return. That the planner and the cards never panic is only tested.
+- They end at the values that the rules give out. That a screen asks for the right ones and draws
+  them is only tested, as are the order of the lists and the wording of a copied card.
+- A change of duties is a function that the page passes in. Those claims are proved for each one
+  that the page has, and a new one has to pass them too.
+- Undo, a backup, the sample and a new tournament replace the whole roster, so the claims about what
+  a change keeps don't cover them.
+
+Checked at run time: a saved roster or a backup is refused as it's read if it has two robots for a
+scout or two scouts for a robot in a match, a robot that isn't playing, or a booking that isn't
+allowed.
 
 These are only tested:
 
 - **Reading the match list,** with examples and generated lists.
-- **The planner.** It can't break the first rule above, since it books as the lead does. That it
-  keeps her bookings and misses, prefers fresh eyes and adds a second opinion is tested. Its sharing
-  of matches among robots is compared with a full search on small cases, and finds as many
-  observations.
-- **All that the page draws,** and its handlers, saving and Undo. Page tests read the figures back
-  from a six-match tournament that was worked out by hand.
+- **How good a plan is.** On generated days with duties, bookings and misses, it's compared with a
+  full search: no other plan books more of what's wanted, or does more for the robots seen least.
+  On the same days, it doesn't repeat a scout while a new one is free, and adds a second opinion
+  wherever one fits.
+- **All that the page draws,** and its handlers, saving, Undo, asking before a loss and opening
+  offline. Page tests read the figures back from a six-match tournament that was worked out by hand.
+- **Printing.** Page tests check what the print styles show and the room for notes, and
+  test/print.py prints the built site to see that each of the sample's cards gets its own sheet.
 
-Printing, opening offline and the speed at 130 matches were tried by hand, and have no tests.
+The Print button itself and the speed at 130 matches were tried by hand, and have no tests.
 
 ## Misses
 
@@ -72,6 +98,8 @@ that match unless the lead changes that herself.
 - A revised list rules a robot out by taking it out of the match. The team's number rules its own
   robot out of the matches still to come, including one that's reopened later. Only then is a miss
   counted among the assignments that a change drops.
+- A scout who has both a miss and a duty in one match has the miss on their card. The board shows
+  the duty, unless they've left.
 - If she withdraws a miss in an unplayed match while its scout has a duty then or has left, the
   robot has no scout, and the page says that an assignment was dropped.
 
