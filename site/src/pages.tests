@@ -55,6 +55,12 @@ pub fn open_with(tournament: Tournament, address: Str = "/") -> BrowserTab {
   tab
 }
 
+pub fn saved(tab: BrowserTab) -> Tournament {
+  json.try_decode<Tournament>(tab.stored(:local, "tournament") else "") else panic("it's readable")
+}
+
+pub fn questions(tab: BrowserTab) -> List<Text> { tab.texts(css("dialog h2")) }
+
 pub fn open_menu(tab: BrowserTab, number: Int, robot: Str) {
   tab.click(css("#match-{number} button[data-robot='{robot}']"))
 }
