@@ -1,8 +1,11 @@
 // The changes that several screens can make, with what the lead is told about them.
+import widgets/dialog
 import widgets/toasts
 import ./rules/coverage { Target }
 import ./rules/crew { Crew, Scout, ScoutId }
 import ./rules/outlook
+import ./rules/revision { Revision }
+import ./rules/roster { Watch }
 import ./rules/schedule { Robot }
 import ./rules/tournament { Tournament }
 import ./state
@@ -41,10 +44,32 @@ pub fn play_through(number: Int) {
   announce_unreachable(lost_before)
 }
 
-pub fn reopen(number: Int) {
-  before = state.roster.watches.size
-  state.change(it => it.roster.go_to(number))
-  announce_dropped(before)
+pub action reopen(number: Int) {
+  skip if running
+
+  _ = await revise(
+    :reopen(number),
+    detail: "They can't be bookings again, as their scouts have left or have duties then, or the robot is ours. A played match can be corrected without reopening it.",
+    accept: "Reopen anyway",
+  )
+}
+
+// Asks first if the revision would lose observations, and again if another tab adds to them
+// meanwhile. Returns false if the lead thinks better of it.
+pub fn revise(take wanted: Revision, detail: Str, accept: Str) -> Bool {
+  var agreed = List<Watch>()
+  loop {
+    before = state.roster.watches.size
+    lost = state.change(it => revision.apply(edit it.roster, wanted, agreed)) else {
+      announce_dropped(before)
+      return true
+    }
+
+    question = "Lose {lost.size.with_noun("observation", "observations")}?"
+    is_sure = await dialog.confirm(question, detail: detail, accept: accept, is_destructive: true)
+    if not is_sure { return false }
+    agreed = lost
+  }
 }
 
 pub fn change_crew(make_change: pure fn(edit Crew)) {

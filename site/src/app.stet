@@ -6,6 +6,9 @@ import widgets/shortcuts
 import widgets/toasts
 import widgets/tooltips
 import ./navigation { Screen }
+import ./rules/revision
+import ./rules/roster { Roster }
+import ./rules/sample
 import ./screens/board { Board }
 import ./screens/cards { Cards }
 import ./screens/robot_sheet { RobotSheet }
@@ -17,6 +20,10 @@ import ./state
 
 // An arena's Wi-Fi is seldom any good, so the page opens without a network once it's been loaded.
 const config = site.Config { base: "./", offline: site.Offline { files: ["icon.svg"] } }
+
+// No screen can reopen a match or change the list without the check on lost observations.
+claim never uses Roster.go_to except [revision.apply]
+claim never uses Roster.set_schedule except [revision.apply, Roster.with_schedule, sample.tournament]
 
 type Shortcut = undo | redo
 

@@ -289,17 +289,6 @@ pub fn Roster.with_schedule(self, schedule: Schedule) -> Roster {
   revised
 }
 
-// The page asks before it uses a list that would lose any.
-pub fn Roster.observations_lost_by(self, schedule: Schedule) -> Int {
-  claim result == @watches.count(watch => {
-    watch.number <= @played_through
-      and not watch.is_missed
-      and not schedule.is_playing(watch.robot, watch.number)
-  })
-
-  @observation_count() - @with_schedule(schedule).observation_count()
-}
-
 // Changes what the watches depend on, and drops just those that can no longer stand.
 fn Roster.revise(edit self, take schedule: Schedule, take crew: Crew, played_through: Int) {
   proved require crew.scouts.size >= @crew.scouts.size

@@ -74,6 +74,7 @@ test "the lead is told if reopening a match drops a scout who has left since" {
   tournament.roster.change_crew(crew => crew.scouts[0].has_left = true)
   tab = open_with(tournament)
   tab.click("Reopen 1")
+  tab.click("Reopen anyway")
   expect toasts(tab) == ["1 assignment no longer fits, and was dropped."]
 }
 

@@ -1,7 +1,7 @@
 // Where the lead pastes the match list, and sees what it would do before she uses it.
 import extra/code_view
-import widgets/dialog
 import widgets/toasts
+import ../actions
 import ../rules/match_list { Reading }
 import ../rules/schedule { Schedule }
 import ../state
@@ -124,18 +124,12 @@ action use_list() {
 
   if not @is_usable { return }
   schedule = copy @reading.schedule
-  lost = state.roster.observations_lost_by(schedule)
-  if lost > 0 {
-    is_sure = await dialog.confirm(
-      "Lose {lost.with_noun("observation", "observations")}?",
-      detail: "Your scouts have seen robots in matches that this list doesn't have them in.",
-      accept: "Use it anyway",
-      is_destructive: true,
-    )
-    if not is_sure { return }
-  }
-
-  state.change(it => it.roster.set_schedule(schedule))
+  is_used = await actions.revise(
+    :use_list(copy schedule),
+    detail: "Your scouts have seen robots in matches that this list doesn't have them in.",
+    accept: "Use it anyway",
+  )
+  if not is_used { return }
   discard()
   toasts.show("The list has {schedule.matches.size.with_noun("match", "matches")}.", kind: :success)
 }
