@@ -1,5 +1,6 @@
-import test_tabs { css, open_tab }
-import ./pages { open_with, pick, small_tournament, watchers }
+import json
+import test_tabs { BrowserTab, css, open_tab }
+import ./pages { after_three_matches, open_with, pick, saved, small_tournament, watchers }
 
 with test_tabs
 
@@ -38,4 +39,24 @@ test "the lead is told if a change can't be saved" {
   pick(tab, 2, "30", "Ben")
   expect tab.screen().contains(warning)
   expect watchers(tab, 2)[..2] == ["Ana", "Ben"]
+}
+
+// A phone freezes a tab that's in the background, which then doesn't hear what the others save.
+fn sleep_through(tab: BrowserTab, tournament: Tournament) {
+  tab.hide()
+  tab.store(:local, "tournament", json.encode(tournament), is_heard: false)
+  tab.show()
+}
+
+test "a tab that slept can't put a match that's over back on the field" {
+  tab = open_with(small_tournament())
+  sleep_through(tab, after_three_matches())
+  tab.click(css(".field button.primary"))
+  expect saved(tab).roster.played_through == 4
+}
+
+test "a tab that slept on the sample doesn't offer to replace the real day unasked" {
+  tab = open_tab("/?screen=cards")
+  sleep_through(tab, after_three_matches())
+  expect not tab.is_visible("Start your own")
 }
