@@ -1,5 +1,6 @@
 import json
 import test_tabs { BrowserTab, css, open_tab }
+import ./navigation { Screen }
 import ./pages { after_three_matches, open_with, pick, saved, small_tournament, watchers }
 
 with test_tabs
@@ -59,4 +60,12 @@ test "a tab that slept on the sample doesn't offer to replace the real day unask
   tab = open_tab("/?screen=cards")
   sleep_through(tab, after_three_matches())
   expect not tab.is_visible("Start your own")
+}
+
+test "a tab that wakes shows just what a new one would, on every screen" {
+  set_time_limit(2m)
+  address = "/?screen={each(Screen.all).name}"
+  tab = open_with(small_tournament(), address)
+  sleep_through(tab, after_three_matches())
+  expect tab.screen() == open_tab(address).screen()
 }
