@@ -1,5 +1,5 @@
-import test_tabs { BrowserTab, css }
-import ../pages { after_three_matches, open_with, small_tournament, toasts }
+import test_tabs { BrowserTab, css, open_tab }
+import ../pages { after_three_matches, open_with, questions, saved, small_tournament, toasts }
 
 with test_tabs
 
@@ -46,4 +46,24 @@ test "a new tournament keeps the scouts, drops a half-typed list, and can be und
   expect tab.is_checked("Ben drives") and tab.count(css(".scout")) == 3
   tab.click("Undo")
   expect tab.texts(css("#scout-0 .load")) == ["2 seen · 0 missed · 2 booked"]
+}
+
+fn add_dee(tab: BrowserTab) {
+  tab.type("Who's scouting?", "Dee")
+  tab.click("Add")
+}
+
+test "the lead is asked before she loses a scout whom she added to the sample" {
+  tab = open_tab("/?screen=scouts")
+  add_dee(tab)
+  tab.click("Start your own")
+  expect questions(tab) == ["Replace the sample?"]
+}
+
+test "a scout who is added in another tab while the question is open carries over" {
+  tab = open_with(after_three_matches(), "/?screen=setup")
+  tab.click("New tournament")
+  add_dee(open_tab("/?screen=scouts"))
+  tab.click("Start a new one")
+  expect saved(tab).roster.crew.scouts.map(it => it.name) == ["Ana", "Ben", "Cal", "Dee"]
 }
