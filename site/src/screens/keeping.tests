@@ -67,3 +67,25 @@ test "a scout who is added in another tab while the question is open carries ove
   tab.click("Start a new one")
   expect saved(tab).roster.crew.scouts.map(it => it.name) == ["Ana", "Ben", "Cal", "Dee"]
 }
+
+test "no way of replacing the sample loses a name that she typed, until she agrees" {
+  set_time_limit(2m)
+  tab = open_tab("/?screen=scouts")
+  if each(true, false) { add_dee(tab) } else { tab.type("Name of Noor", "Dee") }
+  tab.click("Setup")
+  match each("Start your own", "New tournament", "Load the sample", "Open a backup") {
+    "Open a backup" => open_backup(tab, json.encode(small_tournament()))
+    button => tab.click(button)
+  }
+
+  expect saved(tab).roster.crew.id_of("Dee") is not none
+  tab.click(css("dialog button:not([autofocus])"))
+  expect saved(tab).roster.crew.id_of("Dee") is none
+}
+
+test "a sample that she has only played with is replaced without a question" {
+  tab = open_tab("/")
+  tab.click("Match 19 is over")
+  tab.click("Start your own")
+  expect not saved(tab).is_sample
+}
