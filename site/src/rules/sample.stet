@@ -30,6 +30,11 @@ pub fn tournament() -> Tournament {
   Tournament { name: "Lakeside Regional", roster, targets, is_sample: true }
 }
 
+// Whether the lead has typed names of her own into the sample's crew.
+pub fn has_other_names(crew: Crew) -> Bool {
+  crew.scouts.map(scout => scout.name) != scouts().map(scout => scout.name)
+}
+
 fn scouts() -> List<Scout> {
   [
     Scout { name: "Amara" },

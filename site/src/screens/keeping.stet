@@ -55,7 +55,8 @@ task offer_backup {
   run while @backup is not none
 
   restored = copy (@backup else return)
-  if await replace_with(restored, "Open the backup") {
+  if await may_replace("Open the backup") {
+    replace_with(restored)
     toasts.show("The backup is open.", kind: :success)
   }
 
@@ -65,29 +66,36 @@ task offer_backup {
 pub action start_afresh() {
   skip if running
 
-  if await replace_with(state.tournament.next(), "Start a new one") { navigation.go_to(:setup) }
+  if not await may_replace("Start a new one") { return }
+  replace_with(state.tournament.next())
+  navigation.go_to(:setup)
 }
 
 action show_sample() {
   skip if running
 
-  if await replace_with(sample.tournament(), "Load the sample") { navigation.go_to(:board) }
+  if not await may_replace("Load the sample") { return }
+  replace_with(sample.tournament())
+  navigation.go_to(:board)
 }
 
-// Asks first, unless there's only the sample to lose. Returns false if the lead thinks better of
-// it.
-fn replace_with(take next: Tournament, accept: Str) -> Bool {
-  if not state.tournament.is_sample {
-    is_sure = await dialog.confirm(
+// Asks, unless there's only the sample to lose.
+fn may_replace(accept: Str) -> Bool {
+  (question, detail) = if not state.tournament.is_sample {
+    (
       "Replace this tournament?",
-      detail: "Its match list and observations will go. Save a backup first if you want to keep them.",
-      accept: accept,
-      is_destructive: true,
+      "Its match list and observations will go. Save a backup first if you want to keep them.",
     )
-    if not is_sure { return false }
+  } else if sample.has_other_names(state.roster.crew) {
+    ("Replace the sample?", "The scouts that you added or renamed will go with it.")
+  } else {
+    return true
   }
 
+  await dialog.confirm(question, detail: detail, accept: accept, is_destructive: true)
+}
+
+fn replace_with(next: Tournament) {
   state.change(it => it = copy next)
   list_editor.discard()
-  true
 }
