@@ -1,0 +1,33 @@
+// A double click, or a double tap in the stands, does what one click does.
+import test_tabs { css }
+import ./pages { after_three_matches, open_with, watchers }
+import ./rules/crew { Absence, Scout }
+import ./rules/tournament { Tournament }
+
+with test_tabs
+
+// Ana is called away twice, and two scouts have left, so each kind of button has a neighbor.
+fn busy_day() -> Tournament {
+  var tournament = after_three_matches()
+  tournament.roster.change_crew(crew => {
+    crew.scouts[0].absences = [
+      Absence { duty: :repairs, first: 5, last: 5 },
+      Absence { duty: :repairs, first: 6, last: 6 },
+    ]
+    for name in ["Dee", "Eli"] { crew.scouts.push(Scout { name, has_left: true }) }
+  })
+
+  tournament
+}
+
+test "a double click marks a miss, and doesn't take it back" {
+  tab = open_with(busy_day())
+  tab.double_click("Missed 20")
+  expect watchers(tab, 4)[2] == "Missed by Ana"
+}
+
+test "a double click cancels just one of a scout's absences" {
+  tab = open_with(busy_day(), "/?screen=scouts")
+  tab.double_click("Cancel Repairs, Q5 for Ana")
+  expect tab.texts(css(".absence")) == ["Repairs, Q6"]
+}
