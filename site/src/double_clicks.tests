@@ -1,6 +1,6 @@
 // A double click, or a double tap in the stands, does what one click does.
-import test_tabs { css }
-import ./pages { after_three_matches, open_with, watchers }
+import test_tabs { BrowserTab, css, role }
+import ./pages { after_three_matches, open_with, saved, watchers }
 import ./rules/crew { Absence, Scout }
 import ./rules/tournament { Tournament }
 
@@ -30,4 +30,27 @@ test "a double click cancels just one of a scout's absences" {
   tab = open_with(busy_day(), "/?screen=scouts")
   tab.double_click("Cancel Repairs, Q5 for Ana")
   expect tab.texts(css(".absence")) == ["Repairs, Q6"]
+}
+
+// The labels that belong to just one button. The screen's text has `[Label]` or `[Label: text]`.
+fn controls(tab: BrowserTab) -> List<Text> {
+  labels = tab.screen().split('[').list()[1..].map(rest => Text(rest.cut(']').0.cut(':').0))
+  found = labels.filter(label => tab.count(role(:button, label)) == 1)
+  expect found.has("Missed 20") or found.has("Remove Ana")
+  found
+}
+
+test "a double click on any button of the board or the crew saves what one click does" {
+  set_time_limit(2m)
+  address = each("/", "/?screen=scouts")
+  once = open_with(busy_day(), address)
+  button = role(:button, each(controls(once)))
+  once.click(button)
+  expected = saved(once)
+  if expected == busy_day() { return }
+  once.close()
+
+  twice = open_with(busy_day(), address)
+  twice.double_click(button)
+  expect saved(twice) == expected
 }
