@@ -9,7 +9,7 @@ const reasons: List<Duty> = [:repairs, :driving, :judging, :time_off]
 
 pub view Absences(id: ScoutId, scout: Scout) {
   <div class="row absences">
-    for at, absence in scout.absences key at {
+    for absence in scout.absences key describe(absence) {
       <span class="absence">
         <span>{describe(absence)}</span>
         <button

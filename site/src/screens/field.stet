@@ -60,7 +60,8 @@ view Controls(current: Int?) {
   </div>
 }
 
-// These buttons move on to another match, so a double click would count one that nobody has seen.
+// A button here changes its meaning when it's pressed, so a double click would end a match that
+// nobody has seen, or take back the miss that it had just marked.
 fn is_first_click(click: PointerEvent) -> Bool { click.click_count <= 1 }
 
 view Lineup(game: Match) {
@@ -117,7 +118,7 @@ view Tile(number: Int, coverage: Coverage) {
         class="miss ghost small"
         aria-label="Missed {@robot}"
         aria-pressed={watch.is_missed}
-        on.click={actions.set_missed(number, @robot, not watch.is_missed)}
+        on.click={if is_first_click(event) { actions.set_missed(number, @robot, not watch.is_missed) }}
       >
         <Icon name={icons.eye_off}/>
         if watch.is_missed { "Missed" } else { "Missed?" }
