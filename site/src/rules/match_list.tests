@@ -20,6 +20,26 @@ test "a time is kept, and a date or a field's number isn't taken for a robot" {
     == [Match { number: 3, time: "9:05 AM", red: ["1234A", "99B"], blue: ["7", "8"] }]
 }
 
+test "no piece of a time is taken for a robot" {
+  for (pasted, kept) in [
+    ("9:05a", "9:05A  "), ("9:05-9:12", "9:05-9:12  "), ("2027-01-08T09:05:00", ""),
+  ] {
+    expect write(read("Q1 {pasted} 254 1678 971 118 148 33").schedule)
+      == "Q1  {kept}254 1678 971  vs  118 148 33"
+  }
+}
+
+test "a date in words is refused, since its day and year could be robots" {
+  expect problems_in(["Q1 Jan 8, 2027 9:05 254 1678 971 118 148 33"])
+    == ["Line 1 has a date whose numbers could be robots. Leave the date out."]
+}
+
+test "a score doesn't take the time's place" {
+  expect read("1 9:05 11 12 13 14 15 16 12:10\n2 11 12 13 14 15 16 45:12").schedule.matches
+      .map(it => it.time)
+    == ["9:05", ""]
+}
+
 test "six numbers after a match's number are always six robots" {
   expect write(read("Q1 10 20 vs 30 40 88 102").schedule) == "Q1  10 20 30  vs  40 88 102"
 }
