@@ -109,3 +109,45 @@ test "a list that's written reads back the same" (drawn: List<Drawn>, is_small: 
   schedule = Schedule.sorted(matches) else panic("no repeats")
   expect read(write(schedule)) == Reading { schedule, problems: [], skipped: [] }
 }
+
+// H and M stand for an hour and its minutes.
+const times: List<Text> = [
+  "", "H:M", "H:M:30", "H:M:30.000", "H:M am", "H:Mpm", "H:Ma", "H:Mp", "H:Ma.m.", "H:M p.m.",
+  "H:M.", "H:Mh", "H:M-H:M", "H:M–H:M", "H:M AM - H:M PM", "[H:M]", "~H:M", "2027-01-08TH:M:00",
+  "2027-01-08TH:M:00Z", "2027-01-08TH:M:00-05:00",
+]
+
+const dates: List<Text> = ["", "Fri", "1/8", "1/8/2027", "2027-01-08", "8.1.2027", "8-Jan-27"]
+const worded_dates: List<Text> = ["Jan 8", "Jan. 8, 2027", "8 January 2027", "Sat 18 Sept 27"]
+
+type Pasted {
+  number: MatchNumber,
+  first_robot: u8,
+  is_small: Bool,
+  hour: u8,
+  minute: u8,
+  place: u8,
+}
+
+fn Pasted.robots(self) -> List<Robot> {
+  List.filled_by(if @is_small { 4 } else { 6 }, at => "{Int(@first_robot) + 1 + at * 7}")
+}
+
+// The date and the time go before the match's number, after it, or after the robots.
+fn Pasted.line(self, date: Str, time: Str) -> Text {
+  clock = time.replace("H:M", "{@hour % 24}:{Int(@minute % 60).zero_pad(2)}")
+  var columns: List<Text> = ["Q{@number}", @robots().join(" ")]
+  columns.insert(@place % 3, "{date} {clock}")
+  columns.join("\t")
+}
+
+test "whatever its date and time, a line gives its own robots or is refused" (pasted: Pasted) {
+  for time in times {
+    for date in dates {
+      found = read(pasted.line(date, time)).schedule.matches.map(it => (it.number, it.robots()))
+      expect found == [(pasted.number, pasted.robots())]
+    }
+
+    for date in worded_dates { expect read(pasted.line(date, time)).problems.size == 1 }
+  }
+}
