@@ -4,6 +4,7 @@ import ./schedule { Match, MatchNumber, Robot, Schedule }
 
 pub type Fault =
   | no_number
+  | worded_date
   | robot_count(Size)
   | unlike_the_first(count: Size, expected: Size)
   | repeated_robot(Robot)
@@ -17,8 +18,13 @@ pub data Reading { schedule: Schedule, problems: List<Problem>, skipped: List<Te
 // What may be written in front of a number, as in Q12 or frc254.
 const prefixes: List<Text> = ["QM", "Q", "M", "FRC", "FTC"]
 
+const months: List<Text> = [
+  "JANUARY", "FEBRUARY", "MARCH", "APRIL", "MAY", "JUNE", "JULY", "AUGUST", "SEPTEMBER", "OCTOBER",
+  "NOVEMBER", "DECEMBER",
+]
+
 // The parts of a line that matter: its time, and the numbers of its match and its robots.
-data Line { time: Text = "", numbers: List<Text> = [] }
+data Line { time: Text = "", numbers: List<Text> = [], has_worded_date: Bool = false }
 
 pub fn read(text: Str) -> Reading {
   var matches = List<Match>(), problems = List<Problem>(), skipped = List<Text>()
@@ -87,10 +93,12 @@ fn parts_of(raw: Str) -> Line {
   for word in unicode.split_where(raw, is_separator) {
     if word.is_empty() { continue }
     upper = word.upper_ascii()
-    if is_time(upper) {
-      line.time = upper
-    } else if upper is "AM" | "PM" and is_time(previous) {
-      line.time += " {upper}"
+    if is_date(previous, upper) or is_date(upper, previous) { line.has_worded_date = true }
+    if has_clock(upper) {
+      // A later one is when the match ends, or its scores.
+      if line.time.is_empty() and is_time_of_day(upper) { line.time = upper }
+    } else if upper is "AM" | "PM" {
+      if not line.time.is_empty() and line.time == previous { line.time += " {upper}" }
     } else if previous != "FIELD" {
       // A colon may follow the match's number, as in "Q12: 254" or "Q12:254".
       for part in upper.split(':') {
@@ -111,14 +119,28 @@ fn is_separator(c: Char) -> Bool {
   c.is_space() or c is ',' | ';' | '|' | '"' | '*' | '#' | '(' | ')'
 }
 
-// Whether a word is such as 9:05, 09:05:30 or 9:05AM.
-fn is_time(word: Str) -> Bool {
-  clock = word.strip_suffix("AM") else word.strip_suffix("PM") else word
-  parts = clock.split(':').list()
-  parts.size >= 2
-    and parts[0].size <= 2
-    and parts[1..].all(part => part.size == 2)
-    and parts.all(part => part.parse_digits(10) is not none)
+// Whether a word has a clock's figures in it, as 9:05, 9:05A, 9:05-9:12 and 2027-01-08T09:05 do.
+// One that begins with a letter, as Q12:25 does, is a label and then a robot.
+fn has_clock(word: Str) -> Bool {
+  (before, some(after)) = word.cut(':') else return false
+  not (before.bytes.first() is some('A'..='Z'))
+    and leading_digits(before.bytes.reversed()) is 1 | 2
+    and leading_digits(after) == 2
+}
+
+fn leading_digits(bytes: [u8]) -> Size {
+  bytes.find_where(byte => not byte.is_digit()) else bytes.size
+}
+
+// A timestamp isn't kept, since it may be in another time zone.
+fn is_time_of_day(word: Str) -> Bool {
+  (before, some(after)) = word.cut(':') else return false
+  before.parse_digits(10) is some(0..=23) and after.first_bytes(2).parse_digits(10) is some(0..=59)
+}
+
+fn is_date(day: Str, month: Str) -> Bool {
+  name = month.strip_suffix(".") else month
+  day.parse_digits(10) is some(1..=31) and name.size >= 3 and months.any(it => it.starts_with(name))
 }
 
 // A title has a number or two at most, and the columns' names are such as "Red 1" and "Blue 3".
@@ -127,6 +149,7 @@ fn is_heading(line: Line) -> Bool {
 }
 
 fn match_in(line: Line, earlier: [Match]) -> Match {
+  if line.has_worded_date { fail Fault.worded_date }
   number = MatchNumber.of(line.numbers[0].to_int() else 0) else fail Fault.no_number
 
   // A list of results has two scores after its six robots.
@@ -148,6 +171,7 @@ fn match_in(line: Line, earlier: [Match]) -> Match {
 pub fn Problem.text(self) -> Text {
   reason = match @fault {
     :no_number => "doesn't begin with a match number"
+    :worded_date => "has a date whose numbers could be robots. Leave the date out"
     :robot_count(count) => "has {count} robots after its match number, and needs 4 or 6"
     :unlike_the_first(count, expected) => "has {count} robots, but the first match has {expected}"
     :repeated_robot(robot) => "has {robot} twice"
