@@ -28,6 +28,16 @@ test "a card can show the played matches, with what was missed" {
   expect jobs(tab, "Cal") == ["40 Missed", "Free", "50 Blue 2", "Free", "Repairs", "Free"]
 }
 
+test "a miss doesn't hide a duty that's still to come" {
+  var tournament = after_three_matches()
+  tournament.roster.set_missed(4, "20", true)
+  tournament.roster.change_crew(crew => crew.scouts[0].drives = true)
+  tab = open_with(tournament, "/?screen=cards")
+  expect jobs(tab, "Ana") == ["20 Missed", "Driving", "Queueing", "Driving"]
+  tab.click("Copy Ana's card")
+  expect (tab.copied() else "").lines()[1] == "Q4 at 9:30: Missed 20 (Blue 1), Driving"
+}
+
 test "a card is copied as a message" {
   tab = open_with(after_three_matches(), "/?screen=cards")
   tab.click("Copy Ana's card")
