@@ -51,6 +51,9 @@ fn job_in(roster: Roster, scout: ScoutId, game: Match) -> Job {
   claim if result is :duty(it) { needed_for == it }
   claim if result is :free { needed_for is none }
 
+  // Whatever else it says, a card leaves out no duty that's still to come, and makes none up.
+  claim if game.number > roster.played_through { result.told_duty() == needed_for }
+
   if roster.watch_by(game.number, scout) is some(watch) { return :watch(sighting_of(watch, game)) }
   if roster.crew.duty(roster.schedule, scout, game.number) is some(duty) {
     :duty(duty)
@@ -69,6 +72,13 @@ pub fn Sighting.station(self) -> Text {
   claim result == if @alliance == :red { "Red {@position}" } else { "Blue {@position}" }
 
   "{@alliance.label} {@position}"
+}
+
+spec fn Job.told_duty(self) -> Duty? {
+  match self {
+    :duty(duty) => duty
+    else => none
+  }
 }
 
 pub fn Job.text(self) -> Text {
