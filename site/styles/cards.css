@@ -54,6 +54,7 @@
 .scout-card li.past { opacity: 0.6 }
 
 .job {
+  grid-column: 3;
   padding: 0.15rem 0.55rem;
   border-radius: 6px;
   font-size: 0.82rem;

@@ -3,8 +3,9 @@ import ./crew { Duty, ScoutId }
 import ./roster { Roster, Watch }
 import ./schedule { Alliance, Match, Robot }
 
-// `position` counts from 1 within the alliance, as the field's driver stations do.
-pub data Sighting { robot: Robot, alliance: Alliance, position: Int, is_missed: Bool }
+// `position` counts from 1 within the alliance, as the field's driver stations do. A scout who is
+// down for a miss in a match to come may have a `duty` then too.
+pub data Sighting { robot: Robot, alliance: Alliance, position: Int, is_missed: Bool, duty: Duty? }
 
 pub type Job = watch(Sighting) | duty(Duty) | free
 
@@ -53,19 +54,20 @@ fn job_in(roster: Roster, scout: ScoutId, game: Match) -> Job {
 
   // Whatever else it says, a card leaves out no duty that's still to come, and makes none up.
   claim if game.number > roster.played_through { result.told_duty() == needed_for }
+  claim if game.number <= roster.played_through and result is :watch(it) { it.duty is none }
 
-  if roster.watch_by(game.number, scout) is some(watch) { return :watch(sighting_of(watch, game)) }
-  if roster.crew.duty(roster.schedule, scout, game.number) is some(duty) {
-    :duty(duty)
-  } else {
-    :free
+  duty = roster.crew.duty(roster.schedule, scout, game.number)
+  if roster.watch_by(game.number, scout) is some(watch) {
+    return :watch(sighting_of(watch, game, if roster.is_played(game.number) { none } else { duty }))
   }
+
+  if duty is some(reason) { :duty(reason) } else { :free }
 }
 
-fn sighting_of(watch: Watch, game: Match) -> Sighting {
+fn sighting_of(watch: Watch, game: Match, duty: Duty?) -> Sighting {
   alliance = game.alliance_of(watch.robot)
   at = game.robots_of(alliance).find(watch.robot) else panic("a watched robot is playing")
-  Sighting { robot: watch.robot, alliance, position: at + 1, is_missed: watch.is_missed }
+  Sighting { robot: watch.robot, alliance, position: at + 1, is_missed: watch.is_missed, duty }
 }
 
 pub fn Sighting.station(self) -> Text {
@@ -76,14 +78,18 @@ pub fn Sighting.station(self) -> Text {
 
 spec fn Job.told_duty(self) -> Duty? {
   match self {
+    :watch(it) => it.duty
     :duty(duty) => duty
-    else => none
+    :free => none
   }
 }
 
 pub fn Job.text(self) -> Text {
   match self {
-    :watch(it) => "{if it.is_missed { "Missed" } else { "Watch" }} {it.robot} ({it.station()})"
+    :watch(it) => {
+      also = it.duty.map(duty => ", {duty.label}") else ""
+      "{if it.is_missed { "Missed" } else { "Watch" }} {it.robot} ({it.station()}){also}"
+    }
     :duty(duty) => duty.label
     :free => "Free"
   }

@@ -81,10 +81,13 @@ view CardLine(line: Line) {
     <b>"Q{line.number}"</b>
     <small>{line.time}</small>
     match line.job {
-      :watch(it) => <span class="job watch {it.alliance.name}" class.missed={it.is_missed}>
-        <strong>{it.robot}</strong>
-        if it.is_missed { " Missed" } else { " {it.station()}" }
-      </span>
+      :watch(it) => {
+        <span class="job watch {it.alliance.name}" class.missed={it.is_missed}>
+          <strong>{it.robot}</strong>
+          if it.is_missed { " Missed" } else { " {it.station()}" }
+        </span>
+        if it.duty is some(duty) { <span class="job duty">{duty.label}</span> }
+      }
       :duty(duty) => <span class="job duty">{duty.label}</span>
       :free => <span class="job free">"Free"</span>
     }
