@@ -49,6 +49,13 @@ test "a revised list says what it will drop, and keeps the rest" {
   expect watchers(tab, 9).size == 4
 }
 
+test "a revised list names the rival that it puts out of reach, and not one that it adds" {
+  tab = open_setup()
+  tab.type("Match list", six_matches.replace("30 50", "30 70"))
+  tab.click("Use this list")
+  expect toasts(tab).filter(it => it.contains("reach")) == ["50 can no longer reach its target."]
+}
+
 test "the lead is asked before a list loses observations" {
   tab = open_setup()
   tab.type("Match list", six_matches.replace("Q1 ", "Q7 "))
