@@ -5,12 +5,14 @@ import widgets/dialog
 import widgets/shortcuts
 import widgets/toasts
 import widgets/tooltips
+import ./actions
 import ./navigation { Screen }
 import ./rules/revision
 import ./rules/roster { Roster }
 import ./rules/sample
 import ./screens/board { Board }
 import ./screens/cards { Cards }
+import ./screens/keeping
 import ./screens/robot_sheet { RobotSheet }
 import ./screens/robots { Robots }
 import ./screens/scouts { Scouts }
@@ -24,6 +26,9 @@ const config = site.Config { base: "./", offline: site.Offline { files: ["icon.s
 // No screen can reopen a match or change the list without the check on lost observations.
 claim never uses Roster.go_to except [revision.apply]
 claim never uses Roster.set_schedule except [revision.apply, Roster.with_schedule, sample.tournament]
+
+// Every change says if it has put a target out of reach, unless it replaces the whole tournament.
+claim never uses state.change except [actions.change_coverage, keeping.replace_with]
 
 type Shortcut = undo | redo
 
