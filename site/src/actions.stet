@@ -12,36 +12,35 @@ import ./state
 
 pub fn assign(number: Int, robot: Str, scout: ScoutId) {
   // The page offers only what's allowed, so a refusal means that another tab got in first.
-  change_coverage(it => it.roster.assign(number, robot, scout)) catch _ {
+  change(it => it.roster.assign(number, robot, scout)) catch _ {
     toasts.show("That scout can't watch {robot} in match {number} any more.", kind: :warning)
   }
 }
 
 pub fn unassign(number: Int, robot: Str) {
-  change_coverage(it => it.roster.unassign(number, robot))
+  change(it => it.roster.unassign(number, robot))
 }
 
 pub fn set_missed(number: Int, robot: Str, is_missed: Bool) {
   before = state.roster.watches.size
-  change_coverage(it => it.roster.set_missed(number, robot, is_missed))
+  change(it => it.roster.set_missed(number, robot, is_missed))
   announce_dropped(before)
 }
 
 pub fn set_target(robot: Str, target: Target) {
-  change_coverage(it => it.targets.set(robot, target))
+  change(it => it.targets.set(robot, target))
 }
 
-pub fn set_usual_target(target: Target) { change_coverage(it => it.targets.usual = target) }
+pub fn set_usual_target(target: Target) { change(it => it.targets.usual = target) }
 
 pub fn play_through(number: Int) {
   first = state.roster.upcoming().first()?.number else return
-  (made_before, lost_before) = (state.roster.observation_count(), unreachable())
-  state.change(it => it.roster.play_through(number))
+  made_before = state.roster.observation_count()
+  change(it => it.roster.play_through(number))
 
   subject = if first == number { "Match {number} is" } else { "Matches {first} to {number} are" }
   made = state.roster.observation_count() - made_before
   toasts.show("{subject} over, with {made.with_noun("observation", "observations")} made.")
-  announce_unreachable(lost_before)
 }
 
 pub action reopen(number: Int) {
@@ -60,7 +59,7 @@ pub fn revise(take wanted: Revision, detail: Str, accept: Str) -> Bool {
   var agreed = List<Watch>()
   loop {
     before = state.roster.watches.size
-    lost = state.change(it => revision.apply(edit it.roster, wanted, agreed)) else {
+    lost = change(it => revision.apply(edit it.roster, wanted, agreed)) else {
       announce_dropped(before)
       return true
     }
@@ -74,7 +73,7 @@ pub fn revise(take wanted: Revision, detail: Str, accept: Str) -> Bool {
 
 pub fn change_crew(make_change: pure fn(edit Crew)) {
   before = state.roster.watches.size
-  state.change(it => it.roster.change_crew(make_change))
+  change(it => it.roster.change_crew(make_change))
   announce_dropped(before)
 }
 
@@ -92,16 +91,16 @@ fn announce_dropped(before: Int) {
 }
 
 // Makes a change, and says so if it has put a target out of reach.
-fn change_coverage<E>(make_change: pure fn(edit Tournament) fails E) fails E {
-  lost_before = unreachable()
-  state.change(make_change)
-  announce_unreachable(lost_before)
+pub fn change<R: Owned, E>(make_change: pure fn(edit Tournament) -> R fails E) -> R fails E {
+  in_reach = state.coverages.filter(it => it.standing != :unreachable).map(it => it.robot)
+  answer = state.change(make_change)
+  announce_unreachable(in_reach)
+  answer
 }
 
-fn unreachable() -> List<Robot> { outlook.unreachable(state.coverages).map(it => it.robot) }
-
-fn announce_unreachable(known: [Robot]) {
-  match unreachable().filter(robot => not known.has(robot)) {
+fn announce_unreachable(were_in_reach: [Robot]) {
+  unreachable = outlook.unreachable(state.coverages).map(it => it.robot)
+  match unreachable.filter(robot => were_in_reach.has(robot)) {
     [] => {}
     [robot] => toasts.show("{robot} can no longer reach its target.", kind: :warning)
     robots if robots.size > 4 =>

@@ -28,7 +28,7 @@ claim never uses Roster.go_to except [revision.apply]
 claim never uses Roster.set_schedule except [revision.apply, Roster.with_schedule, sample.tournament]
 
 // Every change says if it has put a target out of reach, unless it replaces the whole tournament.
-claim never uses state.change except [actions.change_coverage, keeping.replace_with]
+claim never uses state.change except [actions.change, keeping.replace_with]
 
 type Shortcut = undo | redo
 

@@ -118,7 +118,9 @@ view Tile(number: Int, coverage: Coverage) {
         class="miss ghost small"
         aria-label="Missed {@robot}"
         aria-pressed={watch.is_missed}
-        on.click={if is_first_click(event) { actions.set_missed(number, @robot, not watch.is_missed) }}
+        on.click={
+          if is_first_click(event) { actions.set_missed(number, @robot, not watch.is_missed) }
+        }
       >
         <Icon name={icons.eye_off}/>
         if watch.is_missed { "Missed" } else { "Missed?" }

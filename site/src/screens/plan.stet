@@ -2,6 +2,7 @@
 import icons { Icon }
 import widgets/menus
 import widgets/toasts
+import ../actions
 import ../rules/outlook
 import ../rules/planner
 import ../state
@@ -52,7 +53,7 @@ view PlanButtons() {
       <menus.MenuItem on.click={plan(from_scratch: true)}>
         "Plan the rest of the day afresh"
       </menus.MenuItem>
-      <menus.MenuItem on.click={state.change(it => it.roster.clear_upcoming())}>
+      <menus.MenuItem on.click={actions.change(it => it.roster.clear_upcoming())}>
         "Clear all bookings"
       </menus.MenuItem>
     </menus.Menu>
@@ -60,7 +61,7 @@ view PlanButtons() {
 }
 
 fn plan(from_scratch: Bool) {
-  added = state.change(it => {
+  added = actions.change(it => {
     if from_scratch { it.roster.clear_upcoming() }
     before = it.roster.watches.size
     planner.fill_gaps(edit it.roster, it.targets)

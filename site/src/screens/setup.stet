@@ -68,7 +68,7 @@ view Event() {
   </section>
 }
 
-fn rename(typed: Str) { state.change(it => it.name = Text(unicode.trim(typed))) }
+fn rename(typed: Str) { actions.change(it => it.name = Text(unicode.trim(typed))) }
 
 view Aims() {
   <section class="panel aims">
