@@ -1,5 +1,9 @@
-import test_tabs
-import ../pages { open_with, small_tournament }
+import json
+import test_tabs { BrowserTab }
+import ../pages { open_with, saved, small_tournament }
+import ../rules/sample
+import ../rules/tournament { Tournament }
+import ../rules/roster { Roster }
 
 with test_tabs
 
@@ -8,4 +12,42 @@ test "a half-corrected list outlasts a reload" {
   tab.type("Match list", "1 2 3")
   tab.reload()
   expect tab.value("Match list") == "1 2 3"
+}
+
+type Interruption = reload | other_screen | undo | other_tab | other_tab_and_reload
+
+fn Interruption.happen(self, tab: BrowserTab) {
+  match self {
+    :reload => tab.reload()
+    :other_screen => {
+      tab.click("Scouts")
+      tab.back()
+    }
+    :undo => tab.click("Undo")
+    :other_tab | :other_tab_and_reload => {
+      tab.store(:local, "tournament", json.encode(Tournament { roster: Roster() }))
+      if self == :other_tab_and_reload { tab.reload() }
+    }
+  }
+}
+
+test "whatever happens, the editor keeps what she has typed, and otherwise has the list in use" {
+  set_time_limit(2m)
+  tab = open_with(small_tournament(), "/?screen=setup")
+  tab.type("Match list", "1 5 6 7 8")
+  tab.click("Use this list")
+  has_typed = each(true, false)
+  if has_typed { tab.type("Match list", "1 2") }
+  each(Interruption.all).happen(tab)
+
+  in_use = match_list.write(saved(tab).roster.schedule)
+  expect tab.value("Match list") == if has_typed { "1 2" } else { in_use }
+}
+
+test "a list that she typed can't become the sample's" {
+  tab = open_with(small_tournament(), "/?screen=setup")
+  tab.type("Match list", "1 5 6 7 8")
+  expect tab.is_enabled("Use this list")
+  tab.store(:local, "tournament", json.encode(sample.tournament()))
+  expect tab.is_disabled("Use this list")
 }
