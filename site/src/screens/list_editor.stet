@@ -1,4 +1,5 @@
 // Where the lead pastes the match list, and sees what it would do before she uses it.
+import storage
 import extra/code_view
 import widgets/toasts
 import ../actions
@@ -13,19 +14,30 @@ const example = """
 
 const lines_shown = 5
 
-// This is kept outside the view, so that a half-corrected list outlasts a look at another screen.
-var text = ""
-
 live saved_text = match_list.write(state.roster.schedule)
+
+// A half-corrected list, which this tab keeps through a reload. It's none while the editor has the
+// list that's in use.
+live draft = storage.slot<Text?>("list_draft", none, area: :session)
+
+var text = @draft.value else @saved_text
+
 live reading = match_list.read(@text)
 live is_changed = @reading.schedule != state.roster.schedule
 
-live is_usable =
-  @is_changed and @reading.problems.is_empty() and not @reading.schedule.matches.is_empty()
+live is_usable = @is_changed
+  and @reading.problems.is_empty()
+  and not @reading.schedule.matches.is_empty()
+  and not state.tournament.is_sample
+
+task keep_draft {
+  restart on @text
+  @draft.set(if @text == @saved_text { none } else { copy @text })
+}
 
 task follow_saved_list {
   restart on @saved_text
-  discard()
+  if @draft.value is none or @text == @saved_text { discard() }
 }
 
 pub view ListEditor() {
@@ -60,7 +72,10 @@ pub view ListEditor() {
   </form>
 }
 
-pub fn discard() { @text = copy @saved_text }
+pub fn discard() {
+  @text = copy @saved_text
+  @draft.set(none)
+}
 
 view Preview(reading: Reading) {
   live strays = match_list.strays(reading.schedule)
