@@ -50,9 +50,11 @@ test "a screen with nothing to show says what to do first" {
 test "the lead is told if what was saved can't be read" {
   tab = open_tab("/")
   expect tab.count(css(".unreadable")) == 0
-  tab.store(:local, "tournament", "\{")
+  tab.store(if each(true, false) { :local } else { :unsent }, "tournament", "\{")
   tab.reload()
   expect tab.count(css(".unreadable")) == 1
+  tab.click("Start your own")
+  expect tab.count(css(".unreadable")) == 0
 }
 
 test "every screen fits a phone" {

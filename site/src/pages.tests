@@ -50,13 +50,13 @@ pub fn after_three_matches() -> Tournament {
 
 pub fn open_with(tournament: Tournament, address: Str = "/") -> BrowserTab {
   tab = open_tab(address)
-  tab.store(:local, "tournament", json.encode(tournament))
+  tab.store(:unsent, "tournament", json.encode(tournament))
   tab.reload()
   tab
 }
 
 pub fn saved(tab: BrowserTab) -> Tournament {
-  json.try_decode<Tournament>(tab.stored(:local, "tournament") else "") else panic("it's readable")
+  json.try_decode<Tournament>(tab.stored(:unsent, "tournament") else "") else panic("it's readable")
 }
 
 pub fn questions(tab: BrowserTab) -> List<Text> { tab.texts(css("dialog h2")) }

@@ -6,14 +6,19 @@ import ./rules/tournament { Tournament }
 
 var history = undo.History<Tournament>.new(max_steps: 200)
 
-// Undo would erase another tab's work, so the history ends when that arrives.
-live store = storage.slot("tournament", sample.tournament(), on.outside_change: @history.clear())
+// What an earlier version of the page saved. It's only read, and stands in until the first change.
+live earlier = storage.slot("tournament", sample.tournament())
+
+// Only the area :unsent outlasts a browser that's killed. Undo would erase another tab's work, so
+// the history ends when that arrives.
+live store =
+  storage.slot("tournament", @earlier.value, area: :unsent, on.outside_change: @history.clear())
 
 pub live tournament = @store.value
 pub live roster = @tournament.roster
 pub live coverages = @tournament.targets.coverages(@roster)
 pub live coverage_by_robot = Map.of(@coverages, it => (it.robot, it))
-pub live is_unreadable = @store.is_unreadable
+pub live is_unreadable = @store.is_unreadable or (@store.found is none and @earlier.is_unreadable)
 pub live can_undo = @history.can_undo()
 pub live can_redo = @history.can_redo()
 

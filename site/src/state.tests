@@ -45,7 +45,7 @@ test "the lead is told if a change can't be saved" {
 // A phone freezes a tab that's in the background, which then doesn't hear what the others save.
 fn sleep_through(tab: BrowserTab, tournament: Tournament) {
   tab.hide()
-  tab.store(:local, "tournament", json.encode(tournament), is_heard: false)
+  tab.store(:unsent, "tournament", json.encode(tournament), is_heard: false)
   tab.show()
 }
 
@@ -68,4 +68,16 @@ test "a tab that wakes shows just what a new one would, on every screen" {
   tab = open_with(small_tournament(), address)
   sleep_through(tab, after_three_matches())
   expect tab.screen() == open_tab(address).screen()
+}
+
+test "what an earlier version saved is opened, and goes on from there" {
+  tab = open_tab("/?screen=cards")
+  tab.store(:local, "tournament", json.encode(after_three_matches()))
+  tab.visit("/")
+  tab.click("Match 4 is over")
+  tab.click("Undo")
+  expect saved(tab) == after_three_matches()
+  tab.click("Redo")
+  tab.reload()
+  expect tab.texts(css(".plan h2")) == ["5 of 12 observations"]
 }

@@ -25,7 +25,7 @@ fn Interruption.happen(self, tab: BrowserTab) {
     }
     :undo => tab.click("Undo")
     :other_tab | :other_tab_and_reload => {
-      tab.store(:local, "tournament", json.encode(Tournament { roster: Roster() }))
+      tab.store(:unsent, "tournament", json.encode(Tournament { roster: Roster() }))
       if self == :other_tab_and_reload { tab.reload() }
     }
   }
@@ -48,6 +48,6 @@ test "a list that she typed can't become the sample's" {
   tab = open_with(small_tournament(), "/?screen=setup")
   tab.type("Match list", "1 5 6 7 8")
   expect tab.is_enabled("Use this list")
-  tab.store(:local, "tournament", json.encode(sample.tournament()))
+  tab.store(:unsent, "tournament", json.encode(sample.tournament()))
   expect tab.is_disabled("Use this list")
 }
