@@ -8,6 +8,19 @@ loaded. It's written in Stet, whose pages are experimental, and has only been tr
     stet run --watch    # serves it at http://127.0.0.1:8080
     stet release        # writes the site to site/dist, which works in any folder
 
+## Open questions for the owner
+
+1. **Should different eyes count when the planner picks a robot's matches?** It picks the matches
+   first and the scouts afterward. On a day of 60 matches with two scouts, one of them a driver, a
+   target of 4 left 10 of 35 rivals with one opinion, where a target of 2 left 4.
+2. **Should a reopened match keep who saw what?** Its observations become bookings, so clearing the
+   bookings or planning afresh replaces them, and ending it again credits the new scouts. They could
+   be kept as a miss is.
+3. **Should a played match offer a scout who has left?** The lead has to bring them back first.
+4. **Should "vs", "Red" and "Blue" in a list be heeded?** Only the order of the numbers counts, so a
+   list with blue first gives the wrong stations, and one with a score after each alliance gives
+   wrong robots. Such lines could be refused.
+
 ## Using it
 
 A first visit shows a sample day. Choose **Start your own**, and then:
@@ -15,7 +28,8 @@ A first visit shows a sample day. Choose **Start your own**, and then:
 1. In **Setup**, paste the match list and give your team's number. A line is a match number and
    then four or six robots, red first. It may have a time, and after six robots, two scores. Six
    numbers after the match's are always six robots, so a four-robot list must be pasted without its
-   scores.
+   scores. A date such as 1/8 is skipped, and a line with one such as Jan 8 is refused. What you've
+   typed stays in that tab until you use it, discard it or replace the tournament.
 2. In **Scouts**, add names and tick who drives or repairs. **Call away** covers anything else.
 3. On the **Board**, press **Fill the gaps**, or choose any robot to pick its scout by hand. As the
    day goes on, mark any misses and end each match. The side column shows the robots that are
@@ -23,7 +37,7 @@ A first visit shows a sample day. Choose **Start your own**, and then:
 4. **Robots** has every rival's day. Open one to give it a target of its own.
 5. **Cards** has each scout's card, to print with room for notes or to copy as a message.
 
-Undo takes back any change, until the page is reloaded or another tab changes the roster.
+Undo takes back the last 200 changes, until the page is reloaded or another tab changes the roster.
 
 ## The rules, and what's proved
 
@@ -51,13 +65,17 @@ These are proved for every roster, by the claims in site/src/rules:
 - **Planning only adds bookings, to matches still to come.** The lead's bookings, her misses, the
   past and the rest of the roster stay as they were. (planner.stet, allotment.stet)
 - **A change of duties keeps every observation.** No change takes a scout out of the crew's list or
-  reorders it. A revised list keeps each observation whose robot is still in that match, and the
-  number that it would lose is exact. Ending a match drops nothing, and reopening one leaves the
-  earlier matches alone. Each of these drops just the assignments that no longer fit. Taking a scout
-  off and clearing the bookings change nothing else. (roster.stet)
+  reorders it. A revised list keeps each observation whose robot is still in that match. Ending a
+  match drops nothing, and reopening one leaves the earlier matches alone. Each of these drops just
+  the assignments that no longer fit. Taking a scout off and clearing the bookings change nothing
+  else. (roster.stet)
+- **Reopening a match or revising the list drops no observation that hasn't been agreed to.** If it
+  would, nothing changes, and the rule gives exactly those that would go. That the page then asks
+  the lead, and passes on only her answer, is only tested. (revision.stet)
 - **A scout's card** names a robot in a match exactly when the roster has them on it, with the
   station where that robot stands. Otherwise it gives a duty that they really have then, or says
-  Free if they have none. No two cards name the same robot in a match. (card.stet, crew.stet)
+  Free if they have none. In a match still to come, it gives their duty even beside a miss. No two
+  cards name the same robot in a match. (card.stet, crew.stet)
 
 Where the proofs stop:
 
@@ -68,6 +86,9 @@ Where the proofs stop:
   that the page has, and a new one has to pass them too.
 - Undo, a backup, the sample and a new tournament replace the whole roster, so the claims about what
   a change keeps don't cover them.
+- Claims in app.stet make every screen revise the list and go to a match by way of that check on
+  observations. They don't stop one from ending an earlier match, which would reopen those after it.
+  No screen offers that.
 
 Checked at run time: a saved roster or a backup is refused as it's read if it has two robots for a
 scout or two scouts for a robot in a match, a robot that isn't playing, or a booking that isn't
@@ -80,12 +101,14 @@ These are only tested:
   full search: no other plan books more of what's wanted, or does more for the robots seen least.
   On the same days, it doesn't repeat a scout while a new one is free, and adds a second opinion
   wherever one fits.
-- **All that the page draws,** and its handlers, saving, Undo, asking before a loss and opening
-  offline. Page tests read the figures back from a six-match tournament that was worked out by hand.
+- **All that the page draws,** and its handlers, saving, Undo, asking before a loss, double clicks,
+  a tab that has slept and opening offline. Page tests read the figures back from a six-match
+  tournament that was worked out by hand. test/crash.py kills the browser and looks for a miss.
 - **Printing.** Page tests check what the print styles show and the room for notes, and
   test/print.py prints the built site to see that each of the sample's cards gets its own sheet.
 
-The Print button itself and the speed at 130 matches were tried by hand, and have no tests.
+Both scripts are skipped without Chromium. The Print button itself and the speed at 130 matches,
+where the slowest step took about 0.2 s, were tried by hand and have no tests.
 
 ## Misses
 
@@ -98,8 +121,7 @@ that match unless the lead changes that herself.
 - A revised list rules a robot out by taking it out of the match. The team's number rules its own
   robot out of the matches still to come, including one that's reopened later. Only then is a miss
   counted among the assignments that a change drops.
-- A scout who has both a miss and a duty in one match has the miss on their card. The board shows
-  the duty, unless they've left.
+- A scout who has both a miss and a duty in a match to come has both on their card.
 - If she withdraws a miss in an unplayed match while its scout has a duty then or has left, the
   robot has no scout, and the page says that an assignment was dropped.
 
@@ -113,9 +135,12 @@ that match unless the lead changes that herself.
 - Drivers are busy for our match and the two before it, and the pit crew for the two after it. Each
   rival's target is four. All three can be changed.
 - A new duty or a revised list drops just the assignments that no longer fit, and the page says how
-  many. It asks first if a list would lose observations.
+  many. It asks first if a list would lose observations, and it names any rival that a change puts
+  out of reach.
 - A played match can be corrected whatever the duties were. Reopening one puts it under the duties
-  again, which drops the booking of any scout who has one then or has left since.
+  again, which drops the booking of any scout who has one then or has left since. The page asks
+  first if any of those were observations.
+- The sample is replaced without a question, unless the lead has added or renamed a scout in it.
 - What a scout saw still counts after they leave, and they come back as the same pair of eyes.
 - When scouts are short, the planner serves the robots seen least. It keeps a robot's last match in
   reserve where it can, and goes beyond a target of two or more to get a second opinion.
