@@ -1,6 +1,6 @@
 // A miss is a record of what happened, whichever screen the lead goes on to use.
 import test_tabs { BrowserTab, css }
-import ./pages { open_with, pick, toasts, watchers }
+import ./pages { choose_plan, open_with, pick, toasts, totals, watchers }
 import ./rules/crew { Scout }
 import ./rules/match_list
 import ./rules/roster { Roster }
@@ -25,17 +25,7 @@ fn open_with_miss() -> BrowserTab {
   tab
 }
 
-// Made, booked, still to book and out of reach.
-fn totals(tab: BrowserTab) -> List<Int> {
-  tab.texts(css(".legend li")).filter_map(text => text.cut(' ').0.to_int())
-}
-
 fn drop_notices(tab: BrowserTab) -> List<Text> { toasts(tab).filter(it => it.contains("dropped")) }
-
-fn choose_plan(tab: BrowserTab, choice: Str) {
-  tab.click("More ways to plan")
-  tab.click(choice)
-}
 
 fn call_ana_away(tab: BrowserTab) {
   tab.click("Scouts")

@@ -1,7 +1,7 @@
 // A small tournament for the page tests, whose figures can be worked out by hand.
 import json
 import test_tabs { BrowserTab, css, open_tab }
-import ./rules/crew { Scout }
+import ./rules/crew { Crew, Scout }
 import ./rules/match_list
 import ./rules/roster { Roster }
 import ./rules/targets { Targets }
@@ -48,6 +48,14 @@ pub fn after_three_matches() -> Tournament {
   tournament
 }
 
+// Four rivals meet three times, and are each wanted twice. Ana and Ben only scout.
+pub fn round_robin() -> Tournament {
+  var roster = Roster(crew: Crew { scouts: [Scout { name: "Ana" }, Scout { name: "Ben" }] })
+  list = "Q1 10 20 vs 30 40\nQ2 10 30 vs 20 40\nQ3 10 40 vs 20 30"
+  roster.set_schedule(match_list.read(list).schedule)
+  Tournament { roster, targets: Targets { usual: 2 } }
+}
+
 pub fn open_with(tournament: Tournament, address: Str = "/") -> BrowserTab {
   tab = open_tab(address)
   tab.store(:unsent, "tournament", json.encode(tournament))
@@ -68,6 +76,16 @@ pub fn open_menu(tab: BrowserTab, number: Int, robot: Str) {
 pub fn pick(tab: BrowserTab, number: Int, robot: Str, choice: Str) {
   open_menu(tab, number, robot)
   tab.click(choice)
+}
+
+pub fn choose_plan(tab: BrowserTab, choice: Str) {
+  tab.click("More ways to plan")
+  tab.click(choice)
+}
+
+// Made, booked, still to book and out of reach.
+pub fn totals(tab: BrowserTab) -> List<Int> {
+  tab.texts(css(".legend li")).filter_map(text => text.cut(' ').0.to_int())
 }
 
 // Who has each robot in a match, red first.
