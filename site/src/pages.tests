@@ -78,6 +78,11 @@ pub fn pick(tab: BrowserTab, number: Int, robot: Str, choice: Str) {
   tab.click(choice)
 }
 
+pub fn enter(tab: BrowserTab, label: Str, text: Str) {
+  tab.type(label, text)
+  tab.press("enter")
+}
+
 pub fn choose_plan(tab: BrowserTab, choice: Str) {
   tab.click("More ways to plan")
   tab.click(choice)

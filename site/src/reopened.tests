@@ -1,6 +1,11 @@
 // What was seen in a match counts as booked once it's reopened, but doesn't go as a booking would.
-import test_tabs { BrowserTab }
-import ./pages { choose_plan, open_with, pick, questions, round_robin, saved, totals, watchers }
+import test_tabs { BrowserTab, css }
+import ./pages {
+  after_three_matches, choose_plan, enter, open_with, pick, questions, round_robin, saved,
+  six_matches, totals, watchers,
+}
+import ./rules/crew { Absence }
+import ./rules/tournament { Tournament }
 
 with test_tabs
 
@@ -75,4 +80,81 @@ test "a robot is given out by hand unasked, and a booking made since is no obser
   tab.click("Clear them anyway")
   for number in 1..=3 { expect watchers(tab, number) == nobody }
   expect totals(tab) == [0, 0, 8, 0]
+}
+
+// The whole day is played and then reopened. Ana saw 10 in matches 1 and 2, 20 in 4 and 6, and 30
+// in
+// 5. Ben saw 30 in match 1. Cal saw 50 in 3 and 10 in 6, and missed 40 in 1, when he was at
+//    judging.
+fn reopened_day() -> Tournament {
+  var tournament = after_three_matches()
+  edit roster = tournament.roster
+  roster.play_through(6)
+  for (number, robot, scout) in [(5, "30", 0), (6, "10", 2)] {
+    roster.assign(number, robot, scout) catch _ { panic("these are played") }
+  }
+
+  roster.change_crew(crew => crew.scouts[2].absences.push(Absence {
+    duty: :judging,
+    first: 1,
+    last: 1,
+  }))
+
+  roster.go_to(1)
+  tournament
+}
+
+// Each control that can drop an assignment which the lead hasn't picked out.
+table Move      | screen: Str | lost: Int {
+  plan_afresh   | "board"     | 8
+  clear         | "board"     | 8
+  withdraw_miss | "board"     | 1
+  leave         | "scouts"    | 2
+  drive         | "scouts"    | 3
+  repair        | "scouts"    | 1
+  call_away     | "scouts"    | 1
+  team_number   | "setup"     | 4
+  queue_longer  | "setup"     | 1
+  repair_longer | "setup"     | 1
+  revise_list   | "setup"     | 2
+}
+
+fn Move.make(self, tab: BrowserTab) {
+  match self {
+    :plan_afresh => choose_plan(tab, "Plan the rest of the day afresh")
+    :clear => choose_plan(tab, "Clear all bookings")
+    :withdraw_miss => tab.click("Missed 40")
+    :leave => tab.click("Remove Cal")
+    :drive => tab.click("Ana drives")
+    :repair => tab.click("Ana repairs")
+    :call_away => call_ana_away(tab, 2)
+    :team_number => enter(tab, "Our team's number", "30")
+    :queue_longer => enter(tab, "Matches that drivers spend queueing", "3")
+    :repair_longer => enter(tab, "Matches that the pit crew spends on repairs", "2")
+    :revise_list => {
+      tab.type("Match list", six_matches.replace("Q6 ", "Q7 "))
+      tab.click("Use this list")
+    }
+  }
+}
+
+test "every control asks about what it would lose, and does nothing unless she agrees" {
+  set_time_limit(3m)
+  move = each(Move.all)
+  tab = open_with(reopened_day(), "/?screen={move.screen}")
+  shown = tab.screen()
+  move.make(tab)
+  expect questions(tab) == ["Lose {move.lost.with_noun("observation", "observations")}?"]
+  tab.click("Cancel")
+  expect saved(tab) == reopened_day() and tab.is_disabled("Undo")
+
+  // No field goes on showing what she declined, but a list that she typed is kept.
+  expect move == :revise_list or tab.screen() == shown
+
+  move.make(tab)
+  tab.click(css("dialog button", showing: "anyway"))
+  expect reopened_day().roster.watches.count(it => not saved(tab).roster.watches.has(it))
+    == move.lost
+  tab.click("Undo")
+  expect saved(tab) == reopened_day()
 }

@@ -1,14 +1,9 @@
 import test_tabs { BrowserTab, css }
-import ../pages { after_three_matches, open_with, six_matches, toasts, watchers }
+import ../pages { after_three_matches, enter, open_with, six_matches, toasts, watchers }
 
 with test_tabs
 
 fn open_setup() -> BrowserTab { open_with(after_three_matches(), "/?screen=setup") }
-
-fn enter(tab: BrowserTab, label: Str, text: Str) {
-  tab.type(label, text)
-  tab.press("enter")
-}
 
 fn alerts(tab: BrowserTab) -> List<Text> { tab.texts(css(".preview .alert")) }
 
