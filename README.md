@@ -13,11 +13,7 @@ loaded. It's written in Stet, whose pages are experimental, and has only been tr
 1. **Should different eyes count when the planner picks a robot's matches?** It picks the matches
    first and the scouts afterward. On a day of 60 matches with two scouts, one of them a driver, a
    target of 4 left 10 of 35 rivals with one opinion, where a target of 2 left 4.
-2. **Should a reopened match keep who saw what?** Its observations become bookings, so clearing the
-   bookings or planning afresh replaces them, and ending it again credits the new scouts. They could
-   be kept as a miss is.
-3. **Should a played match offer a scout who has left?** The lead has to bring them back first.
-4. **Should "vs", "Red" and "Blue" in a list be heeded?** Only the order of the numbers counts, so a
+2. **Should "vs", "Red" and "Blue" in a list be heeded?** Only the order of the numbers counts, so a
    list with blue first gives the wrong stations, and one with a score after each alliance gives
    wrong robots. Such lines could be refused.
 
@@ -64,14 +60,16 @@ These are proved for every roster, by the claims in site/src/rules:
   of reach is exact. (targets.stet, outlook.stet)
 - **Planning only adds bookings, to matches still to come.** The lead's bookings, her misses, the
   past and the rest of the roster stay as they were. (planner.stet, allotment.stet)
-- **A change of duties keeps every observation.** No change takes a scout out of the crew's list or
-  reorders it. A revised list keeps each observation whose robot is still in that match. Ending a
-  match drops nothing, and reopening one leaves the earlier matches alone. Each of these drops just
-  the assignments that no longer fit. Taking a scout off and clearing the bookings change nothing
-  else. (roster.stet)
-- **Reopening a match or revising the list drops no observation that hasn't been agreed to.** If it
-  would, nothing changes, and the rule gives exactly those that would go. That the page then asks
-  the lead, and passes on only her answer, is only tested. (revision.stet)
+- **A change of duties keeps every observation in a played match.** No change takes a scout out of
+  the crew's list or reorders it. A revised list keeps each such observation whose robot is still in
+  that match. Ending a match drops nothing, and reopening one leaves the earlier matches alone and
+  remembers what was seen in it. Each of these drops just the assignments that no longer fit. Taking
+  a scout off and clearing the bookings change nothing else. (roster.stet)
+- **No observation is dropped or replaced unless that's been agreed to, even in a reopened match,**
+  by reopening, planning afresh, clearing the bookings, a change to the crew or our number, a
+  revised list or withdrawing a miss. If one would be, nothing changes, and the rule gives exactly
+  those that would go. That the page then asks the lead, and passes on only her answer, is only
+  tested. (revision.stet)
 - **A scout's card** names a robot in a match exactly when the roster has them on it, with the
   station where that robot stands. Otherwise it gives a duty that they really have then, or says
   Free if they have none. In a match still to come, it gives their duty even beside a miss. No two
@@ -82,13 +80,14 @@ Where the proofs stop:
 - They're about calls that return. That the planner and the cards never panic is only tested.
 - They end at the values that the rules give out. That a screen asks for the right ones and draws
   them is only tested, as are the order of the lists and the wording of a copied card.
-- A change of duties is a function that the page passes in. Those claims are proved for each one
-  that the page has, and a new one has to pass them too.
+- The claims about a change of duties are proved for each kind in `CrewChange`, and a new one has to
+  pass them too.
 - Undo, a backup, the sample and a new tournament replace the whole roster, so the claims about what
   a change keeps don't cover them.
-- Claims in app.stet make every screen revise the list and go to a match by way of that check on
-  observations. They don't stop one from ending an earlier match, which would reopen those after it.
-  No screen offers that.
+- Claims in app.stet make every screen clear the bookings, change the crew or the list and go to a
+  match by way of that check on observations. They don't stop one from making the lead's by-hand
+  changes for her, or from ending an earlier match, which would reopen those after it. No screen
+  does either.
 
 Checked at run time: a saved roster or a backup is refused as it's read if it has two robots for a
 scout or two scouts for a robot in a match, a robot that isn't playing, or a booking that isn't
@@ -123,7 +122,22 @@ that match unless the lead changes that herself.
   counted among the assignments that a change drops.
 - A scout who has both a miss and a duty in a match to come has both on their card.
 - If she withdraws a miss in an unplayed match while its scout has a duty then or has left, the
-  robot has no scout, and the page says that an assignment was dropped.
+  robot has no scout, and the page says that an assignment was dropped. In a reopened match, it
+  asks first.
+
+## Reopened matches
+
+What was seen in a reopened match counts as booked until the match is ended again, but it's still an
+observation, even after a reload.
+
+- The page asks before it drops one by planning afresh, clearing the bookings, a change of duties or
+  of our number, a scout's leaving or a revised list. If the lead declines, nothing changes.
+  Planning afresh asks even if it would book the same scout again.
+- A booking made since reopening isn't an observation. Any miss that's withdrawn there is one, even
+  if it was marked on such a booking.
+- Giving out a robot, taking a scout off and marking a miss by hand ask nothing.
+- A save or a backup from before this rule doesn't say which matches had been reopened, so all that
+  it has in unplayed matches is taken for bookings.
 
 ## Where the brief was silent
 
@@ -135,11 +149,11 @@ that match unless the lead changes that herself.
 - Drivers are busy for our match and the two before it, and the pit crew for the two after it. Each
   rival's target is four. All three can be changed.
 - A new duty or a revised list drops just the assignments that no longer fit, and the page says how
-  many. It asks first if a list would lose observations, and it names any rival that a change puts
-  out of reach.
-- A played match can be corrected whatever the duties were. Reopening one puts it under the duties
-  again, which drops the booking of any scout who has one then or has left since. The page asks
-  first if any of those were observations.
+  many. It asks first if that would lose observations, and it names any rival that a change puts out
+  of reach.
+- A played match can be corrected whatever the duties were, though a scout who has left has to be
+  brought back first. Reopening one puts it under the duties again, which drops the booking of any
+  scout who has one then or has left since. The page asks first if any of those were observations.
 - The sample is replaced without a question, unless the lead has added or renamed a scout in it.
 - What a scout saw still counts after they leave, and they come back as the same pair of eyes.
 - When scouts are short, the planner serves the robots seen least. It keeps a robot's last match in

@@ -2,7 +2,7 @@
 import widgets/dialog
 import widgets/toasts
 import ./rules/coverage { Target }
-import ./rules/crew { Crew, Scout, ScoutId }
+import ./rules/crew { CrewChange, ScoutId }
 import ./rules/outlook
 import ./rules/revision { Revision }
 import ./rules/roster { Watch }
@@ -17,19 +17,27 @@ pub fn assign(number: Int, robot: Str, scout: ScoutId) {
   }
 }
 
-pub fn unassign(number: Int, robot: Str) {
-  change(it => it.roster.unassign(number, robot))
-}
+pub fn unassign(number: Int, robot: Str) { change(it => it.roster.unassign(number, robot)) }
 
 pub fn set_missed(number: Int, robot: Str, is_missed: Bool) {
-  before = state.roster.watches.size
-  change(it => it.roster.set_missed(number, robot, is_missed))
-  announce_dropped(before)
+  if is_missed {
+    change(it => it.roster.set_missed(number, robot, true))
+  } else {
+    withdraw_miss(number, robot)
+  }
 }
 
-pub fn set_target(robot: Str, target: Target) {
-  change(it => it.targets.set(robot, target))
+action withdraw_miss(number: Int, take robot: Robot) {
+  queue if running
+
+  _ = await revise(
+    :withdraw_miss(number, robot),
+    detail: "This match is reopened, and that scout has left or has a duty then, so the robot would have no scout. To keep what they saw, end the match first.",
+    accept: "Withdraw it anyway",
+  )
 }
+
+pub fn set_target(robot: Str, target: Target) { change(it => it.targets.set(robot, target)) }
 
 pub fn set_usual_target(target: Target) { change(it => it.targets.usual = target) }
 
@@ -53,14 +61,25 @@ pub action reopen(number: Int) {
   )
 }
 
+pub action change_crew(take wanted: CrewChange) {
+  queue if running
+
+  _ = await revise(
+    :change_crew(wanted),
+    detail: "What was seen in a reopened match can't stay if its scout has left or has a duty then, or the robot is ours. To keep it, end the match first.",
+    accept: "Change it anyway",
+  )
+}
+
 // Asks first if the revision would lose observations, and again if another tab adds to them
 // meanwhile. Returns false if the lead thinks better of it.
 pub fn revise(take wanted: Revision, detail: Str, accept: Str) -> Bool {
   var agreed = List<Watch>()
   loop {
     before = state.roster.watches.size
-    lost = change(it => revision.apply(edit it.roster, wanted, agreed)) else {
-      announce_dropped(before)
+    lost = change(it => revision.apply(edit it.roster, it.targets, wanted, agreed)) else {
+      // Bookings that she has cleared need no notice.
+      if wanted is not :clear_bookings | :plan_afresh { announce_dropped(before) }
       return true
     }
 
@@ -69,16 +88,6 @@ pub fn revise(take wanted: Revision, detail: Str, accept: Str) -> Bool {
     if not is_sure { return false }
     agreed = lost
   }
-}
-
-pub fn change_crew(make_change: pure fn(edit Crew)) {
-  before = state.roster.watches.size
-  change(it => it.roster.change_crew(make_change))
-  announce_dropped(before)
-}
-
-pub fn change_scout(id: ScoutId, make_change: pure fn(edit Scout)) {
-  change_crew(crew => make_change(edit crew.scouts[id]))
 }
 
 // Says so if a change has cost some of the `before` assignments that there were.

@@ -23,12 +23,17 @@ import ./state
 // An arena's Wi-Fi is seldom any good, so the page opens without a network once it's been loaded.
 const config = site.Config { base: "./", offline: site.Offline { files: ["icon.svg"] } }
 
-// No screen can reopen a match, clear the bookings, or change the crew or the list without the check
-// on lost observations.
+// No screen can reopen a match, clear the bookings, or change the crew or the list without the
+// check on lost observations.
 claim never uses Roster.clear_upcoming except [revision.apply]
 claim never uses Roster.change_crew except [revision.apply]
 claim never uses Roster.go_to except [revision.apply]
-claim never uses Roster.set_schedule except [revision.apply, Roster.with_schedule, sample.tournament]
+
+claim never uses Roster.set_schedule except [
+  revision.apply,
+  Roster.with_schedule,
+  sample.tournament,
+]
 
 // Every change says if it has put a target out of reach, unless it replaces the whole tournament.
 claim never uses state.change except [actions.change, keeping.replace_with]

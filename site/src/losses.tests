@@ -2,6 +2,7 @@
 import test_tabs { BrowserTab, css, open_tab }
 import ./pages { after_three_matches, open_with, questions, saved, six_matches }
 import ./rules/crew { Absence, Crew }
+import ./rules/roster { Watch }
 
 with test_tabs
 
@@ -74,7 +75,8 @@ test "the observations that go are just those that the lead was asked about" {
 
   after = saved(tab)
   lost = before.roster.watches.count(it => {
-    it.number <= 3 and not it.is_missed and not after.roster.watches.has(it)
+    is_kept = after.roster.watches.any(kept => Watch { ..kept, was_seen: false } == it)
+    it.number <= 3 and not it.is_missed and not is_kept
   })
 
   expect after != before

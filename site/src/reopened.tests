@@ -1,8 +1,8 @@
 // What was seen in a match counts as booked once it's reopened, but doesn't go as a booking would.
-import test_tabs { BrowserTab, css }
+import test_tabs { BrowserTab, css, open_tab }
 import ./pages {
   after_three_matches, choose_plan, enter, open_with, pick, questions, round_robin, saved,
-  six_matches, totals, watchers,
+  six_matches, toasts, totals, watchers,
 }
 import ./rules/crew { Absence }
 import ./rules/tournament { Tournament }
@@ -82,6 +82,44 @@ test "a robot is given out by hand unasked, and a booking made since is no obser
   expect totals(tab) == [0, 0, 8, 0]
 }
 
+test "a miss is marked unasked, and is an observation once it's withdrawn" {
+  tab = open_reopened()
+  pick(tab, 1, "10", "Ben")
+  for robot in ["10", "30"] { tab.click("Missed {robot}") }
+  choose_plan(tab, "Clear all bookings")
+  expect questions(tab).is_empty()
+  for robot in ["10", "30"] { tab.click("Missed {robot}") }
+  tab.reload()
+  choose_plan(tab, "Plan the rest of the day afresh")
+  expect questions(tab) == ["Lose 2 observations?"]
+  tab.click("Plan it anyway")
+  expect toasts(tab)
+    == ["Booked 6 observations. Another 2 won't fit around the duties and bookings."]
+}
+
+test "clearing asks again if another tab reopens more meanwhile" {
+  var tournament = after_three_matches()
+  tournament.roster.go_to(2)
+  tab = open_with(tournament)
+  choose_plan(tab, "Clear all bookings")
+  expect questions(tab) == ["Lose 2 observations?"]
+  open_tab("/").click("Reopen 1")
+  tab.click("Clear them anyway")
+  expect questions(tab) == ["Lose 4 observations?"]
+}
+
+const earlier_save = `{"name":"","roster":{"schedule":{"matches":[{"number":1,"time":"","red":["10","20"],"blue":["30","40"]}]},"crew":{"robot":"","scouts":[{"name":"Ana","drives":false,"repairs":false,"absences":[],"has_left":false}],"queue_margin":2,"repair_margin":2},"played_through":1,"watches":[{"number":1,"robot":"30","scout":0,"is_missed":false}]},"targets":{"usual":1,"own":{}},"is_sample":false}`
+
+test "a save from before reopening was remembered opens, and what it saw is asked about" {
+  tab = open_with(round_robin())
+  tab.store(:unsent, "tournament", earlier_save)
+  tab.reload()
+  expect totals(tab) == [1, 0, 0, 3]
+  tab.click("Reopen 1")
+  choose_plan(tab, "Clear all bookings")
+  expect questions(tab) == ["Lose 1 observation?"]
+}
+
 // The whole day is played and then reopened. Ana saw 10 in matches 1 and 2, 20 in 4 and 6, and 30
 // in
 // 5. Ben saw 30 in match 1. Cal saw 50 in 3 and 10 in 6, and missed 40 in 1, when he was at
@@ -119,6 +157,10 @@ table Move      | screen: Str | lost: Int {
   revise_list   | "setup"     | 2
 }
 
+const team_field = "Our team's number"
+const queue_field = "Matches that drivers spend queueing"
+const repair_field = "Matches that the pit crew spends on repairs"
+
 fn Move.make(self, tab: BrowserTab) {
   match self {
     :plan_afresh => choose_plan(tab, "Plan the rest of the day afresh")
@@ -128,9 +170,9 @@ fn Move.make(self, tab: BrowserTab) {
     :drive => tab.click("Ana drives")
     :repair => tab.click("Ana repairs")
     :call_away => call_ana_away(tab, 2)
-    :team_number => enter(tab, "Our team's number", "30")
-    :queue_longer => enter(tab, "Matches that drivers spend queueing", "3")
-    :repair_longer => enter(tab, "Matches that the pit crew spends on repairs", "2")
+    :team_number => enter(tab, team_field, "30")
+    :queue_longer => enter(tab, queue_field, "3")
+    :repair_longer => enter(tab, repair_field, "2")
     :revise_list => {
       tab.type("Match list", six_matches.replace("Q6 ", "Q7 "))
       tab.click("Use this list")
@@ -138,17 +180,27 @@ fn Move.make(self, tab: BrowserTab) {
   }
 }
 
+// What the screen's fields hold, which isn't in its text.
+fn entries(tab: BrowserTab, screen: Str) -> List<Text> {
+  match screen {
+    "scouts" => ["Ana drives", "Ana repairs"].map(label => "{tab.is_checked(label)}")
+    "setup" => [team_field, queue_field, repair_field].map(label => tab.value(label))
+    else => []
+  }
+}
+
 test "every control asks about what it would lose, and does nothing unless she agrees" {
   set_time_limit(3m)
   move = each(Move.all)
   tab = open_with(reopened_day(), "/?screen={move.screen}")
-  shown = tab.screen()
+  (shown, entered) = (tab.screen(), entries(tab, move.screen))
   move.make(tab)
   expect questions(tab) == ["Lose {move.lost.with_noun("observation", "observations")}?"]
   tab.click("Cancel")
   expect saved(tab) == reopened_day() and tab.is_disabled("Undo")
 
   // No field goes on showing what she declined, but a list that she typed is kept.
+  expect entries(tab, move.screen) == entered
   expect move == :revise_list or tab.screen() == shown
 
   move.make(tab)

@@ -33,12 +33,11 @@ fn job_in(roster: Roster, scout: ScoutId, game: Match) -> Job {
   }
 
   claim if result is :watch(it) {
-    roster.watches.has(Watch {
-      number: game.number,
-      robot: it.robot,
-      scout,
-      is_missed: it.is_missed,
-    })
+    any watch in roster.watches {
+      watch.is_at(game.number, it.robot)
+        and watch.scout == scout
+        and watch.is_missed == it.is_missed
+    }
   }
 
   // The station is where that robot stands.

@@ -141,3 +141,33 @@ pub fn Crew.enlist(edit self, name: Str) -> Bool {
   @scouts.push(Scout { name })
   true
 }
+
+// A change to the crew is a value, so that it can wait while the lead is asked about it.
+pub type CrewChange =
+  | enlist(List<Text>)
+  | rename(ScoutId, Text)
+  | set_drives(ScoutId, Bool)
+  | set_repairs(ScoutId, Bool)
+  | call_away(ScoutId, Absence)
+  | cancel_absence(ScoutId, Absence)
+  | remove(ScoutId)
+  | set_robot(Text)
+  | set_queue_margin(Margin)
+  | set_repair_margin(Margin)
+
+pub fn Crew.apply(edit self, change: CrewChange) {
+  match change {
+    :enlist(names) => for name in names { _ = @enlist(name) }
+    :rename(id, name) => @scouts[id].name = name
+    :set_drives(id, drives) => @scouts[id].drives = drives
+    :set_repairs(id, repairs) => @scouts[id].repairs = repairs
+    :call_away(id, absence) => if not @scouts[id].absences.has(absence) {
+      @scouts[id].absences.push(absence)
+    }
+    :cancel_absence(id, absence) => @scouts[id].absences.retain(other => other != absence)
+    :remove(id) => @scouts[id].has_left = true
+    :set_robot(robot) => @robot = robot
+    :set_queue_margin(margin) => @queue_margin = margin
+    :set_repair_margin(margin) => @repair_margin = margin
+  }
+}

@@ -74,7 +74,9 @@ test "a miss goes only when the lead changes it, or its robot is ruled out" (
   fill_gaps(edit roster, Targets { usual: 3 })
   for step in marked.map(spot => Step.mark(spot)) + steps {
     if step is :mark(spot) and roster.watch_on(spot.number(), spot.robot()) is some(watch) {
-      if not watch.is_missed { misses.push(Watch { ..watch, is_missed: true }) }
+      if not watch.is_missed {
+        misses.push(Watch { ..watch, is_missed: true, was_seen: false })
+      }
     }
 
     take_step(edit roster, step)

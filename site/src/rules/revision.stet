@@ -1,29 +1,50 @@
 // The changes that can cost observations which the lead hasn't picked out herself.
+import ./crew { CrewChange }
+import ./planner
 import ./roster { Roster, Watch }
-import ./schedule { Schedule }
+import ./schedule { Robot, Schedule }
+import ./targets { Targets }
 
-pub type Revision = use_list(Schedule) | reopen(Int)
+pub type Revision =
+  | use_list(Schedule)
+  | reopen(Int)
+  | change_crew(CrewChange)
+  | clear_bookings
+  | plan_afresh
+  | withdraw_miss(Int, Robot)
 
 // Makes a revision, unless it would lose an observation that the lead hasn't `agreed` to lose. Then
 // it changes nothing, and returns all that she has to be asked about.
-pub fn apply(edit roster: Roster, revision: Revision, agreed: [Watch]) -> List<Watch>? {
-  spec would_be = revised(old roster, revision)
+pub fn apply(
+  edit roster: Roster,
+  targets: Targets,
+  revision: Revision,
+  agreed: [Watch],
+) -> List<Watch>? {
+  spec would_be = revised(old roster, targets, revision)
   claim if result is none { roster == would_be } else { identical(roster, old roster) }
   claim every watch in old roster.watches {
-    if is_observation(watch, old roster) { roster.watches.has(watch) or agreed.has(watch) }
+    if result is none and is_at_stake(watch, old roster, revision) {
+      is_on_record(watch, roster) or agreed.has(watch)
+    }
   }
 
   // She's asked only when there's something new to agree to, and about just what would go.
   claim if result is some(lost) {
     lost.any(watch => not agreed.has(watch))
       and lost == (old roster.watches).filter(watch => {
-        is_observation(watch, old roster) and not would_be.watches.has(watch)
+        is_at_stake(watch, old roster, revision) and not is_on_record(watch, would_be)
       })
   }
 
-  after = revised(roster, revision)
+  after = revised(roster, targets, revision)
   lost = roster.watches.filter(watch => {
-    roster.is_played(watch.number) and not watch.is_missed and not after.watches.has(watch)
+    (roster.is_observation(watch) or revision.makes_observation_of(watch, roster))
+      and not after.watches.any(kept => {
+        kept.is_at(watch.number, watch.robot)
+          and kept.scout == watch.scout
+          and after.is_observation(kept)
+      })
   })
 
   if lost.any(watch => not agreed.has(watch)) { return lost }
@@ -31,15 +52,44 @@ pub fn apply(edit roster: Roster, revision: Revision, agreed: [Watch]) -> List<W
   none
 }
 
-fn revised(take roster: Roster, revision: Revision) -> Roster {
+fn revised(take roster: Roster, targets: Targets, revision: Revision) -> Roster {
   match revision {
     :use_list(schedule) => roster.set_schedule(schedule)
     :reopen(number) => roster.go_to(number)
+    :change_crew(change) => roster.change_crew(crew => crew.apply(change))
+    :clear_bookings => roster.clear_upcoming()
+    :plan_afresh => {
+      roster.clear_upcoming()
+      planner.fill_gaps(edit roster, targets)
+    }
+    :withdraw_miss(number, robot) => roster.set_missed(number, robot, false)
   }
 
   roster
 }
 
-spec fn is_observation(watch: Watch, roster: Roster) -> Bool {
-  watch.number <= roster.played_through and not watch.is_missed
+// To withdraw a miss in a match that has been ended is to say that its scout saw the robot.
+fn Revision.makes_observation_of(self, watch: Watch, roster: Roster) -> Bool {
+  self is :withdraw_miss(number, robot)
+    and watch.is_missed
+    and watch.is_at(number, robot)
+    and roster.has_been_ended(number)
+}
+
+spec fn is_at_stake(watch: Watch, roster: Roster, revision: Revision) -> Bool {
+  if watch.is_missed {
+    revision == :withdraw_miss(watch.number, watch.robot)
+      and (watch.number <= roster.played_through or watch.number <= roster.reopened_through)
+  } else {
+    watch.number <= roster.played_through or watch.was_seen
+  }
+}
+
+// Whether the roster says that this scout saw this robot in this match. A booking doesn't say so.
+spec fn is_on_record(watch: Watch, roster: Roster) -> Bool {
+  any kept in roster.watches {
+    (kept.number, kept.robot, kept.scout) == (watch.number, watch.robot, watch.scout)
+      and not kept.is_missed
+      and (kept.number <= roster.played_through or kept.was_seen)
+  }
 }

@@ -7,7 +7,14 @@ import ./schedule { Match, Robot, Schedule }
 
 // One scout's job in the match with this number. It's a booking until that has been played, and
 // then an observation. One that was missed is neither, in any match.
-pub data Watch is Json { number: Int, robot: Robot, scout: ScoutId, is_missed: Bool = false }
+pub data Watch is Json {
+  number: Int,
+  robot: Robot,
+  scout: ScoutId,
+  is_missed: Bool = false,
+  // In a match that's been reopened, this tells what was seen from what has been booked since.
+  was_seen: Bool = false,
+}
 
 pub fn Watch.is_at(self, number: Int, robot: Str) -> Bool { @number == number and @robot == robot }
 
@@ -18,6 +25,8 @@ pub type Roster {
   pub readonly crew: Crew = Crew {},
   // Every match up to this number has been played, and none after it.
   pub readonly played_through: Int = 0,
+  // Those that aren't played, up to this number, were ended once and have been reopened.
+  pub readonly reopened_through: Int = 0,
   pub readonly watches: List<Watch> = [],
 }
   // In any one match, a scout watches at most one robot, and a robot has at most one scout.
@@ -60,6 +69,15 @@ spec fn keeps_what_fits(was: Roster, now: Roster) -> Bool {
   now.watches == was.watches.filter(watch => fits(watch, now))
 }
 
+// Going to another match does the same, except that it marks what was seen in those that it
+// reopens.
+spec fn remembers_what_fits(was: Roster, now: Roster) -> Bool {
+  now.watches == was.watches.filter(watch => fits(watch, now)).map(watch => {
+    is_reopened = now.played_through < watch.number <= was.played_through
+    if is_reopened and not watch.is_missed { Watch { ..watch, was_seen: true } } else { watch }
+  })
+}
+
 spec fn fits(watch: Watch, roster: Roster) -> Bool {
   is_booking = watch.number > roster.played_through and not watch.is_missed
   is_away = roster.crew.duty(roster.schedule, watch.scout, watch.number) is not none
@@ -71,6 +89,16 @@ pub Roster is Json
 pub fn Roster.new(take crew: Crew = Crew {}) -> Roster { Roster { crew } }
 
 pub fn Roster.is_played(self, number: Int) -> Bool { number <= @played_through }
+
+// Whether a match has been played, even if it's been reopened since.
+pub fn Roster.has_been_ended(self, number: Int) -> Bool {
+  number <= max(@played_through, @reopened_through)
+}
+
+// Whether a watch records what a scout saw. In a reopened match, it also counts as booked.
+pub fn Roster.is_observation(self, watch: Watch) -> Bool {
+  not watch.is_missed and (watch.was_seen or @is_played(watch.number))
+}
 
 // The matches that are still to be played, starting with the one that's on the field.
 pub fn Roster.upcoming(self) -> List<Match> {
@@ -191,7 +219,7 @@ pub fn Roster.clear_upcoming(edit self) {
 }
 
 // Withdrawing a miss in a match to come would book its scout again. If they're needed elsewhere by
-// now, the robot is left with no scout.
+// now, the robot is left with no scout. In a reopened match, it says that they saw the robot.
 pub fn Roster.set_missed(edit self, number: Int, robot: Str, is_missed: Bool) {
   spec is_away = any watch in old @watches {
     watch.is_at(number, robot) and (old @crew).duty(old @schedule, watch.scout, number) is not none
@@ -202,28 +230,45 @@ pub fn Roster.set_missed(edit self, number: Int, robot: Str, is_missed: Bool) {
     @watches == (old @watches).filter(watch => not watch.is_at(number, robot))
   } else {
     @watches.size == old @watches.size and every at, watch in old @watches {
-      @watches[at] == if watch.is_at(number, robot) { Watch { ..watch, is_missed } } else { watch }
+      @watches[at]
+        == if watch.is_at(number, robot) and watch.is_missed != is_missed {
+          Watch { ..watch, is_missed, was_seen: not is_missed and number <= @reopened_through }
+        } else {
+          watch
+        }
     }
   }
 
   at = @watches.find_where(watch => watch.is_at(number, robot)) else return
-  if @refusal(Watch { ..@watches[at], is_missed }) is not none { return @unassign(number, robot) }
-  @watches[at].is_missed = is_missed
+  if @watches[at].is_missed == is_missed { return }
+  was_seen = not is_missed and number <= @reopened_through
+  corrected = Watch { ..@watches[at], is_missed, was_seen }
+  if @refusal(corrected) is not none { return @unassign(number, robot) }
+  @watches[at] = corrected
 }
 
 pub fn Roster.play_through(edit self, number: Int) {
   claim @played_through == number and @schedule == old @schedule and @crew == old @crew
-  claim keeps_what_fits(old self, self)
+  claim remembers_what_fits(old self, self)
   claim if number >= old @played_through { @watches == old @watches }
+  claim every other: Int {
+    @has_been_ended(other) == (other <= number or (old self).has_been_ended(other))
+  }
 
+  played_through = @played_through
   @revise(copy @schedule, copy @crew, number)
+  if number < played_through { @reopened_through = max(@reopened_through, played_through) }
+  @watches = @watches.map(watch => {
+    is_reopened = number < watch.number <= played_through
+    if is_reopened and not watch.is_missed { Watch { ..watch, was_seen: true } } else { watch }
+  })
 }
 
 // Makes a match the one on the field, whether that means going forward or back.
 pub fn Roster.go_to(edit self, number: Int) {
   claim @schedule == old @schedule and @crew == old @crew
   claim every game in @schedule.matches { @is_played(game.number) == (game.number < number) }
-  claim keeps_what_fits(old self, self)
+  claim remembers_what_fits(old self, self)
 
   // Only a match that's reopened can lose anything.
   claim every watch in old @watches {
@@ -238,7 +283,7 @@ pub fn Roster.change_crew(edit self, change: fn(edit Crew)) {
   claim @schedule == old @schedule and @played_through == old @played_through
   claim keeps_what_fits(old self, self)
 
-  // No change of duties can lose an observation.
+  // No change of duties can lose an observation in a match that's played.
   claim every watch in old @watches { watch.number > @played_through or @watches.has(watch) }
 
   // Nor can it hand observations to other scouts by reordering the list, which would change the
@@ -269,6 +314,7 @@ pub fn Roster.set_schedule(edit self, take schedule: Schedule) {
   }
 
   last_number = schedule.matches.last()?.number else 0
+  @reopened_through = min(@reopened_through, last_number)
   @revise(schedule, copy @crew, min(@played_through, last_number))
 }
 
@@ -293,6 +339,7 @@ pub fn Roster.with_schedule(self, schedule: Schedule) -> Roster {
 fn Roster.revise(edit self, take schedule: Schedule, take crew: Crew, played_through: Int) {
   proved require crew.scouts.size >= @crew.scouts.size
   claim @schedule == schedule and @crew == crew and @played_through == played_through
+  claim @reopened_through == old @reopened_through
   claim keeps_what_fits(old self, self)
 
   @watches.retain(watch => refusal_of(watch, schedule, crew, played_through) is none)

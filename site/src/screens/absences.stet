@@ -15,7 +15,7 @@ pub view Absences(id: ScoutId, scout: Scout) {
         <button
           class="ghost icon small"
           aria-label="Cancel {describe(absence)} for {scout.name}"
-          on.click={cancel(id, absence)}
+          on.click={actions.change_crew(:cancel_absence(id, absence))}
         >
           <Icon name={icons.x}/>
         </button>
@@ -44,7 +44,7 @@ view AbsenceForm(id: ScoutId, next: Int) {
 
   fn submit() {
     absence = Absence { duty: @duty, first: min(@first, @last), last: max(@first, @last) }
-    actions.change_scout(id, it => if not it.absences.has(absence) { it.absences.push(absence) })
+    actions.change_crew(:call_away(id, absence))
     menus.close_popover()
   }
 
@@ -80,8 +80,4 @@ fn describe(absence: Absence) -> Text {
   }
 
   "{absence.duty.label}, {span}"
-}
-
-fn cancel(id: ScoutId, absence: Absence) {
-  actions.change_scout(id, it => it.absences.retain(other => other != absence))
 }

@@ -44,30 +44,46 @@ table Share    | label: Str {
 
 view PlanButtons() {
   <div class="plan-buttons">
-    <button class="primary" on.click={plan(from_scratch: false)}>
+    <button class="primary" on.click={fill_gaps()}>
       <Icon name={icons.wand_sparkles}/>
       "Fill the gaps"
     </button>
     <menus.Menu class="icon" aria-label="More ways to plan">
       view label() { <Icon name={icons.ellipsis}/> }
-      <menus.MenuItem on.click={plan(from_scratch: true)}>
-        "Plan the rest of the day afresh"
-      </menus.MenuItem>
-      <menus.MenuItem on.click={actions.change(it => it.roster.clear_upcoming())}>
-        "Clear all bookings"
-      </menus.MenuItem>
+      <menus.MenuItem on.click={plan_afresh()}>"Plan the rest of the day afresh"</menus.MenuItem>
+      <menus.MenuItem on.click={clear_bookings()}>"Clear all bookings"</menus.MenuItem>
     </menus.Menu>
   </div>
 }
 
-fn plan(from_scratch: Bool) {
+const loss_by_clearing =
+  "What was seen in a reopened match would go with the bookings. To keep it, end the match first."
+
+action clear_bookings() {
+  skip if running
+
+  _ = await actions.revise(:clear_bookings, detail: loss_by_clearing, accept: "Clear them anyway")
+}
+
+action plan_afresh() {
+  skip if running
+
+  if await actions.revise(:plan_afresh, detail: loss_by_clearing, accept: "Plan it anyway") {
+    announce_plan(state.coverages.sum(it => it.planned))
+  }
+}
+
+fn fill_gaps() {
   added = actions.change(it => {
-    if from_scratch { it.roster.clear_upcoming() }
     before = it.roster.watches.size
     planner.fill_gaps(edit it.roster, it.targets)
     it.roster.watches.size - before
   })
 
+  announce_plan(added)
+}
+
+fn announce_plan(added: Int) {
   done = if added == 0 {
     "Nothing was booked."
   } else {

@@ -57,7 +57,7 @@ view AddScouts() {
 fn enlist(names: [Text]) {
   var trial = copy state.roster.crew
   repeated = names.filter(name => not trial.enlist(name))
-  actions.change_crew(crew => for name in names { _ = crew.enlist(name) })
+  actions.change_crew(:enlist(names))
   if not repeated.is_empty() {
     toasts.show(
       "Already scouting: {repeated.join(", ")}. Add an initial if there are two.",
@@ -78,7 +78,7 @@ view ScoutPanel(id: ScoutId, scout: Scout) {
           type="checkbox"
           aria-label="{scout.name} drives"
           checked={scout.drives}
-          on.change={actions.change_scout(id, it => it.drives = checked)}
+          on.change={actions.change_crew(:set_drives(id, checked))}
         />
         "Drives"
       </label>
@@ -87,7 +87,7 @@ view ScoutPanel(id: ScoutId, scout: Scout) {
           type="checkbox"
           aria-label="{scout.name} repairs"
           checked={scout.repairs}
-          on.change={actions.change_scout(id, it => it.repairs = checked)}
+          on.change={actions.change_crew(:set_repairs(id, checked))}
         />
         "Repairs"
       </label>
@@ -98,7 +98,7 @@ view ScoutPanel(id: ScoutId, scout: Scout) {
         class="ghost icon"
         aria-label="Remove {scout.name}"
         data-tip="Take off the roster"
-        on.click={actions.change_scout(id, it => it.has_left = true)}
+        on.click={actions.change_crew(:remove(id))}
       >
         <Icon name={icons.user_minus}/>
       </button>
@@ -115,7 +115,7 @@ view NameField(id: ScoutId, name: Str) {
   fn rename(typed: Str) {
     new_name = Text(unicode.trim(typed))
     if state.roster.crew.can_be_called(id, new_name) {
-      actions.change_scout(id, it => it.name = copy new_name)
+      actions.change_crew(:rename(id, new_name))
     } else {
       toasts.show("Each scout needs a name that no other has had.", kind: :warning)
       @refusals += 1

@@ -4,7 +4,7 @@ import widgets/toasts
 import ../actions
 import ../parts/number_field { NumberField }
 import ../rules/coverage { Target, max_target }
-import ../rules/crew { Margin, max_margin }
+import ../rules/crew { max_margin }
 import ../rules/match_list
 import ../state
 import ./keeping { Keeping }
@@ -31,7 +31,7 @@ view Event() {
   fn set_team(typed: Str) {
     robot = if typed.is_blank() { some(Text("")) } else { match_list.read_robot(typed) }
     if robot is some(robot_number) {
-      actions.change_crew(crew => crew.robot = copy robot_number)
+      actions.change_crew(:set_robot(robot_number))
     } else {
       toasts.show("A team's number is such as 254 or 1234A.", kind: :warning)
       @refusals += 1
@@ -85,18 +85,14 @@ view Aims() {
       number={state.roster.crew.queue_margin}
       most={max_margin}
       hint="Before each of ours, as well as the match itself."
-      on.change={set_queue_margin(value)}
+      on.change={actions.change_crew(:set_queue_margin(value))}
     />
     <NumberField
       label="Matches that the pit crew spends on repairs"
       number={state.roster.crew.repair_margin}
       most={max_margin}
       hint="After each of ours."
-      on.change={set_repair_margin(value)}
+      on.change={actions.change_crew(:set_repair_margin(value))}
     />
   </section>
 }
-
-fn set_queue_margin(margin: Margin) { actions.change_crew(crew => crew.queue_margin = margin) }
-
-fn set_repair_margin(margin: Margin) { actions.change_crew(crew => crew.repair_margin = margin) }
