@@ -1,5 +1,10 @@
 import test_tabs { css }
-import ../pages { after_three_matches, open_with, pick, small_tournament, toasts, watchers }
+import ../pages { after_three_matches, open_with, pick, saved, small_tournament, toasts, watchers }
+import ../rules/crew { Crew, Scout }
+import ../rules/match_list
+import ../rules/roster { Roster }
+import ../rules/targets { Targets }
+import ../rules/tournament { Tournament }
 
 with test_tabs
 
@@ -44,4 +49,24 @@ test "clearing the bookings or planning afresh leaves what's been seen" {
   tab.click("More ways to plan")
   tab.click("Clear all bookings")
   expect tab.texts(css(".legend li")) == ["4 made", "0 booked", "7 still to book", "1 out of reach"]
+}
+
+test "a rival that's booked twice gets both scouts, where a swap allows that" {
+  list = """
+    Q1 10 20 vs 30 50
+    Q2 1 10 vs 20 30
+    Q3 1 20 vs 30 40
+    Q4 10 20 vs 40 50
+    Q5 10 20 vs 40 50
+    """
+  scouts: List<Scout> = [Scout { name: "Ana", drives: true }, Scout { name: "Ben" }]
+  var roster = Roster(crew: Crew { robot: "1", scouts, queue_margin: 0 })
+  roster.set_schedule(match_list.read(list).schedule)
+  tab = open_with(Tournament { roster, targets: Targets { usual: 2 } })
+  tab.click("Fill the gaps")
+  expect tab.texts(css(".legend li")) == ["0 made", "8 booked", "2 still to book", "0 out of reach"]
+
+  planned = saved(tab).roster
+  eyes = planned.rivals().map(robot => planner.eyes_on(planned, robot).sorted())
+  expect eyes.count(it => it == [0, 1]) == 3 and eyes.count(it => it.size == 1) == 2
 }
