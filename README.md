@@ -10,10 +10,7 @@ loaded. It's written in Stet, whose pages are experimental, and has only been tr
 
 ## Open questions for the owner
 
-1. **Should different eyes count when the planner picks a robot's matches?** It picks the matches
-   first and the scouts afterward. On a day of 60 matches with two scouts, one of them a driver, a
-   target of 4 left 10 of 35 rivals with one opinion, where a target of 2 left 4.
-2. **Should "vs", "Red" and "Blue" in a list be heeded?** Only the order of the numbers counts, so a
+1. **Should "vs", "Red" and "Blue" in a list be heeded?** Only the order of the numbers counts, so a
    list with blue first gives the wrong stations, and one with a score after each alliance gives
    wrong robots. Such lines could be refused.
 
@@ -59,7 +56,8 @@ These are proved for every roster, by the claims in site/src/rules:
 - The totals count each rival once, and no other robot. Each of made, booked, still to book and out
   of reach is exact. (targets.stet, outlook.stet)
 - **Planning only adds bookings, to matches still to come.** The lead's bookings, her misses, the
-  past and the rest of the roster stay as they were. (planner.stet, allotment.stet)
+  past and the rest of the roster stay as they were. For a plan that has been rearranged to give
+  more second opinions, this is checked on every call. (planner.stet, allotment.stet)
 - **A change of duties keeps every observation in a played match.** No change takes a scout out of
   the crew's list or reorders it. A revised list keeps each such observation whose robot is still in
   that match. Ending a match drops nothing, and reopening one leaves the earlier matches alone and
@@ -98,8 +96,8 @@ These are only tested:
 - **Reading the match list,** with examples and generated lists.
 - **How good a plan is.** On generated days with duties, bookings and misses, it's compared with a
   full search: no other plan books more of what's wanted, or does more for the robots seen least.
-  On the same days, it doesn't repeat a scout while a new one is free, and adds a second opinion
-  wherever one fits.
+  On the same days, it doesn't repeat a scout while a new one is free, adds a second opinion
+  wherever one fits, and is compared with every change to one or two of its bookings.
 - **All that the page draws,** and its handlers, saving, Undo, asking before a loss, double clicks,
   a tab that has slept and opening offline. Page tests read the figures back from a six-match
   tournament that was worked out by hand. test/crash.py kills the browser and looks for a miss.
@@ -108,6 +106,19 @@ These are only tested:
 
 Both scripts are skipped without Chromium. The Print button itself and the speed at 130 matches,
 where the slowest step took about 0.2 s, were tried by hand and have no tests.
+
+## Plans
+
+A plan books as many observations towards the targets as fit, and serves the robots seen least
+first. Then it's rearranged until no change to one or two of the bookings that it added would leave
+fewer rivals with just one scout, seen or booked, without doing worse at either of those.
+
+- **That isn't always the best plan of all.** Changing three bookings or more, or any that were
+  there already, might leave fewer single opinions.
+- Only rivals with a target of two or more count here, and one that nobody watches doesn't. So if two
+  unseen rivals compete for a single look, one with a target of one gets it.
+- The planner keeps a robot's last match in reserve where it can, and goes beyond a target of two or
+  more to get a second opinion. Such a look doesn't count as serving the robot.
 
 ## Misses
 
@@ -156,8 +167,6 @@ observation, even after a reload.
   scout who has one then or has left since. The page asks first if any of those were observations.
 - The sample is replaced without a question, unless the lead has added or renamed a scout in it.
 - What a scout saw still counts after they leave, and they come back as the same pair of eyes.
-- When scouts are short, the planner serves the robots seen least. It keeps a robot's last match in
-  reserve where it can, and goes beyond a target of two or more to get a second opinion.
 - The totals count a robot's observations only up to its target.
 
 ## The code

@@ -4,6 +4,7 @@ import ./allotment { Want, allot }
 import ./coverage { look_at }
 import ./crew { ScoutId }
 import ./lists { has_no_repeats }
+import ./opinions { Booking, Opening, Rival }
 import ./roster { Roster, Watch }
 import ./schedule { Match, Robot }
 import ./targets { Targets }
@@ -15,10 +16,60 @@ pub fn fill_gaps(edit roster: Roster, targets: Targets) {
   // So nothing that the lead has booked, seen or marked as missed is lost.
   claim every watch in old roster.watches { roster.watches.has(watch) }
 
+  plan = first_plan(roster, targets)
+  watches = with_more_opinions(roster, targets, plan) else {
+    roster = plan
+    return
+  }
+
+  for watch in watches {
+    (number, robot, scout) = (watch.number, watch.robot, watch.scout)
+    is_taken =
+      roster.watch_on(number, robot) is not none or roster.watch_by(number, scout) is not none
+    if is_taken or roster.is_played(number) { panic("a plan is only rearranged within its gaps") }
+    book(edit roster, number, robot, scout)
+  }
+}
+
+// Picks each robot's matches, and then their scouts.
+fn first_plan(take roster: Roster, targets: Targets) -> Roster {
+  claim only_adds_bookings(old roster, result)
+
   for (number, robots) in robots_to_watch(roster, targets) { staff(edit roster, number, robots) }
   for robot in roster.rivals() {
     if targets.of(robot) >= 2 { add_second_opinion(edit roster, robot) }
   }
+
+  roster
+}
+
+// Bookings to make in place of those that a plan adds, if a small change to them leaves fewer
+// rivals with one scout's opinion.
+fn with_more_opinions(roster: Roster, targets: Targets, plan: Roster) -> List<Watch>? {
+  (games, robots) = (roster.upcoming(), roster.rivals())
+  openings = games.map(game => Opening {
+    robots: positions_where(robots, robot => is_open(roster, game, robot)),
+    scouts: idle_scouts(roster, game.number).sorted_by(scout => workload(plan, scout)),
+  })
+
+  rivals = List.filled_by(robots.size, at => Rival {
+    target: targets.of(robots[at]),
+    eyes: eyes_on(roster, robots[at]),
+    games: positions_where(openings, opening => opening.robots.has(Size(at))),
+  })
+
+  planned = plan.watches[roster.watches.size..].map(watch => Booking {
+    game: games.find_where(game => game.number == watch.number) else panic("it's still to come"),
+    robot: robots.find(watch.robot) else panic("only rivals are booked"),
+    scout: watch.scout,
+  })
+
+  better = try opinions.improve(rivals, openings, planned)
+  better.map(it => Watch {
+    number: games[it.game].number,
+    robot: robots[it.robot],
+    scout: it.scout,
+  })
 }
 
 // The scouts who have neither a duty nor a robot in a match.

@@ -207,3 +207,8 @@ test "no change to one or two bookings leaves fewer single opinions, unless it d
   day = planned_day(seed, each(Shape.all))
   if day.single_opinions() > 0 { day.expect_no_better_eyes() }
 }
+
+// Few generated days need this, so here's one that does.
+test "a robot that takes another's scout can give its own to a third" {
+  planned_day(740229897, :roomy).expect_no_better_eyes()
+}
