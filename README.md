@@ -103,9 +103,11 @@ These are only tested:
   tournament that was worked out by hand. test/crash.py kills the browser and looks for a miss.
 - **Printing.** Page tests check what the print styles show and the room for notes, and
   test/print.py prints the built site to see that each of the sample's cards gets its own sheet.
+- **The planner's speed.** test/big_day.py times five days of 130 matches in the built site. The
+  slowest takes about 0.2 s, and the test allows 3 s.
 
-Both scripts are skipped without Chromium. The Print button itself and the speed at 130 matches,
-where the slowest step took about 0.2 s, were tried by hand and have no tests.
+The scripts are skipped without Chromium. The Print button itself and the speed of the other steps
+at 130 matches, where the slowest took about 0.2 s, were tried by hand and have no tests.
 
 ## Plans
 
