@@ -44,6 +44,33 @@ test "six numbers after a match's number are always six robots" {
   expect write(read("Q1 10 20 vs 30 40 88 102").schedule) == "Q1  10 20 30  vs  40 88 102"
 }
 
+test "blue comes first if the line says so, or says nothing under a heading that does" {
+  expect write(read("Q1 Blue 118 148 33 Red 254 1678 971").schedule)
+    == "Q1  254 1678 971  vs  118 148 33"
+  text = "Match Blue 1 Blue 2 Red 1 Red 2\nQ1 10 20 30 40\nQ2 red 10 30 blue 20 40"
+  expect write(read(text).schedule) == "Q1  30 40  vs  10 20\nQ2  10 30  vs  20 40"
+}
+
+test "a line is refused if its sides part anywhere but at the middle of its robots" {
+  lines = [
+    "Q1 254 1678 971 85 vs 118 148 33 72",
+    "Q1 Red 254 1678 971 85 Blue 118 148 33 72",
+    "Q1 10 20 vs 30 40 85 72",
+  ]
+  expect problems_in(lines) == [
+    "Line 1 has “vs” after 4 of its 6 robots, and not at their middle. Leave any scores out.",
+    "Line 2 changes color after 4 of its 6 robots, and not at their middle. Leave any scores out.",
+    "Line 3 has “vs” after 2 of its 6 robots, and not at their middle. Leave any scores out.",
+  ]
+}
+
+test "words that come after the robots change nothing" {
+  for rest in ["85 72 Red", "85 vs 72 Blue", "Blue 72 Red 85"] {
+    expect write(read("Q1 254 1678 971 vs 118 148 33 {rest}").schedule)
+      == "Q1  254 1678 971  vs  118 148 33"
+  }
+}
+
 test "headings are skipped, and said to be" {
   header = "Match Red 1 Red 2 Red 3 Blue 1 Blue 2 Blue 3"
   reading = read("2027 Lakeside Regional\n{header}\n\n2 5 6 7 8\nLunch 12:00\n1 5 6 7 8")

@@ -1,5 +1,7 @@
 import test_tabs { BrowserTab, css }
-import ../pages { after_three_matches, enter, open_with, six_matches, toasts, watchers }
+import ../pages {
+  after_three_matches, enter, open_with, round_robin, six_matches, toasts, watchers,
+}
 
 with test_tabs
 
@@ -96,4 +98,19 @@ test "Undo puts the earlier list back in the editor" {
   expect tab.value("Match list") == six_matches + "\nQ7  10 20  vs  30 40"
   tab.click("Undo")
   expect tab.value("Match list") == six_matches
+}
+
+test "a list that had blue first keeps its stations when a match is added after a reload" {
+  tab = open_with(round_robin(), "/?screen=setup")
+  tab.type("Match list", "Match Blue 1 Blue 2 Red 1 Red 2\nQ1 10 20 30 40\nQ2 red 10 30 blue 20 40")
+  expect tab.texts(css(".summary .red, .summary .blue")) == ["30 40", "10 20"]
+  tab.click("Use this list")
+  tab.reload()
+  tab.type("Match list", tab.value("Match list") + "\nQ3 10 40 vs 20 30")
+  tab.click("Use this list")
+  tab.click("Board")
+  for (number, red, blue) in [(1, "30 40", "10 20"), (2, "10 30", "20 40"), (3, "10 40", "20 30")] {
+    expect tab.texts(css("#match-{number} .red b")).join(" ") == red
+    expect tab.texts(css("#match-{number} .blue b")).join(" ") == blue
+  }
 }
