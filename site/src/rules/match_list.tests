@@ -1,3 +1,5 @@
+import ./schedule { Alliance }
+
 fn problems_in(lines: [Str]) -> List<Text> { read(lines.join("\n")).problems.map(it => it.text()) }
 
 test "the usual ways to write a match are all read" {
@@ -176,5 +178,87 @@ test "whatever its date and time, a line gives its own robots or is refused" (pa
     }
 
     for date in worded_dates { expect read(pasted.line(date, time)).problems.size == 1 }
+  }
+}
+
+// Each of these says which color comes first, if it names both.
+const headings: List<(Text, Alliance?)> = [
+  ("Match Red 1 Red 2 Blue 1 Blue 2", :red),
+  ("Match,Field,Blue1,Blue2,Red1,Red2", :blue),
+  ("Blue/Red", :blue),
+  ("Blue Ridge Regional", none),
+  ("Bluebell Open, Redwood City", none),
+  ("Lunch", none),
+]
+
+// A and B stand for the two alliances in their order, and 1st and 2nd for their colors.
+const layouts: List<Text> = [
+  "Q# A B",
+  "Q# A vs B",
+  "Q# 1st A 2nd B",
+  "Q# 1st: A vs. 2nd: B",
+  "Q#:1st:A 2nd:B",
+  "1st Q# A | 2nd B",
+  "Q# [1st] A [2nd] B 2nd",
+  "Q# 1st A 1st vs 2nd B 2nd",
+]
+
+type Casing = mixed | upper | lower
+
+fn Casing.of(self, text: Str) -> Text {
+  match self {
+    :mixed => text
+    :upper => text.upper_ascii()
+    :lower => text.lower_ascii()
+  }
+}
+
+type Row = heading(u8) | game(layout: u8, first: Alliance, first_robot: u8)
+
+test "each robot is at the station that its line, or else the last heading, gives it" (
+  rows: List<Row>,
+  is_small: Bool,
+  casing: Casing,
+) {
+  var lines = List<Text>(), matches = List<Match>(), headed_first = Alliance.red
+  for row in rows {
+    match row {
+      :heading(at) => {
+        (text, first) = headings[Int(at) % headings.size]
+        lines.push(text)
+        headed_first = first else headed_first
+      }
+      :game(at, named_first, first_robot) => {
+        red = List.filled_by(if is_small { 2 } else { 3 }, seat => "{Int(first_robot) + 4 + seat}")
+        game = Match { number: matches.size + 1, red, blue: red.map(robot => "{robot}00") }
+        layout = layouts[Int(at) % layouts.size]
+        first = if layout.contains("1st") { named_first } else { headed_first }
+        second = if first == :red { Alliance.blue } else { :red }
+        numbers = layout
+          .replace("#", "{game.number}")
+          .replace("A", game.robots_of(first).join(" "))
+          .replace("B", game.robots_of(second).join(" "))
+        lines.push(numbers.replace("1st", first.label).replace("2nd", second.label))
+        matches.push(game)
+      }
+    }
+  }
+
+  reading = read(casing.of(lines.join("\n")))
+  expect reading.problems.is_empty() and reading.schedule.matches == matches
+}
+
+test "wherever a line's sides part, it's refused just if that's among its robots and off their middle" {
+  (robot_count, score_count) = each((4, 0), (6, 0), (6, 2))
+  (opening, parting) = each(("", "vs"), ("Red", "Blue"), ("Blue", "Red"), ("Red", "vs Blue"))
+  for at in 0..=robot_count + score_count {
+    var words = List.filled_by(robot_count + score_count, seat => "{10 + seat}")
+    words.insert(at, parting)
+    for casing in Casing.all {
+      reading = read(casing.of("Q1 {opening} {words.join(" ")}"))
+      is_refused = 0 < at < robot_count and 2 * at != robot_count
+      expect reading.problems.size == Int(is_refused)
+      expect reading.schedule.robots().size == if is_refused { 0 } else { robot_count }
+    }
   }
 }
