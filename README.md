@@ -8,21 +8,13 @@ loaded. It's written in Stet, whose pages are experimental, and has only been tr
     stet run --watch    # serves it at http://127.0.0.1:8080
     stet release        # writes the site to site/dist, which works in any folder
 
-## Open questions for the owner
-
-1. **Should "vs", "Red" and "Blue" in a list be heeded?** Only the order of the numbers counts, so a
-   list with blue first gives the wrong stations, and one with a score after each alliance gives
-   wrong robots. Such lines could be refused.
-
 ## Using it
 
 A first visit shows a sample day. Choose **Start your own**, and then:
 
 1. In **Setup**, paste the match list and give your team's number. A line is a match number and
-   then four or six robots, red first. It may have a time, and after six robots, two scores. Six
-   numbers after the match's are always six robots, so a four-robot list must be pasted without its
-   scores. A date such as 1/8 is skipped, and a line with one such as Jan 8 is refused. What you've
-   typed stays in that tab until you use it, discard it or replace the tournament.
+   then four or six robots. What you've typed stays in that tab until you use it, discard it or
+   replace the tournament.
 2. In **Scouts**, add names and tick who drives or repairs. **Call away** covers anything else.
 3. On the **Board**, press **Fill the gaps**, or choose any robot to pick its scout by hand. As the
    day goes on, mark any misses and end each match. The side column shows the robots that are
@@ -108,6 +100,19 @@ These are only tested:
 
 The scripts are skipped without Chromium. The Print button itself and the speed of the other steps
 at 130 matches, where the slowest took about 0.2 s, were tried by hand and have no tests.
+
+## Match lists
+
+- A line may have a time, and after six robots, two scores. Six numbers after the match's are always
+  six robots, so a four-robot list must be pasted without its scores. A date such as 1/8 is skipped,
+  and a line with one such as Jan 8 is refused.
+- The first robots are blue if a line has "Blue" before its robots and "Red" at their middle. They're
+  also blue if it has neither word, and the last heading above it that names both has Blue first.
+  Otherwise they're red, even in a line that names just one color, such as the winner's.
+- A line is refused if "vs", or the change from one color to the other, falls among its robots
+  anywhere but at their middle.
+- Capitals don't matter, and nor do marks or digits beside those words, as in "vs." or "Blue1".
+- Setup always shows the list in use with red first.
 
 ## Plans
 

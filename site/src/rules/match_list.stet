@@ -1,11 +1,13 @@
 // Reads a match list as it's pasted from an event's site or a spreadsheet, and writes one back.
 import unicode
-import ./schedule { Match, MatchNumber, Robot, Schedule }
+import ./schedule { Alliance, Match, MatchNumber, Robot, Schedule }
 
 pub type Fault =
   | no_number
   | worded_date
   | robot_count(Size)
+  | misplaced_vs(after: Int, count: Size)
+  | misplaced_color(after: Int, count: Size)
   | unlike_the_first(count: Size, expected: Size)
   | repeated_robot(Robot)
   | repeated_match(Int)
@@ -23,20 +25,32 @@ const months: List<Text> = [
   "NOVEMBER", "DECEMBER",
 ]
 
-// The parts of a line that matter: its time, and the numbers of its match and its robots.
-data Line { time: Text = "", numbers: List<Text> = [], has_worded_date: Bool = false }
+// The parts of a line that matter: its time, the numbers of its match and its robots, and where it
+// says "vs" or names a color.
+data Line {
+  time: Text = "",
+  numbers: List<Text> = [],
+  has_worded_date: Bool = false,
+  vs_places: List<Place> = [],
+  colors: List<(Alliance, Place)> = [],
+}
+
+// How many numbers come between the match's own and a word. It's -1 in front of the match's.
+type Place = Int
 
 pub fn read(text: Str) -> Reading {
   var matches = List<Match>(), problems = List<Problem>(), skipped = List<Text>()
+  var headed_first = Alliance.red
   for at, raw in text.lines() {
     if unicode.trim(raw).is_empty() { continue }
     line = parts_of(raw)
     if is_heading(line) {
       skipped.push(unicode.trim(raw))
+      if not line.color_changes().is_empty() { headed_first = line.colors[0].0 }
       continue
     }
 
-    game = match_in(line, matches) catch fault {
+    game = match_in(line, matches, headed_first) catch fault {
       problems.push(Problem { line_number: at + 1, fault })
       continue
     }
@@ -94,24 +108,54 @@ fn parts_of(raw: Str) -> Line {
     if word.is_empty() { continue }
     upper = word.upper_ascii()
     if is_date(previous, upper) or is_date(upper, previous) { line.has_worded_date = true }
-    if has_clock(upper) {
+    is_time = has_clock(upper)
+    if is_time {
       // A later one is when the match ends, or its scores.
       if line.time.is_empty() and is_time_of_day(upper) { line.time = upper }
     } else if upper is "AM" | "PM" {
       if not line.time.is_empty() and line.time == previous { line.time += " {upper}" }
-    } else if previous != "FIELD" {
-      // A colon may follow the match's number, as in "Q12: 254" or "Q12:254".
-      for part in upper.split(':') {
-        if read_robot(part.strip_suffix(".") else part) is some(number) {
-          line.numbers.push(number)
-        }
-      }
+    }
+
+    // A colon may follow the match's number or a color, as in "Q12: 254" or "Red:254".
+    for part in upper.split(':') {
+      line.note_sides(part)
+      if is_time or previous == "FIELD" { continue }
+      if read_robot(part.strip_suffix(".") else part) is some(number) { line.numbers.push(number) }
     }
 
     previous = upper
   }
 
   line
+}
+
+// A word counts with anything but letters round it, as in "VS.", "BLUE1" or "RED/BLUE".
+fn Line.note_sides(edit self, part: Str) {
+  place = @numbers.size - 1
+  for letters in unicode.split_where(part, c => not unicode.is_letter(c)) {
+    match letters {
+      "VS" => @vs_places.push(place)
+      "RED" => @colors.push((:red, place))
+      "BLUE" => @colors.push((:blue, place))
+      else => {}
+    }
+  }
+}
+
+// Where a line names one color after the other.
+fn Line.color_changes(self) -> List<Place> {
+  var places = List<Place>()
+  for at in 1..@colors.size {
+    if @colors[at].0 != @colors[at - 1].0 { places.push(@colors[at].1) }
+  }
+
+  places
+}
+
+fn Line.first_color(self, middle: Place, headed_first: Alliance) -> Alliance {
+  if @colors.is_empty() { return headed_first }
+  opens_with_blue = @colors.any(((color, place)) => color == :blue and place <= 0)
+  if opens_with_blue and @colors.has((:red, middle)) { :blue } else { :red }
 }
 
 // A star marks a surrogate, which is on the field like any other robot.
@@ -148,13 +192,22 @@ fn is_heading(line: Line) -> Bool {
   line.numbers.size <= 2 or line.numbers.all(number => number is "1" | "2" | "3")
 }
 
-fn match_in(line: Line, earlier: [Match]) -> Match {
+// `headed_first` is the color that came first in the last heading to name both.
+fn match_in(line: Line, earlier: [Match], headed_first: Alliance) -> Match {
   if line.has_worded_date { fail Fault.worded_date }
   number = MatchNumber.of(line.numbers[0].to_int() else 0) else fail Fault.no_number
 
   // A list of results has two scores after its six robots.
   robots = if line.numbers.size == 9 { line.numbers[1..7] } else { line.numbers[1..] }
   if robots.size != 4 and robots.size != 6 { fail Fault.robot_count(robots.size) }
+  if off_middle(line.vs_places, robots.size) is some(place) {
+    fail Fault.misplaced_vs(place, robots.size)
+  }
+
+  if off_middle(line.color_changes(), robots.size) is some(place) {
+    fail Fault.misplaced_color(place, robots.size)
+  }
+
   if earlier.first() is some(first) and first.robots().size != robots.size {
     fail Fault.unlike_the_first(robots.size, first.robots().size)
   }
@@ -165,7 +218,14 @@ fn match_in(line: Line, earlier: [Match]) -> Match {
 
   if earlier.any(game => game.number == number) { fail Fault.repeated_match(number) }
   half = robots.size / 2
-  Match { number, time: line.time, red: robots[..half], blue: robots[half..] }
+  match line.first_color(half, headed_first) {
+    :red => Match { number, time: line.time, red: robots[..half], blue: robots[half..] }
+    :blue => Match { number, time: line.time, red: robots[half..], blue: robots[..half] }
+  }
+}
+
+fn off_middle(places: [Place], robot_count: Size) -> Place? {
+  places.first_where(place => 0 < place < robot_count and place != robot_count / 2)
 }
 
 pub fn Problem.text(self) -> Text {
@@ -173,6 +233,9 @@ pub fn Problem.text(self) -> Text {
     :no_number => "doesn't begin with a match number"
     :worded_date => "has a date whose numbers could be robots. Leave the date out"
     :robot_count(count) => "has {count} robots after its match number, and needs 4 or 6"
+    :misplaced_vs(after, count) =>
+      "has “vs” after {after} of its {count} robots, and not at their middle. Leave any scores out"
+    :misplaced_color(after, count) => "changes color after {after} of its {count} robots, and not at their middle. Leave any scores out"
     :unlike_the_first(count, expected) => "has {count} robots, but the first match has {expected}"
     :repeated_robot(robot) => "has {robot} twice"
     :repeated_match(number) => "is a second match {number}"

@@ -1,5 +1,3 @@
-import ./schedule { Alliance }
-
 fn problems_in(lines: [Str]) -> List<Text> { read(lines.join("\n")).problems.map(it => it.text()) }
 
 test "the usual ways to write a match are all read" {
@@ -43,7 +41,7 @@ test "a score doesn't take the time's place" {
 }
 
 test "six numbers after a match's number are always six robots" {
-  expect write(read("Q1 10 20 vs 30 40 88 102").schedule) == "Q1  10 20 30  vs  40 88 102"
+  expect write(read("Q1 10 20 30 40 88 102").schedule) == "Q1  10 20 30  vs  40 88 102"
 }
 
 test "blue comes first if the line says so, or says nothing under a heading that does" {

@@ -53,7 +53,7 @@ pub view ListEditor() {
     }
     <p class="muted">
       "Paste it from the event's site or a spreadsheet. "
-      "Each line has a match number, then the red robots, then the blue."
+      "Each line has a match number, then the red robots, then the blue, unless it or a heading puts Blue first."
     </p>
     <code_view.CodeField
       aria-label="Match list"
