@@ -172,6 +172,8 @@ observation, even after a reload.
 - A played match can be corrected whatever the duties were, though a scout who has left has to be
   brought back first. Reopening one puts it under the duties again, which drops the booking of any
   scout who has one then or has left since. The page asks first if any of those were observations.
+- In an open "Call away" form, a choice that has been played moves up to the match on the field. One
+  that has left the list moves to the next match, or to the last if there's none after it.
 - The sample is replaced without a question, unless the lead has added or renamed a scout in it.
 - What a scout saw still counts after they leave, and they come back as the same pair of eyes.
 - The totals count a robot's observations only up to its target.

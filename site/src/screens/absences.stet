@@ -39,11 +39,15 @@ pub view Absences(id: ScoutId, scout: Scout) {
 
 view AbsenceForm(id: ScoutId, next: Int) {
   var duty = Duty.repairs
-  var first = next
-  var last = next
+  var chosen_first = next
+  var chosen_last = next
+
+  // A chosen match may have been played since, or taken out of the list, as in another tab.
+  live first = state.roster.nearest_upcoming(@chosen_first)?.number else next
+  live last = state.roster.nearest_upcoming(max(@chosen_last, @first))?.number else next
 
   fn submit() {
-    absence = Absence { duty: @duty, first: min(@first, @last), last: max(@first, @last) }
+    absence = Absence { duty: @duty, first: @first, last: @last }
     actions.change_crew(:call_away(id, absence))
     menus.close_popover()
   }
@@ -57,11 +61,14 @@ view AbsenceForm(id: ScoutId, next: Int) {
     </label>
     <label>
       "From"
-      <select value={@first} on.change={(@first, @last) = (value, max(value, @last))}>
+      <select value={@first} on.change={(@chosen_first, @chosen_last) = (value, max(value, @last))}>
         <MatchOptions from={next}/>
       </select>
     </label>
-    <label>"Through" <select value={edit @last}><MatchOptions from={@first}/></select></label>
+    <label>
+      "Through"
+      <select value={@last} on.change={@chosen_last = value}><MatchOptions from={@first}/></select>
+    </label>
     <button class="primary">"Call away"</button>
   </form>
 }
