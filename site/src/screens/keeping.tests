@@ -32,6 +32,28 @@ test "a file that's no backup, or has a scout on two robots, is refused" {
   }
 }
 
+const one_match = `{"roster":{"schedule":{"matches":[{"number":1,"red":["10","20"],"blue":["30","40"]}]},"crew":{"scouts":[{"name":"Ana"},{"name":"Ben"}]}}}`
+
+test "a backup with a robot twice in a match, or two scouts of one name, is refused" {
+  tab = open_with(small_tournament(), "/?screen=setup")
+  open_backup(tab, each(one_match.replace("30", "10"), one_match.replace("Ben", "ana")))
+  expect toasts(tab) == ["That file isn't a backup that this page can read."]
+  expect questions(tab).is_empty() and saved(tab) == small_tournament()
+
+  open_backup(tab, one_match)
+  expect questions(tab) == ["Replace this tournament?"]
+}
+
+test "a day that began from such a backup still opens, so that it can be corrected" {
+  tab = open_tab("/")
+  tab.store(:unsent, "tournament", one_match.replace("30", "10").replace("Ben", "ana"))
+  tab.reload()
+  tab.click("Fill the gaps")
+  expect tab.texts(css(".legend li"))[1] == "2 booked"
+  tab.click("Scouts")
+  expect tab.count(css(".scout")) == 2
+}
+
 test "a new tournament keeps the scouts, drops a half-typed list, and can be undone" {
   tab = open_with(after_three_matches(), "/?screen=setup")
   tab.type("Match list", "1 2")
