@@ -107,13 +107,18 @@ pub fn Roster.upcoming(self) -> List<Match> {
   @schedule.matches.filter(game => not @is_played(game.number))
 }
 
-// The first match to come that has this number or a later one. If there's none, it's the day's last.
+// The first match to come that has this number or a later one. If there's none, it's the day's
+// last.
 pub fn Roster.nearest_upcoming(self, number: Int) -> Match? {
   claim (result is none) == @upcoming().is_empty()
   claim if result is some(game) { @upcoming().has(game) }
 
   upcoming = @upcoming()
-  if upcoming.first_where(game => game.number >= number) is some(game) { game } else { upcoming.last() }
+  if upcoming.first_where(game => game.number >= number) is some(game) {
+    game
+  } else {
+    upcoming.last()
+  }
 }
 
 pub fn Roster.last_played(self) -> Match? {

@@ -6,6 +6,7 @@ import uploads
 import widgets/dialog
 import widgets/toasts
 import ../navigation
+import ../rules/backup
 import ../rules/sample
 import ../rules/tournament { Tournament }
 import ../state
@@ -36,15 +37,14 @@ fn download() {
 }
 
 // A backup that has been read, and is waiting for the lead to agree to it.
-var backup: Tournament? = none
+var offered: Tournament? = none
 
-// Decoding tests the roster's claims, so a file that breaks a rule is refused.
 action read_backup(file: File) {
   skip if running
 
   text = (await Files.read_text(file)) else ""
-  @backup = json.try_decode<Tournament>(text)
-  if @backup is none {
+  @offered = backup.read(text)
+  if @offered is none {
     toasts.show("That file isn't a backup that this page can read.", kind: :warning)
   }
 }
@@ -52,15 +52,15 @@ action read_backup(file: File) {
 // The action can't ask this itself. The file button replaces its field after each choice, and a
 // question that began in that field would be withdrawn.
 task offer_backup {
-  run while @backup is not none
+  run while @offered is not none
 
-  restored = copy (@backup else return)
+  restored = copy (@offered else return)
   if await may_replace("Open the backup") {
     replace_with(restored)
     toasts.show("The backup is open.", kind: :success)
   }
 
-  @backup = none
+  @offered = none
 }
 
 pub action start_afresh() {
