@@ -64,6 +64,8 @@ These are proved for every roster, by the claims in site/src/rules:
   station where that robot stands. Otherwise it gives a duty that they really have then, or says
   Free if they have none. In a match still to come, it gives their duty even beside a miss. No two
   cards name the same robot in a match. (card.stet, crew.stet)
+- **A backup that can be decoded is refused exactly when** it has a robot twice in a match, or two
+  scouts whose names differ only as "Ana" and "ana" do, even if one has left. (backup.stet)
 
 Where the proofs stop:
 
@@ -81,7 +83,8 @@ Where the proofs stop:
 
 Checked at run time: a saved roster or a backup is refused as it's read if it has two robots for a
 scout or two scouts for a robot in a match, a robot that isn't playing, or a booking that isn't
-allowed.
+allowed. A day that's already saved in the browser isn't refused for a repeated robot or name, so
+that the lead can correct it.
 
 These are only tested:
 
