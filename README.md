@@ -109,9 +109,9 @@ at 130 matches, where the slowest took about 0.2 s, were tried by hand and have 
 - A line may have a time, and after six robots, two scores. Six numbers after the match's are always
   six robots, so a four-robot list must be pasted without its scores. A date such as 1/8 is skipped,
   and a line with one such as Jan 8 is refused.
-- The first robots are blue if a line has "Blue" before its robots and "Red" at their middle. They're
-  also blue if it has neither word, and the last heading above it that names both has Blue first.
-  Otherwise they're red, even in a line that names just one color, such as the winner's.
+- The first robots are blue if a line has "Blue" before its robots and "Red" at their middle.
+  They're also blue if it has neither word, and the last heading above it that names both has Blue
+  first. Otherwise they're red, even in a line that names just one color, such as the winner's.
 - A line is refused if "vs", or the change from one color to the other, falls among its robots
   anywhere but at their middle.
 - Capitals don't matter, and nor do marks or digits beside those words, as in "vs." or "Blue1".
@@ -125,8 +125,8 @@ fewer rivals with just one scout, seen or booked, without doing worse at either 
 
 - **That isn't always the best plan of all.** Changing three bookings or more, or any that were
   there already, might leave fewer single opinions.
-- Only rivals with a target of two or more count here, and one that nobody watches doesn't. So if two
-  unseen rivals compete for a single look, one with a target of one gets it.
+- Only rivals with a target of two or more count here, and one that nobody watches doesn't. So if
+  two unseen rivals compete for a single look, one with a target of one gets it.
 - The planner keeps a robot's last match in reserve where it can, and goes beyond a target of two or
   more to get a second opinion. Such a look doesn't count as serving the robot.
 

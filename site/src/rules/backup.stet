@@ -4,8 +4,8 @@ import unicode
 import ./lists { has_no_repeats }
 import ./tournament { Tournament }
 
-// Decoding tests the roster's claims, so a file that breaks a rule is refused. The checks here aren't
-// among those, since a day that's already saved has to open even if it has a repeat.
+// Decoding tests the roster's claims, so a file that breaks a rule is refused. The checks here
+// aren't among those, since a day that's already saved has to open even if it has a repeat.
 pub fn read(text: Str) -> Tournament? {
   claim match json.try_decode<Tournament>(text) {
     some(decoded) => if is_unambiguous(decoded) { result == decoded } else { result is none }

@@ -214,6 +214,7 @@ spec fn only_adds_bookings(was: Roster, now: Roster) -> Bool {
   now.schedule == was.schedule
     and now.crew == was.crew
     and now.played_through == was.played_through
+    and now.reopened_through == was.reopened_through
     and now.watches.size >= was.watches.size
     and every at, watch in now.watches {
       if at < was.watches.size {

@@ -69,8 +69,7 @@ spec fn keeps_what_fits(was: Roster, now: Roster) -> Bool {
   now.watches == was.watches.filter(watch => fits(watch, now))
 }
 
-// Going to another match does the same, except that it marks what was seen in those that it
-// reopens.
+// Going to another match does the same, but also marks what was seen in any that it reopens.
 spec fn remembers_what_fits(was: Roster, now: Roster) -> Bool {
   now.watches == was.watches.filter(watch => fits(watch, now)).map(watch => {
     is_reopened = now.played_through < watch.number <= was.played_through
@@ -107,8 +106,7 @@ pub fn Roster.upcoming(self) -> List<Match> {
   @schedule.matches.filter(game => not @is_played(game.number))
 }
 
-// The first match to come that has this number or a later one. If there's none, it's the day's
-// last.
+// The first match to come that has this number or a later one, or else the day's last.
 pub fn Roster.nearest_upcoming(self, number: Int) -> Match? {
   claim (result is none) == @upcoming().is_empty()
   claim if result is some(game) { @upcoming().has(game) }
@@ -295,6 +293,7 @@ pub fn Roster.go_to(edit self, number: Int) {
 pub fn Roster.change_crew(edit self, change: fn(edit Crew)) {
   claim @crew == changed(old @crew, change)
   claim @schedule == old @schedule and @played_through == old @played_through
+  claim @reopened_through == old @reopened_through
   claim keeps_what_fits(old self, self)
 
   // No change of duties can lose an observation in a match that's played.
@@ -337,6 +336,9 @@ spec fn takes_list(was: Roster, now: Roster, schedule: Schedule) -> Bool {
     and now.crew == was.crew
     and now.played_through <= (schedule.matches.last()?.number else 0)
     and every game in schedule.matches { now.is_played(game.number) == was.is_played(game.number) }
+    and every game in schedule.matches {
+      now.has_been_ended(game.number) == was.has_been_ended(game.number)
+    }
     and keeps_what_fits(was, now)
 }
 
