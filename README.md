@@ -156,9 +156,47 @@ observation, even after a reload.
   Planning afresh asks even if it would book the same scout again.
 - A booking made since reopening isn't an observation. Any miss that's withdrawn there is one, even
   if it was marked on such a booking.
-- Giving out a robot, taking a scout off and marking a miss by hand ask nothing.
+- Marking a miss asks nothing. Nor does giving out a robot or taking a scout off by hand, unless a
+  report would go.
 - A save or a backup from before this rule doesn't say which matches had been reopened, so all that
   it has in unplayed matches is taken for bookings.
+
+## Reports
+
+An observation, in a played or reopened match, can have a report: a whole rating from 1 to 5, a note
+of up to 200 characters, or both. A booking or a miss can't be given one. **A report never passes to
+another scout, robot or match, and is never dropped without the lead's say.**
+
+- It counts exactly while its observation counts as made. Under a miss or in a reopened match it's
+  kept, and can still be changed or cleared, but doesn't count. A scout's leaving doesn't stop it.
+- It goes when its scout no longer has that robot in that match. Any change that would drop one asks
+  first and says how many, in one question with any observations. Clearing a rating or a note asks
+  nothing, and Undo and replacing the tournament ask no more than they did.
+- The Board counts the observations made of rivals that have no rating, and lists them newest match
+  first. One that gets its rating stays in that list until it's closed, so that a note can follow.
+- A note is one line, without the spaces at its ends. Its characters are Unicode code points, so
+  some emoji count as several. One that's too long is refused, and never cut short.
+- A backup with a bad rating, an overlong note or a report on a mere booking is refused. So is one
+  with a report under a miss in a match that has never been ended.
+
+## Scores and picks
+
+**A score rests on exactly the ratings of observations that count as made.** It's the average of
+each scout's own average. It's shown to one decimal, with halves rounded up, and compared exactly.
+"One opinion" means that just one scout's ratings count, and "Scouts disagree" that two scouts'
+averages differ by 2 or more. The Board's "Only one opinion" still goes by who has seen a robot.
+
+The pick list has every rival once, in this order:
+
+1. The shortlist, in the lead's own order. A robot joins at its end.
+2. The others, highest score first. Ties go to more scouts, then more ratings, then the lower team
+   number, where 99A comes after 99 and before 100. Unrated robots follow, by number.
+3. Those marked "Do not pick", ordered as in 2. That mark takes a robot off the shortlist, and
+   shortlisting it lifts the mark.
+
+A robot that's "Taken" keeps its place. **The next pick is always the list's first rival that's
+neither taken nor "Do not pick".** A robot that stops being a rival leaves the list, and has its
+shortlisting and marks again if it returns. A new tournament has no reports, shortlist or marks.
 
 ## Where the brief was silent
 
