@@ -3,6 +3,7 @@ import json
 import test_tabs { BrowserTab, css, open_tab }
 import ./rules/crew { Crew, Scout }
 import ./rules/match_list
+import ./rules/report { Rating }
 import ./rules/roster { Roster }
 import ./rules/targets { Targets }
 import ./rules/tournament { Tournament }
@@ -54,6 +55,34 @@ pub fn round_robin() -> Tournament {
   list = "Q1 10 20 vs 30 40\nQ2 10 30 vs 20 40\nQ3 10 40 vs 20 30"
   roster.set_schedule(match_list.read(list).schedule)
   Tournament { roster, targets: Targets { usual: 2 } }
+}
+
+pub const five_matches = """
+  Q1 10 20 vs 30 40
+  Q2 10 30 vs 20 40
+  Q3 10 40 vs 20 30
+  Q4 1 10 vs 50 200
+  Q5 1 20 vs 30 50
+  """
+
+// We are 1, and four matches are over. Ana, Ben and Cal only scout. A rating of 0 stands for none.
+pub fn rated_day() -> Tournament {
+  scouts = ["Ana", "Ben", "Cal"].map(name => Scout { name })
+  var roster = Roster(crew: Crew { robot: "1", scouts })
+  roster.set_schedule(match_list.read(five_matches).schedule)
+  roster.play_through(4)
+  for (number, robot, scout, rating, note) in [
+    (1, "10", 0, 5, ""), (1, "20", 1, 4, ""), (1, "30", 2, 3, ""),
+    (2, "10", 0, 5, ""), (2, "40", 1, 4, ""), (2, "20", 2, 3, ""),
+    (3, "30", 0, 5, ""), (3, "10", 1, 2, "Tipped over"), (3, "40", 2, 0, ""),
+    (4, "50", 0, 0, "Fast"), (5, "20", 0, 0, ""),
+  ] {
+    roster.assign(number, robot, scout) catch _ { panic("each of these is free") }
+    _ = roster.change_report((number, robot, scout), :set_rating(Rating.of(rating)))
+    _ = roster.change_report((number, robot, scout), :set_note(note))
+  }
+
+  Tournament { roster }
 }
 
 pub fn open_with(tournament: Tournament, address: Str = "/") -> BrowserTab {

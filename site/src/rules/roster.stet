@@ -3,6 +3,7 @@
 import json { Json }
 import ./crew { Crew, ScoutId }
 import ./lists { has_no_repeats }
+import ./report { Report, ReportChange }
 import ./schedule { Match, Robot, Schedule }
 
 // One scout's job in the match with this number. It's a booking until that has been played, and
@@ -14,9 +15,17 @@ pub data Watch is Json {
   is_missed: Bool = false,
   // In a match that's been reopened, this tells what was seen from what has been booked since.
   was_seen: Bool = false,
+  report: Report = Report {},
 }
 
 pub fn Watch.is_at(self, number: Int, robot: Str) -> Bool { @number == number and @robot == robot }
+
+// Which match, robot and scout a watch is for, whatever has become of it.
+pub type WatchId = (Int, Robot, ScoutId)
+
+pub fn Watch.id(self) -> WatchId { (@number, @robot, @scout) }
+
+pub fn Watch.has_report(self) -> Bool { @report.rating is not none or not @report.note.is_empty() }
 
 pub type Refusal = not_playing | own_robot | unknown_scout | on_duty
 
@@ -46,11 +55,29 @@ pub type Roster {
       or (watch.robot != @crew.robot
         and (watch.is_missed or @crew.duty(@schedule, watch.scout, watch.number) is none))
   }
+  // A mere booking has no report, and nor has a miss that would be one if it were withdrawn.
+  claim every watch in @watches {
+    not watch.has_report()
+      or watch.number <= @played_through
+      or (watch.number <= @reopened_through and (watch.was_seen or watch.is_missed))
+  }
+  // A report never passes to another scout, robot or match, and only the lead writes one.
+  claim every method except [change_report] {
+    every watch in @watches { not watch.has_report() or has_report_of(watch, old self) }
+  }
   // Only the lead's own corrections take a miss back, and each says which watches it touches.
   claim every method except [assign, unassign, set_missed] { keeps_misses(old self, self) }
   // A scout who leaves stays in the crew's list, so a watch never loses its scout. This covers each
   // change that the page passes to `change_crew`.
   claim every method { @crew.scouts.size >= old @crew.scouts.size }
+
+// Whether the roster has this watch's report, for the same scout, robot and match.
+pub spec fn has_report_of(watch: Watch, roster: Roster) -> Bool {
+  any kept in roster.watches {
+    (kept.number, kept.robot, kept.scout) == (watch.number, watch.robot, watch.scout)
+      and kept.report == watch.report
+  }
+}
 
 spec fn keeps_misses(was: Roster, now: Roster) -> Bool {
   every watch in was.watches {
@@ -97,6 +124,11 @@ pub fn Roster.has_been_ended(self, number: Int) -> Bool {
 // Whether a watch records what a scout saw. In a reopened match, it also counts as booked.
 pub fn Roster.is_observation(self, watch: Watch) -> Bool {
   not watch.is_missed and (watch.was_seen or @is_played(watch.number))
+}
+
+// An observation can be given a report, and one that's kept under a miss can still be changed.
+pub fn Roster.can_report(self, watch: Watch) -> Bool {
+  watch.has_report() or (@is_observation(watch) and @has_been_ended(watch.number))
 }
 
 // The matches that are still to be played, starting with the one that's on the field.
@@ -257,6 +289,31 @@ pub fn Roster.set_missed(edit self, number: Int, robot: Str, is_missed: Bool) {
   corrected = Watch { ..@watches[at], is_missed, was_seen }
   if @refusal(corrected) is not none { return @unassign(number, robot) }
   @watches[at] = corrected
+}
+
+// Returns false if this scout doesn't have that robot in that match, or can't report on it.
+pub fn Roster.change_report(edit self, id: WatchId, change: ReportChange) -> Bool {
+  claim result == any watch in old @watches {
+    is_seen =
+      watch.number <= @played_through or (watch.was_seen and watch.number <= @reopened_through)
+    (watch.number, watch.robot, watch.scout) == id
+      and if watch.is_missed { watch.has_report() } else { is_seen }
+  }
+
+  claim identical(self, Roster { ..old self, watches: @watches })
+  claim @watches.size == old @watches.size and every at, watch in old @watches {
+    @watches[at]
+      == if result and (watch.number, watch.robot, watch.scout) == id {
+        Watch { ..watch, report: watch.report.changed_by(change) }
+      } else {
+        watch
+      }
+  }
+
+  at = @watches.find_where(watch => watch.id() == id) else return false
+  if not @can_report(@watches[at]) { return false }
+  @watches[at].report = @watches[at].report.changed_by(change)
+  true
 }
 
 pub fn Roster.play_through(edit self, number: Int) {

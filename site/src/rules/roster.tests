@@ -74,3 +74,31 @@ test "a saved roster that breaks a rule isn't loaded" {
     expect json.try_decode<Roster>(saved.replace(before, after)) is none
   }
 }
+
+test "only an observation can be given a report, which a miss and reopening then keep" {
+  var roster = roster_of(["AB", "AB"])
+  for (number, robot, scout) in [(1, "A", ana), (1, "B", ben), (2, "A", ana)] {
+    roster.assign(number, robot, scout)
+  }
+
+  roster.set_missed(1, "B", true)
+  roster.play_through(1)
+  before = copy roster
+
+  // A miss, a booking, and another scout's robot.
+  refused: List<WatchId> = [(1, "B", ben), (2, "A", ana), (1, "A", ben)]
+  for id in refused { expect not roster.change_report(id, :set_rating(3)) }
+  expect roster == before
+
+  expect roster.change_report((1, "A", ana), :set_rating(3))
+  roster.set_missed(1, "A", true)
+  expect roster.change_report((1, "A", ana), :set_rating(4))
+  roster.go_to(1)
+  roster.set_missed(1, "A", false)
+  expect roster.change_report((1, "A", ana), :set_note("Fast"))
+  expect roster.watch_on(1, "A")?.report == Report { rating: 4, note: "Fast" }
+
+  // A booking that's made since reopening is no observation.
+  roster.assign(1, "B", cal)
+  expect not roster.change_report((1, "B", cal), :set_note("Slow"))
+}

@@ -1,5 +1,7 @@
 import test_tabs { BrowserTab, css, open_tab }
-import ../pages { after_three_matches, open_with, questions, saved, small_tournament, toasts }
+import ../pages {
+  after_three_matches, open_with, questions, rated_day, saved, small_tournament, toasts,
+}
 
 with test_tabs
 
@@ -52,6 +54,29 @@ test "a day that began from such a backup still opens, so that it can be correct
   expect tab.texts(css(".legend li"))[1] == "2 booked"
   tab.click("Scouts")
   expect tab.count(css(".scout")) == 2
+}
+
+test "a backup with a bad rating, an overlong note or a report on a mere booking is refused" {
+  good = json.encode(rated_day())
+  booking = `"number":5,"robot":"20","scout":0,"is_missed":false,"was_seen":false,"report":{`
+  rated = booking + `"rating":3,`
+  (from, to) = each<(Text, Text)>(
+    (`"rating":2`, `"rating":6`),
+    (`"rating":2`, `"rating":0`),
+    (`"rating":2`, `"rating":2.5`),
+    ("Fast", "é".repeat(201)),
+    (booking, rated),
+    (booking + `"note":"`, booking + `"note":"Soon`),
+    (booking, rated.replace(`"is_missed":false`, `"is_missed":true`)),
+    (booking, rated.replace(`"was_seen":false`, `"was_seen":true`)),
+  )
+  tab = open_with(rated_day(), "/?screen=setup")
+  open_backup(tab, good.replace(from, to))
+  expect toasts(tab) == ["That file isn't a backup that this page can read."]
+  expect questions(tab).is_empty() and saved(tab) == rated_day()
+
+  open_backup(tab, good.replace("Fast", "é".repeat(200)))
+  expect questions(tab) == ["Replace this tournament?"]
 }
 
 test "a new tournament keeps the scouts, drops a half-typed list, and can be undone" {
