@@ -4,20 +4,36 @@ import widgets/toasts
 import ./rules/coverage { Target }
 import ./rules/crew { CrewChange, ScoutId }
 import ./rules/outlook
-import ./rules/revision { Revision }
+import ./rules/revision { Loss, Revision }
 import ./rules/roster { Watch }
 import ./rules/schedule { Robot }
 import ./rules/tournament { Tournament }
 import ./state
 
-pub fn assign(number: Int, robot: Str, scout: ScoutId) {
+pub action assign(number: Int, take robot: Robot, scout: ScoutId) {
+  queue if running
+
+  is_tried = await revise(
+    :assign(number, robot, scout),
+    detail: "This scout would take over {robot}, and leave any other robot in match {number}.",
+    accept: "Assign it anyway",
+  )
+
   // The page offers only what's allowed, so a refusal means that another tab got in first.
-  change(it => it.roster.assign(number, robot, scout)) catch _ {
+  if is_tried and state.roster.refusal(Watch { number, robot, scout }) is not none {
     toasts.show("That scout can't watch {robot} in match {number} any more.", kind: :warning)
   }
 }
 
-pub fn unassign(number: Int, robot: Str) { change(it => it.roster.unassign(number, robot)) }
+pub action unassign(number: Int, take robot: Robot) {
+  queue if running
+
+  _ = await revise(
+    :unassign(number, robot),
+    detail: "{robot} would have no scout in match {number}.",
+    accept: "Take them off anyway",
+  )
+}
 
 pub fn set_missed(number: Int, robot: Str, is_missed: Bool) {
   if is_missed {
@@ -44,7 +60,9 @@ pub fn set_usual_target(target: Target) { change(it => it.targets.usual = target
 pub fn play_through(number: Int) {
   first = state.roster.upcoming().first()?.number else return
   made_before = state.roster.observation_count()
-  change(it => it.roster.play_through(number))
+
+  // If another tab has just gone further, going back would reopen its matches unasked.
+  change(it => it.roster.play_through(max(number, it.roster.played_through)))
 
   subject = if first == number { "Match {number} is" } else { "Matches {first} to {number} are" }
   made = state.roster.observation_count() - made_before
@@ -71,23 +89,39 @@ pub action change_crew(take wanted: CrewChange) {
   )
 }
 
-// Asks first if the revision would lose observations, and again if another tab adds to them
-// meanwhile. Returns false if the lead thinks better of it.
+// Asks first if the revision would lose observations or reports, and again if another tab adds to
+// them meanwhile. Returns false if the lead thinks better of it.
 pub fn revise(take wanted: Revision, detail: Str, accept: Str) -> Bool {
-  var agreed = List<Watch>()
+  var agreed = Loss {}
   loop {
     before = state.roster.watches.size
     lost = change(it => revision.apply(edit it.roster, it.targets, wanted, agreed)) else {
-      // Bookings that she has cleared need no notice.
-      if wanted is not :clear_bookings | :plan_afresh { announce_dropped(before) }
+      // What she has cleared or changed by hand needs no notice.
+      if not wanted.is_by_hand() and wanted is not :clear_bookings | :plan_afresh {
+        announce_dropped(before)
+      }
+
       return true
     }
 
-    question = "Lose {lost.size.with_noun("observation", "observations")}?"
-    is_sure = await dialog.confirm(question, detail: detail, accept: accept, is_destructive: true)
-    if not is_sure { return false }
+    if not await may_lose(lost, detail, accept) { return false }
     agreed = lost
   }
+}
+
+fn may_lose(lost: Loss, detail: Str, accept: Str) -> Bool {
+  var amounts = List<Text>(), explained = Text(detail)
+  if not lost.observations.is_empty() {
+    amounts.push(lost.observations.size.with_noun("observation", "observations"))
+  }
+
+  if not lost.reports.is_empty() {
+    amounts.push(lost.reports.size.with_noun("report", "reports"))
+    explained.add(" A rating or a note goes when its scout no longer has that robot in that match.")
+  }
+
+  question = "Lose {amounts.join(" and ")}?"
+  await dialog.confirm(question, detail: explained, accept: accept, is_destructive: true)
 }
 
 // Says so if a change has cost some of the `before` assignments that there were.

@@ -7,6 +7,7 @@ import widgets/toasts
 import widgets/tooltips
 import ./actions
 import ./navigation { Screen }
+import ./rules/planner
 import ./rules/revision
 import ./rules/roster { Roster }
 import ./rules/sample
@@ -23,8 +24,10 @@ import ./state
 // An arena's Wi-Fi is seldom any good, so the page opens without a network once it's been loaded.
 const config = site.Config { base: "./", offline: site.Offline { files: ["icon.svg"] } }
 
-// No screen can reopen a match, clear the bookings, or change the crew or the list without the
-// check on lost observations.
+// No screen can reopen a match, clear the bookings, or change an assignment, the crew or the list
+// without the check on lost observations and reports.
+claim never uses Roster.assign except [revision.apply, planner.fill_gaps]
+claim never uses Roster.unassign except [revision.apply, Roster.set_missed]
 claim never uses Roster.clear_upcoming except [revision.apply]
 claim never uses Roster.change_crew except [revision.apply]
 claim never uses Roster.go_to except [revision.apply]

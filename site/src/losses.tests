@@ -1,6 +1,10 @@
-// The lead is asked before she loses an observation that she hasn't taken off herself.
+// The lead is asked before she loses a report, or an observation that she hasn't taken off herself.
+import json
 import test_tabs { BrowserTab, css, open_tab }
-import ./pages { after_three_matches, open_with, questions, saved, six_matches }
+import ./pages {
+  after_three_matches, choose_plan, enter, five_matches, open_menu, open_with, pick, questions,
+  rated_day, saved, six_matches, toasts,
+}
 import ./rules/crew { Absence, Crew }
 import ./rules/roster { Watch }
 
@@ -82,4 +86,99 @@ test "the observations that go are just those that the lead was asked about" {
   expect after != before
   expect asked.size == Int(lost > 0)
   expect asked.all(it => it == "Lose {lost.with_noun("observation", "observations")}?")
+}
+
+fn report_count(tab: BrowserTab) -> Int { saved(tab).roster.watches.count(it => it.has_report()) }
+
+test "a change by hand asks about the reports that it would drop, and hands none on" {
+  tab = open_with(rated_day())
+  pick(tab, 1, "30", "Ana")
+  expect questions(tab) == ["Lose 2 reports?"]
+  tab.click("Cancel")
+  expect saved(tab) == rated_day() and tab.is_disabled("Undo")
+
+  pick(tab, 1, "30", "Ana")
+  tab.click("Assign it anyway")
+  expect saved(tab).roster.watch_on(1, "30") == Watch { number: 1, robot: "30", scout: 0 }
+
+  pick(tab, 3, "40", "Take the scout off")
+  pick(tab, 4, "50", "Ana")
+  expect questions(tab).is_empty() and report_count(tab) == 7
+  pick(tab, 4, "50", "Take the scout off")
+  expect questions(tab) == ["Lose 1 report?"]
+  tab.click("Take them off anyway")
+  expect report_count(tab) == 6
+}
+
+test "a revised list asks about a report that's kept under a miss" {
+  tab = open_with(rated_day())
+  pick(tab, 3, "10", "Mark as missed")
+  expect questions(tab).is_empty()
+  tab.click("Setup")
+  tab.type("Match list", five_matches.replace("Q3 10", "Q3 50"))
+  tab.click("Use this list")
+  expect questions(tab) == ["Lose 1 report?"]
+  tab.click("Cancel")
+  tab.visit("/")
+  pick(tab, 3, "10", "Not missed after all")
+  expect saved(tab) == rated_day()
+}
+
+test "one question covers both the observations and the reports in reopened matches" {
+  tab = open_with(rated_day())
+  for number in [4, 3] { tab.click("Reopen {number}") }
+  expect questions(tab).is_empty() and report_count(tab) == 9
+  reopened = saved(tab)
+
+  for choice in ["Plan the rest of the day afresh", "Clear all bookings"] {
+    choose_plan(tab, choice)
+    expect questions(tab) == ["Lose 4 observations and 3 reports?"]
+    tab.click("Cancel")
+  }
+
+  tab.click("Scouts")
+  tab.click("Remove Ana")
+  expect questions(tab) == ["Lose 2 observations and 2 reports?"]
+  tab.click("Cancel")
+  tab.click("Setup")
+  enter(tab, "Our team's number", "10")
+  expect questions(tab) == ["Lose 1 observation and 1 report?"]
+  tab.click("Cancel")
+  expect saved(tab) == reopened
+
+  tab.click("Board")
+  choose_plan(tab, "Plan the rest of the day afresh")
+  tab.click("Plan it anyway")
+  expect questions(tab).is_empty() and report_count(tab) == 6
+}
+
+test "she's asked again if another tab writes a report that would go too" {
+  tab = open_with(rated_day())
+  pick(tab, 3, "40", "Ana")
+  expect questions(tab) == ["Lose 1 report?"]
+  var since = rated_day()
+  expect since.roster.change_report((3, "40", 2), :set_note("Tall"))
+  tab.store(:unsent, "tournament", json.encode(since))
+  tab.click("Assign it anyway")
+  expect questions(tab) == ["Lose 2 reports?"] and saved(tab) == since
+}
+
+test "a scout whom another tab has just called away isn't assigned" {
+  tab = open_with(rated_day())
+  open_menu(tab, 5, "30")
+  var since = rated_day()
+  since.roster.change_crew(crew => Since.one_called_away.apply(edit crew))
+  tab.store(:unsent, "tournament", json.encode(since), is_heard: false)
+  tab.click("Ben")
+  expect toasts(tab) == ["That scout can't watch 30 in match 5 any more."] and saved(tab) == since
+}
+
+test "ending a match that another tab has just gone past drops no report" {
+  var (behind, ahead) = (rated_day(), rated_day())
+  behind.roster.go_to(2)
+  ahead.roster.change_crew(crew => Since.one_left.apply(edit crew))
+  tab = open_with(behind)
+  tab.store(:unsent, "tournament", json.encode(ahead), is_heard: false)
+  tab.click("Match 2 is over")
+  expect saved(tab) == ahead
 }

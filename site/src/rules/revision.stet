@@ -1,7 +1,7 @@
-// The changes that can cost observations which the lead hasn't picked out herself.
-import ./crew { CrewChange }
+// The changes that can cost reports, or observations which the lead hasn't picked out herself.
+import ./crew { CrewChange, ScoutId }
 import ./planner
-import ./roster { Roster, Watch }
+import ./roster { Roster, Watch, has_report_of }
 import ./schedule { Robot, Schedule }
 import ./targets { Targets }
 
@@ -12,45 +12,62 @@ pub type Revision =
   | clear_bookings
   | plan_afresh
   | withdraw_miss(Int, Robot)
+  | assign(Int, Robot, ScoutId)
+  | unassign(Int, Robot)
 
-// Makes a revision, unless it would lose an observation that the lead hasn't `agreed` to lose. Then
-// it changes nothing, and returns all that she has to be asked about.
-pub fn apply(
-  edit roster: Roster,
-  targets: Targets,
-  revision: Revision,
-  agreed: [Watch],
-) -> List<Watch>? {
+// The lead has picked out the observations that such a change costs, but maybe not their reports.
+pub fn Revision.is_by_hand(self) -> Bool { self is :assign(_, _, _) | :unassign(_, _) }
+
+// The watches whose observations would go, and those whose reports would.
+pub data Loss { observations: List<Watch> = [], reports: List<Watch> = [] }
+
+// Makes a revision, unless it would lose something that the lead hasn't `agreed` to lose. Then it
+// changes nothing, and returns all that she has to be asked about.
+pub fn apply(edit roster: Roster, targets: Targets, revision: Revision, agreed: Loss) -> Loss? {
   spec would_be = revised(old roster, targets, revision)
   claim if result is none { roster == would_be } else { identical(roster, old roster) }
   claim every watch in old roster.watches {
     if result is none and is_at_stake(watch, old roster, revision) {
-      is_on_record(watch, roster) or agreed.has(watch)
+      is_on_record(watch, roster) or agreed.observations.has(watch)
     }
+  }
+
+  claim every watch in old roster.watches {
+    not watch.has_report() or has_report_of(watch, roster) or agreed.reports.has(watch)
   }
 
   // She's asked only when there's something new to agree to, and about just what would go.
   claim if result is some(lost) {
-    lost.any(watch => not agreed.has(watch))
-      and lost == (old roster.watches).filter(watch => {
+    (lost.observations.any(watch => not agreed.observations.has(watch))
+        or lost.reports.any(watch => not agreed.reports.has(watch)))
+      and lost.observations == (old roster.watches).filter(watch => {
         is_at_stake(watch, old roster, revision) and not is_on_record(watch, would_be)
+      })
+      and lost.reports == (old roster.watches).filter(watch => {
+        watch.has_report() and not has_report_of(watch, would_be)
       })
   }
 
   after = revised(roster, targets, revision)
-  lost = roster.watches.filter(watch => {
-    (roster.is_observation(watch) or revision.makes_observation_of(watch, roster))
-      and not after.watches.any(kept => {
-        kept.is_at(watch.number, watch.robot)
-          and kept.scout == watch.scout
-          and after.is_observation(kept)
-      })
+  observations = roster.watches.filter(watch => {
+    not revision.is_by_hand()
+      and (roster.is_observation(watch) or revision.makes_observation_of(watch, roster))
+      and not after.watches.any(kept => is_same_job(kept, watch) and after.is_observation(kept))
   })
 
-  if lost.any(watch => not agreed.has(watch)) { return lost }
+  reports = roster.watches.filter(watch => {
+    watch.has_report()
+      and not after.watches.any(kept => is_same_job(kept, watch) and kept.report == watch.report)
+  })
+
+  is_agreed = observations.all(watch => agreed.observations.has(watch))
+    and reports.all(watch => agreed.reports.has(watch))
+  if not is_agreed { return Loss { observations, reports } }
   roster = after
   none
 }
+
+fn is_same_job(a: Watch, b: Watch) -> Bool { a.is_at(b.number, b.robot) and a.scout == b.scout }
 
 fn revised(take roster: Roster, targets: Targets, revision: Revision) -> Roster {
   match revision {
@@ -63,6 +80,9 @@ fn revised(take roster: Roster, targets: Targets, revision: Revision) -> Roster 
       planner.fill_gaps(edit roster, targets)
     }
     :withdraw_miss(number, robot) => roster.set_missed(number, robot, false)
+    // One that's refused changes nothing. The page asks `Roster.refusal` whether it was.
+    :assign(number, robot, scout) => _ = roster.assign(number, robot, scout) catch _ {}
+    :unassign(number, robot) => roster.unassign(number, robot)
   }
 
   roster
@@ -77,7 +97,9 @@ fn Revision.makes_observation_of(self, watch: Watch, roster: Roster) -> Bool {
 }
 
 spec fn is_at_stake(watch: Watch, roster: Roster, revision: Revision) -> Bool {
-  if watch.is_missed {
+  if revision is :assign(_, _, _) | :unassign(_, _) {
+    false
+  } else if watch.is_missed {
     revision == :withdraw_miss(watch.number, watch.robot)
       and (watch.number <= roster.played_through or watch.number <= roster.reopened_through)
   } else {

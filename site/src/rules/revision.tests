@@ -1,7 +1,8 @@
-// Follows what the scouts saw through any run of changes, beside a plain list of it.
+// Follows what the scouts saw and thought through any run of changes, beside a plain list of it.
 import json
 import ./crew { Absence, ScoutId }
 import ./fixtures { roster_of, schedule_of }
+import ./report { Rating }
 
 // With so few matches, robots and scouts, the steps often meet the same observation.
 type Few = Size where it <= 2
@@ -21,14 +22,10 @@ type Move =
   | call_away(Few, Few)
   | set_team(Few)
   | revise_list(Few)
-
-type Step =
-  | ask(Move, agrees: Bool)
-  | end_match
-  | fill
   | choose(Spot, Few)
   | take_off(Spot)
-  | mark(Spot)
+
+type Step = ask(Move, agrees: Bool) | end_match | fill | mark(Spot) | rate(Spot, Rating?)
 
 const lists: List<List<Str>> = [["ABC", "ABC", "ABCU"], ["ABCU", "AC", "BC"], ["CB", "ABCU"]]
 const wanted = Targets { usual: 3 }
@@ -45,6 +42,8 @@ fn Move.revision(self) -> Revision {
       :change_crew(:call_away(scout, Absence { duty: :repairs, first: game + 1, last: game + 1 }))
     :set_team(at) => :change_crew(:set_robot("UXA"[at..at + 1]))
     :revise_list(at) => :use_list(schedule_of(lists[at]))
+    :choose(spot, scout) => :assign(spot.number(), spot.robot(), scout)
+    :take_off(spot) => :unassign(spot.number(), spot.robot())
   }
 }
 
@@ -55,7 +54,7 @@ fn sights(watches: [Watch]) -> List<Sight> { watches.map(it => (it.number, it.ro
 fn counted(roster: Roster) -> List<Sight> { sights(roster.watches.filter(it => not it.is_missed)) }
 
 // `ended` is the last match that has ever been ended.
-data Memory { seen: Set<Sight> = Set(), ended: Int = 0 }
+data Memory { seen: Set<Sight> = Set(), ended: Int = 0, rated: Map<Sight, Rating> = Map() }
 
 // All that counts in a played match was seen, and what no longer counts is forgotten.
 fn Memory.follow(edit self, roster: Roster) {
@@ -74,7 +73,7 @@ fn ask(edit roster: Roster, edit memory: Memory, move: Move, agrees: Bool) {
     }
   }
 
-  asked = apply(edit roster, wanted, move.revision(), [])
+  asked = apply(edit roster, wanted, move.revision(), Loss {})
   if asked is some(lost) {
     expect roster == before
     if not agrees { return }
@@ -82,14 +81,33 @@ fn ask(edit roster: Roster, edit memory: Memory, move: Move, agrees: Bool) {
   }
 
   // A fresh plan that happens to book the same scout has still replaced what they saw.
+  replaced = counted(before).filter(it => move == :plan_afresh and it.0 > roster.played_through)
   gone = sights(before.watches).filter(it => {
-    is_replaced = move == :plan_afresh and it.0 > roster.played_through
-    seen.has(it) and (is_replaced or not counted(roster).has(it))
+    seen.has(it) and (replaced.has(it) or not counted(roster).has(it))
   })
 
-  expect sights(asked else []) == gone
+  unrated = sights(before.watches).filter(it => {
+    memory.rated.has(it) and (replaced.has(it) or not sights(roster.watches).has(it))
+  })
+
+  is_by_hand = move is :choose(_, _) | :take_off(_)
+  expect sights((asked else Loss {}).observations) == if is_by_hand { [] } else { gone }
+  expect sights((asked else Loss {}).reports) == unrated
   for it in gone { _ = seen.swap_remove(it) }
+  for it in unrated { _ = memory.rated.swap_remove(it) }
   memory.seen = seen
+}
+
+fn rate(edit roster: Roster, edit memory: Memory, spot: Spot, rating: Rating?) {
+  sight = roster.watch_on(spot.number(), spot.robot())?.id() else return
+  is_allowed = memory.seen.has(sight) or memory.rated.has(sight)
+  expect roster.change_report(sight, :set_rating(rating)) == is_allowed
+  if not is_allowed { return }
+  if rating is some(given) {
+    memory.rated[sight] = given
+  } else {
+    _ = memory.rated.swap_remove(sight)
+  }
 }
 
 test "she's asked about just what was seen and would go, whatever came before" (steps: List<Step>) {
@@ -99,6 +117,9 @@ test "she's asked about just what was seen and would go, whatever came before" (
     :mark(Spot { game: 0, letter: 0 }),
     :end_match,
     :end_match,
+    :rate(Spot { game: 0, letter: 1 }, 2),
+    :rate(Spot { game: 1, letter: 0 }, 3),
+    :rate(Spot { game: 1, letter: 1 }, 4),
     :ask(:reopen(0), agrees: true),
   ]
   for step in opening + steps {
@@ -106,12 +127,13 @@ test "she's asked about just what was seen and would go, whatever came before" (
       :ask(move, agrees) => ask(edit roster, edit memory, move, agrees)
       :end_match => if roster.upcoming().first() is some(game) { roster.play_through(game.number) }
       :fill => planner.fill_gaps(edit roster, wanted)
-      :choose(spot, scout) => _ = roster.assign(spot.number(), spot.robot(), scout) catch _ {}
-      :take_off(spot) => roster.unassign(spot.number(), spot.robot())
       :mark(spot) => roster.set_missed(spot.number(), spot.robot(), true)
+      :rate(spot, rating) => rate(edit roster, edit memory, spot, rating)
     }
 
     memory.follow(roster)
+    expect roster.watches.all(it => it.report.rating == memory.rated.get(it.id()))
+    expect roster.watches.count(it => it.has_report()) == memory.rated.size
     expect json.try_decode<Roster>(json.encode(roster)) == roster
   }
 }
