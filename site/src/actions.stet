@@ -4,8 +4,9 @@ import widgets/toasts
 import ./rules/coverage { Target }
 import ./rules/crew { CrewChange, ScoutId }
 import ./rules/outlook
+import ./rules/report { ReportChange }
 import ./rules/revision { Loss, Revision }
-import ./rules/roster { Watch }
+import ./rules/roster { Watch, WatchId }
 import ./rules/schedule { Robot }
 import ./rules/tournament { Tournament }
 import ./state
@@ -51,6 +52,12 @@ action withdraw_miss(number: Int, take robot: Robot) {
     detail: "This match is reopened, and that scout has left or has a duty then, so the robot would have no scout. To keep what they saw, end the match first.",
     accept: "Withdraw it anyway",
   )
+}
+
+pub fn change_report(id: WatchId, wanted: ReportChange) {
+  if not change(it => it.roster.change_report(id, wanted)) {
+    toasts.show("That observation has changed, so the report wasn't saved.", kind: :warning)
+  }
 }
 
 pub fn set_target(robot: Str, target: Target) { change(it => it.targets.set(robot, target)) }

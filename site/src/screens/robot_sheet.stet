@@ -1,10 +1,11 @@
-// One rival's whole day, with its target and the scout for each of its matches.
+// One rival's whole day, with its target, and the scout and the report for each of its matches.
 import icons { Icon }
 import widgets/dialog
 import ../actions
 import ../navigation
 import ../parts/number_field { NumberField }
 import ../parts/pips { Pips }
+import ../parts/report_fields { ReportFields }
 import ../parts/scout_menu { ScoutMenu, Watcher }
 import ../parts/standing { StandingBadge }
 import ../rules/coverage { Chance, Coverage, chances_of, max_target }
@@ -66,5 +67,15 @@ view ChanceRow(robot: Str, chance: Chance) {
     >
       <Watcher number={chance.number} robot={robot} look={chance.look}/>
     </ScoutMenu>
+    if state.roster.watch_on(chance.number, robot) is some(watch)
+        and state.roster.can_report(watch) {
+      <ReportFields key={watch.id()} watch={watch}/>
+      if watch.has_report() and chance.look != :seen {
+        <small class="uncounted">
+          "This report doesn't count while "
+          if watch.is_missed { "it's marked as missed." } else { "its match is reopened." }
+        </small>
+      }
+    }
   </li>
 }
