@@ -1,4 +1,4 @@
-/* The fields of a scout's report. */
+/* The fields of a scout's report, and the observations that need a rating. */
 
 .report-fields { display: grid; grid-template-columns: minmax(0, 1fr); gap: 0.35rem }
 .report-fields textarea { min-height: 0; resize: none }
@@ -12,3 +12,11 @@
   color: var(--panel);
   font-weight: 700;
 }
+
+.panel.unrated { grid-template-columns: minmax(0, 1fr) auto; align-items: center; font-size: 0.9rem }
+
+.rating-sheet > header { display: flex; align-items: start; justify-content: space-between }
+.rating-sheet ol { margin: 0; padding: 0; list-style: none }
+.rating-sheet li { padding-block: 0.6rem 0.8rem; border-top: 1px solid var(--border) }
+.rating-sheet h3 { margin-bottom: 0.3rem; font-size: 0.9rem; font-weight: 400 }
+.rating-sheet h3 b { font-size: 1.15rem }

@@ -127,3 +127,16 @@ pub proof fn a_lone_opinion_is_told_truly(roster: Roster, targets: Targets) {
     if it.second is some(second) { not has_seen(roster, second.scout, it.coverage.robot) }
   }
 }
+
+// The observations made of rivals, newest match first, which are the ones to be rated.
+pub fn rival_observations(roster: Roster) -> List<Watch> {
+  claim is_permutation(result, roster.watches.filter(watch => {
+    watch.number <= roster.played_through and not watch.is_missed and roster.is_rival(watch.robot)
+  }))
+
+  claim every at in 1..result.size { result[at - 1].number >= result[at].number }
+
+  roster.watches
+    .filter(watch => roster.is_made(watch) and watch.robot != roster.crew.robot)
+    .sorted_by(watch => (-watch.number, watch.scout))
+}

@@ -126,6 +126,9 @@ pub fn Roster.is_observation(self, watch: Watch) -> Bool {
   not watch.is_missed and (watch.was_seen or @is_played(watch.number))
 }
 
+// Whether a watch counts as an observation made.
+pub fn Roster.is_made(self, watch: Watch) -> Bool { @is_played(watch.number) and not watch.is_missed }
+
 // An observation can be given a report, and one that's kept under a miss can still be changed.
 pub fn Roster.can_report(self, watch: Watch) -> Bool {
   watch.has_report() or (@is_observation(watch) and @has_been_ended(watch.number))
@@ -167,7 +170,7 @@ pub fn Roster.rivals(self) -> List<Robot> {
 }
 
 pub fn Roster.observation_count(self) -> Size {
-  @watches.count(watch => @is_played(watch.number) and not watch.is_missed)
+  @watches.count(watch => @is_made(watch))
 }
 
 pub data Load { seen: Size, missed: Size, booked: Size }

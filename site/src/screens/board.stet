@@ -4,6 +4,7 @@ import ./attention { OneOpinion, RunningOut, Unreachable }
 import ./plan { Plan }
 import ./field { Field }
 import ./match_rows { MatchRows }
+import ./unrated { Unrated }
 
 pub view Board() {
   live upcoming = state.roster.upcoming()
@@ -13,6 +14,7 @@ pub view Board() {
     <div class="now"><Field/></div>
     <aside aria-label="How the scouting stands">
       <Plan/>
+      <Unrated/>
       <Unreachable/>
       <RunningOut/>
       <OneOpinion/>
