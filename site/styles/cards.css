@@ -77,7 +77,9 @@
   background: repeating-linear-gradient(135deg, var(--muted) 0 5px, transparent 5px 10px);
 }
 
-/* On paper, each card has its own sheet, with room beside each robot for notes. */
+.to-circle { display: none }
+
+/* On paper, each card has its own sheet, with ratings to circle and room for notes by each robot. */
 @media print {
   body { background: none }
   .shell > header, .page > :not(.cards):has(~ .cards), .scout-card button { display: none }
@@ -89,11 +91,12 @@
   .scout-card hgroup p { color: inherit }
 
   .scout-card li {
-    grid-template-columns: 2.8rem 4.5rem 9rem;
+    grid-template-columns: 2.8rem 4rem 7.5rem 6.5rem;
     min-height: 0;
     padding-block: 0;
     break-inside: avoid;
   }
 
   .scout-card li:has(.watch) { min-height: 2.8rem }
+  .to-circle { display: flex; justify-content: space-between }
 }

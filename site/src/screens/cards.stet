@@ -5,6 +5,7 @@ import widgets/tabs
 import widgets/toasts
 import ../rules/card { Line, card_of }
 import ../rules/crew { ScoutId }
+import ../rules/report { max_rating }
 import ../state
 
 pub view Cards() {
@@ -86,6 +87,11 @@ view CardLine(line: Line) {
           <strong>{it.robot}</strong>
           if it.is_missed { " Missed" } else { " {it.station()}" }
         </span>
+        if not it.is_missed {
+          <span class="to-circle">
+            for rating in 1..=max_rating { <span>"{rating}"</span> }
+          </span>
+        }
         if it.duty is some(duty) { <span class="job duty">{duty.label}</span> }
       }
       :duty(duty) => <span class="job duty">{duty.label}</span>

@@ -78,3 +78,18 @@ test "the chosen scout's card is printed alone, with room for notes beside each 
     expect room > F64(paper_width) / 2.0 and line.height > 40.0
   }
 }
+
+test "a printed card has 1 to 5 to circle beside each robot to watch, and still room for notes" {
+  tab = open_with(after_three_matches(), "/?screen=cards")
+  tab.click("Played matches too")
+  expect jobs(tab, "Cal")[..3] == ["40 Missed", "Free", "50 Blue 2"]
+  expect tab.texts(css(".to-circle")).is_empty()
+
+  tab.resize(paper_width, 960)
+  tab.set_printing(true)
+  expect tab.texts(css(".to-circle > *")) == ["1", "2", "3", "4", "5"]
+  (robot, ratings) =
+    (tab.bounding_boxes(css(".watch"))[1], tab.bounding_boxes(css(".to-circle"))[0])
+  expect ratings.x > robot.x + robot.width and (ratings.y - robot.y).abs() < 10.0
+  expect ratings.x + ratings.width < F64(paper_width) * 0.6
+}
