@@ -127,7 +127,9 @@ pub fn Roster.is_observation(self, watch: Watch) -> Bool {
 }
 
 // Whether a watch counts as an observation made.
-pub fn Roster.is_made(self, watch: Watch) -> Bool { @is_played(watch.number) and not watch.is_missed }
+pub fn Roster.is_made(self, watch: Watch) -> Bool {
+  @is_played(watch.number) and not watch.is_missed
+}
 
 // An observation can be given a report, and one that's kept under a miss can still be changed.
 pub fn Roster.can_report(self, watch: Watch) -> Bool {
@@ -169,9 +171,7 @@ pub fn Roster.rivals(self) -> List<Robot> {
   @schedule.robots().filter(robot => robot != @crew.robot)
 }
 
-pub fn Roster.observation_count(self) -> Size {
-  @watches.count(watch => @is_made(watch))
-}
+pub fn Roster.observation_count(self) -> Size { @watches.count(watch => @is_made(watch)) }
 
 pub data Load { seen: Size, missed: Size, booked: Size }
 
