@@ -4,6 +4,7 @@
 @import "./styles/cards.css";
 @import "./styles/field.css";
 @import "./styles/matches.css";
+@import "./styles/picks.css";
 @import "./styles/reports.css";
 @import "./styles/robots.css";
 @import "./styles/scouts.css";

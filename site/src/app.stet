@@ -14,6 +14,7 @@ import ./rules/sample
 import ./screens/board { Board }
 import ./screens/cards { Cards }
 import ./screens/keeping
+import ./screens/picks { Picks }
 import ./screens/robot_sheet { RobotSheet }
 import ./screens/robots { Robots }
 import ./screens/scouts { Scouts }
@@ -121,6 +122,7 @@ view Content() {
   match navigation.screen {
     :board => if @has_list { <Board/> }
     :robots => if @has_list { <Robots/> }
+    :picks => if @has_list { <Picks/> }
     :scouts => <Scouts/>
     :cards => if @has_list { <Cards/> }
     :setup => <Setup/>
@@ -131,6 +133,7 @@ fn icon_of(screen: Screen) -> icons.Drawing {
   match screen {
     :board => icons.layout_dashboard
     :robots => icons.bot
+    :picks => icons.list_ordered
     :scouts => icons.users
     :cards => icons.id_card
     :setup => icons.settings_2

@@ -41,7 +41,7 @@ test "a lead goes from the sample to the end of her own day" {
 test "a screen with nothing to show says what to do first" {
   tab = open_tab("/")
   tab.click("Start your own")
-  for screen in ["Board", "Robots", "Cards"] {
+  for screen in ["Board", "Robots", "Picks", "Cards"] {
     tab.click(screen)
     expect tab.is_visible("Paste the match list")
   }

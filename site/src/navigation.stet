@@ -5,6 +5,7 @@ import ./rules/schedule { Robot }
 pub table Screen | label: Str {
   board          | "Board"
   robots         | "Robots"
+  picks          | "Picks"
   scouts         | "Scouts"
   cards          | "Cards"
   setup          | "Setup"

@@ -92,6 +92,11 @@ pub fn open_with(tournament: Tournament, address: Str = "/") -> BrowserTab {
   tab
 }
 
+pub fn open_backup(tab: BrowserTab, text: Str) {
+  tab.add_file("backup.json", "application/json", text.bytes)
+  tab.type(css("input[type=file]"), "backup.json")
+}
+
 pub fn saved(tab: BrowserTab) -> Tournament {
   json.try_decode<Tournament>(tab.stored(:unsent, "tournament") else "") else panic("it's readable")
 }

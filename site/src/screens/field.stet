@@ -62,7 +62,7 @@ view Controls(current: Int?) {
 
 // A button here changes its meaning when it's pressed, so a double click would end a match that
 // nobody has seen, or take back the miss that it had just marked.
-fn is_first_click(click: PointerEvent) -> Bool { click.click_count <= 1 }
+pub fn is_first_click(click: PointerEvent) -> Bool { click.click_count <= 1 }
 
 view Lineup(game: Match) {
   live idle = planner.idle_scouts(state.roster, game.number).map(id => state.roster.name_of(id))

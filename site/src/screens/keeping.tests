@@ -1,14 +1,9 @@
 import test_tabs { BrowserTab, css, open_tab }
 import ../pages {
-  after_three_matches, open_with, questions, rated_day, saved, small_tournament, toasts,
+  after_three_matches, open_backup, open_with, questions, rated_day, saved, small_tournament, toasts,
 }
 
 with test_tabs
-
-fn open_backup(tab: BrowserTab, text: Str) {
-  tab.add_file("backup.json", "application/json", text.bytes)
-  tab.type(css("input[type=file]"), "backup.json")
-}
 
 test "a backup holds the whole tournament" {
   tab = open_with(after_three_matches(), "/?screen=setup")

@@ -1,0 +1,163 @@
+import test_tabs { BrowserTab, css, open_tab }
+import ../pages { enter, open_backup, open_with, pick, questions, rated_day, saved }
+
+with test_tabs
+
+fn open_picks() -> BrowserTab { open_with(rated_day(), "/?screen=picks") }
+
+fn order(tab: BrowserTab) -> Text {
+  tab.click("Picks")
+  tab.texts(css(".pick .robot-link")).join(" ")
+}
+
+// Each robot, with any score and mark.
+fn listed(tab: BrowserTab) -> List<Text> {
+  order(tab).words().list().map(robot => {
+    tab.texts(css(".pick[data-robot='{robot}'] :is(.robot-link, .score, .badge)")).join(" ")
+  })
+}
+
+fn next_pick(tab: BrowserTab) -> Text { tab.texts(css(".next-pick"))[0] }
+
+fn notes(tab: BrowserTab) -> List<Text> { tab.texts(css(".notes p")) }
+
+const at_first: List<Text> = [
+  "30 4.0 Scouts disagree",
+  "40 4.0 One opinion",
+  "10 3.5 Scouts disagree",
+  "20 3.5",
+  "50",
+  "200",
+]
+
+test "every rival is listed with its score, marks, notes and what's behind them" {
+  tab = open_picks()
+  expect listed(tab) == at_first and next_pick(tab) == "Next pick: 30"
+  expect tab.texts(css(".merit small")) == [
+    "2 scouts, 2 ratings", "1 scout, 1 rating", "2 scouts, 3 ratings", "2 scouts, 2 ratings",
+    "No ratings", "No ratings",
+  ]
+  expect notes(tab) == ["Tipped over Ben, Q3", "Fast Ana, Q4"]
+  expect tab.texts(css("[data-robot='50'] .notes")) == ["Fast Ana, Q4"]
+}
+
+test "new ratings reorder the list, and Undo takes each back" {
+  tab = open_with(rated_day())
+  for button in ["Rate", "Rate 40 in match 3 as 5", "Close"] { tab.click(button) }
+  for button in ["Picks", "10", "Rate 10 in match 2 as 4", "Close"] { tab.click(button) }
+  expect listed(tab)
+    == ["40 4.5", "30 4.0 Scouts disagree", "20 3.5", "10 3.3 Scouts disagree", "50", "200"]
+  for _ in 0..2 { tab.click("Undo") }
+  expect listed(tab) == at_first and saved(tab) == rated_day()
+}
+
+test "a report doesn't count under a miss, and does again once that's withdrawn" {
+  tab = open_with(rated_day())
+  pick(tab, 3, "10", "Mark as missed")
+  expect listed(tab)[0] == "10 5.0 One opinion" and notes(tab) == ["Fast Ana, Q4"]
+  tab.visit("/")
+  pick(tab, 3, "10", "Not missed after all")
+  expect listed(tab) == at_first and notes(tab).size == 2
+}
+
+test "a report doesn't count in a reopened match, and does again once that's over" {
+  tab = open_with(rated_day())
+  for number in [4, 3] { tab.click("Reopen {number}") }
+  expect listed(tab)
+    == ["10 5.0 One opinion", "40 4.0 One opinion", "20 3.5", "30 3.0 One opinion", "50", "200"]
+  expect notes(tab).is_empty()
+  tab.click("Board")
+  for number in [3, 4] { tab.click("Match {number} is over") }
+  expect listed(tab) == at_first and notes(tab).size == 2
+}
+
+test "reports that she agrees to lose leave the scores" {
+  tab = open_with(rated_day())
+  pick(tab, 1, "30", "Ana")
+  tab.click("Assign it anyway")
+  expect order(tab) == "30 40 10 20 50 200" and listed(tab)[0] == "30 5.0 One opinion"
+}
+
+fn arrange(tab: BrowserTab) {
+  for robot in ["20", "50"] { tab.click("Shortlist {robot}") }
+  expect order(tab) == "20 50 30 40 10 200"
+  tab.focus(css("li:has([data-robot='50']) > button"))
+  for key in ["space", "up", "space"] { tab.press(key) }
+  tab.click("Do not pick 30")
+  for robot in ["50", "20"] { tab.click("Taken {robot}") }
+}
+
+const arranged = "50 20 40 10 200 30"
+
+test "the next pick passes over the taken and the unwanted, which keep their places" {
+  set_time_limit(2m)
+  tab = open_picks()
+  arrange(tab)
+  tab.reload()
+  second = open_tab("/")
+  for it in [tab, second] {
+    expect order(it) == arranged and next_pick(it) == "Next pick: 40"
+  }
+
+  expect tab.texts(css(".pick s")) == ["50", "20"]
+
+  for robot in ["40", "10", "200"] { second.click("Taken {robot}") }
+  expect next_pick(tab) == "There's no next pick."
+  tab.double_click("Taken 20")
+  expect order(second) == arranged and next_pick(second) == "Next pick: 20"
+}
+
+test "a backup has the reports and the picks, and a new tournament has none" {
+  tab = open_picks()
+  arrange(tab)
+  before = saved(tab)
+  for button in ["Setup", "Save a backup", "New tournament", "Start a new one"] {
+    tab.click(button)
+  }
+
+  expect saved(tab).picks == rated_day().picks and saved(tab).roster.watches.is_empty()
+  open_backup(tab, tab.downloads()[0].text())
+  tab.click("Open the backup")
+  expect order(tab) == arranged and next_pick(tab) == "Next pick: 40" and saved(tab) == before
+}
+
+test "the shortlist and “Do not pick” each take a robot from the other, and can be left" {
+  tab = open_picks()
+  for (button, expected) in [
+    ("Shortlist 10", "10 30 40 20 50 200"),
+    ("Do not pick 200", "10 30 40 20 50 200"),
+    ("Do not pick 10", "30 40 20 50 10 200"),
+    ("Do not pick 10", "30 40 10 20 50 200"),
+    ("Shortlist 200", "200 30 40 10 20 50"),
+    ("Shortlist 200", "30 40 10 20 50 200"),
+  ] {
+    tab.click(button)
+    expect order(tab) == expected
+  }
+
+  expect saved(tab) == rated_day()
+}
+
+test "a robot that's ours for a while returns as it was, and a scout's leaving changes no score" {
+  tab = open_picks()
+  for button in ["Shortlist 10", "Taken 10", "Setup"] { tab.click(button) }
+  enter(tab, "Our team's number", "10")
+  expect order(tab) == "30 40 20 1 50 200"
+  tab.click("Setup")
+  enter(tab, "Our team's number", "1")
+  before = listed(tab)
+  expect before[0] == "10 3.5 Scouts disagree"
+  expect tab.texts(css("[data-group=shortlisted] s")) == ["10"]
+
+  for button in ["Scouts", "Remove Ben"] { tab.click(button) }
+  expect questions(tab).is_empty() and listed(tab) == before
+}
+
+const earlier_backup = `{"name":"","roster":{"schedule":{"matches":[{"number":1,"time":"","red":["200","30"],"blue":["1","50"]}]},"crew":{"robot":"1","scouts":[{"name":"Ana","drives":false,"repairs":false,"absences":[],"has_left":false}],"queue_margin":2,"repair_margin":2},"played_through":1,"reopened_through":0,"watches":[{"number":1,"robot":"200","scout":0,"is_missed":false,"was_seen":false}]},"targets":{"usual":4,"own":{}},"is_sample":false}`
+
+test "a backup from before there were reports opens, with its rivals unrated and by number" {
+  tab = open_with(rated_day(), "/?screen=setup")
+  open_backup(tab, earlier_backup)
+  tab.click("Open the backup")
+  expect listed(tab) == ["30", "50", "200"]
+}
