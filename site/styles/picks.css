@@ -53,3 +53,13 @@
   .notes:not(:has(p)) { display: none }
   .pick-buttons button { flex: auto; max-width: 9rem }
 }
+
+@media print {
+  .picks button:not(.robot-link), .pick-buttons, .picks hgroup p, .picks .no-picks { display: none }
+  .page:has(.picks) :is(.sample-notice, .first-steps) { display: none }
+  .picks, .picks .panel { display: block; padding: 0.4rem 0; border: 0 }
+  .picks hgroup { break-after: avoid }
+  .picks li { padding-block: 0.25rem; break-inside: avoid }
+  .pick { grid-template-columns: 1.4rem 3.8rem 17.5rem minmax(0, 1fr) }
+  .pick .robot-link { text-decoration: none }
+}

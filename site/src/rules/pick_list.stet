@@ -68,3 +68,25 @@ pub fn noted(roster: Roster, robot: Str) -> List<Watch> {
     .filter(watch => watch.robot == robot and roster.is_made(watch) and watch.report.note != "")
     .sorted_by(watch => watch.number)
 }
+
+// The list as a message for the team's chat.
+pub fn as_text(roster: Roster, list: [Entry]) -> Text {
+  next = next_pick(list).map(robot => "Next pick: {robot}") else "There's no next pick."
+  var lines: List<Text> = ["Pick list", next]
+  for at, entry in list {
+    if at == 0 or list[at - 1].group != entry.group { lines.push("\n{entry.group.label}") }
+    lines.push("{at + 1}. {entry.text()}")
+    for watch in noted(roster, entry.robot) {
+      lines.push("- {watch.report.note} ({roster.name_of(watch.scout)}, Q{watch.number})")
+    }
+  }
+
+  lines.join("\n")
+}
+
+fn Entry.text(self) -> Text {
+  name = if @is_taken { "{@robot} (Taken)" } else { @robot }
+  found = @score else return "{name}: No ratings"
+  mark = found.mark().map(it => ", {it.label}") else ""
+  "{name}: {found.text()} ({found.basis()}){mark}"
+}

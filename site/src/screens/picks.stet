@@ -1,5 +1,7 @@
 // The pick list, which the lead arranges during the day and crosses off as the teams choose.
+import icons { Icon }
 import extra/sortable { Sortable }
+import widgets/toasts
 import ../actions
 import ../navigation
 import ../rules/pick_list { Entry }
@@ -20,9 +22,27 @@ pub view Picks() {
           "There's no next pick."
         }
       </h2>
+      <button aria-label="Copy as a message" on.click={send()}>
+        <Icon name={icons.copy_icon}/>
+        <span class="wide-only">"Copy as a message"</span>
+      </button>
+      <button class="primary" aria-label="Print" on.click={Window.print()}>
+        <Icon name={icons.printer}/>
+        <span class="wide-only">"Print"</span>
+      </button>
     </header>
     for group in Group.all { <Part group={group}/> }
   </div>
+}
+
+action send() {
+  skip if running
+
+  if await Clipboard.write(pick_list.as_text(state.roster, @entries)) {
+    toasts.show("The pick list is copied. Paste it into a message.", kind: :success)
+  } else {
+    toasts.show("This browser wouldn't copy the pick list.", kind: :warning)
+  }
 }
 
 view Part(group: Group) {

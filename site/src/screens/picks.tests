@@ -161,3 +161,47 @@ test "a backup from before there were reports opens, with its rivals unrated and
   tab.click("Open the backup")
   expect listed(tab) == ["30", "50", "200"]
 }
+
+test "the list is copied as a message" {
+  tab = open_picks()
+  arrange(tab)
+  tab.click("Copy as a message")
+  expect tab.copied() == """
+    Pick list
+    Next pick: 40
+
+    Shortlist
+    1. 50 (Taken): No ratings
+    - Fast (Ana, Q4)
+    2. 20 (Taken): 3.5 (2 scouts, 2 ratings)
+
+    By score
+    3. 40: 4.0 (1 scout, 1 rating), One opinion
+    4. 10: 3.5 (2 scouts, 3 ratings), Scouts disagree
+    - Tipped over (Ben, Q3)
+    5. 200: No ratings
+
+    Do not pick
+    6. 30: 4.0 (2 scouts, 2 ratings), Scouts disagree
+    """
+}
+
+test "the list fits a phone even with the longest note, and is printed without its controls" {
+  set_time_limit(2m)
+  var tournament = rated_day()
+  expect tournament.roster.change_report((4, "50", 0), :set_note("W".repeat(200)))
+  tab = open_with(tournament, "/?screen=picks")
+  tab.resize(360, 740)
+  arrange(tab)
+  expect not tab.overflows_horizontally(css("html"))
+  extras = ["nav", ".picks > header button", ".pick-buttons", ".picks hgroup p"]
+  expect extras.all(it => not tab.texts(css(it)).is_empty())
+
+  tab.resize(720, 960)
+  tab.set_printing(true)
+  expect extras.filter(it => not tab.texts(css(it)).is_empty()).is_empty()
+  expect tab.texts(css(".robot-link")).join(" ") == arranged and next_pick(tab) == "Next pick: 40"
+  expect tab.texts(css(".pick s")) == ["50", "20"] and notes(tab).size == 2
+  expect tab.texts(css(".score")) == ["3.5", "4.0", "3.5", "4.0"]
+  expect not tab.overflows_horizontally(css("html"))
+}
