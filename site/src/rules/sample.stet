@@ -1,6 +1,8 @@
 // An invented tournament, halfway through its day, which a first visit shows.
 import random
 import ./crew { Absence, Crew, Scout }
+import ./pick_list
+import ./picks { Picks }
 import ./planner
 import ./roster { Roster }
 import ./schedule { Match, Robot, Schedule }
@@ -27,7 +29,41 @@ pub fn tournament() -> Tournament {
 
   // The lead noticed this robot too late in the day.
   targets.own[robots()[18]] = 6
-  Tournament { name: "Lakeside Regional", roster, targets, is_sample: true }
+  add_reports(edit roster)
+  picks = picks_for(roster)
+  Tournament { name: "Lakeside Regional", roster, targets, is_sample: true, picks }
+}
+
+// Two notes for each rating, from 1 up.
+const notes: List<List<Text>> = [
+  ["Never moved", "Tipped over early"],
+  ["Dropped most of its pieces", "Slow to line up"],
+  ["Steady, but no climb", "Plays fair defense"],
+  ["Quick cycles", "Good driver, and climbed"],
+  ["Scored from anywhere", "Flawless autonomous"],
+]
+
+// The last match's papers haven't been handed in yet.
+fn add_reports(edit roster: Roster) {
+  var rng = random.new(3)
+  merits = Map.of(robots(), robot => (robot, 2 + rng.below(3)))
+  for at, watch in copy roster.watches {
+    if watch.number >= roster.played_through or watch.is_missed { continue }
+    rating = (merits.get(watch.robot) else panic("it's in the list")) + rng.below(3) - 1
+    _ = roster.change_report(watch.id(), :set_rating(rating))
+    if at % 3 == 0 {
+      _ = roster.change_report(watch.id(), :set_note(notes[rating - 1][at % 2]))
+    }
+  }
+}
+
+fn picks_for(roster: Roster) -> Picks {
+  var picks = Picks()
+  ranked = pick_list.entries(roster, picks).map(it => it.robot)
+  for at in [1, 0, 3] { picks.set_group(ranked[at], :shortlisted) }
+  picks.set_group(ranked[24], :do_not_pick)
+  picks.set_taken(ranked[1], true)
+  picks
 }
 
 // Whether the lead has typed names of her own into the sample's crew.
