@@ -16,9 +16,13 @@ pub live screen = Screen.from_name(router.query("screen") else "") else :board
 // The robot whose sheet is open.
 pub var robot: Robot? = none
 
-task close_robot_on_leaving {
+// Whether the list of observations to rate is open.
+pub var is_rating = false
+
+task close_sheets_on_leaving {
   restart on @screen
   @robot = none
+  @is_rating = false
 }
 
 pub fn go_to(screen: Screen) { router.push("?screen={screen.name}") }
@@ -26,3 +30,7 @@ pub fn go_to(screen: Screen) { router.push("?screen={screen.name}") }
 pub fn open_robot(robot: Str) { @robot = Text(robot) }
 
 pub fn close_robot() { @robot = none }
+
+pub fn open_ratings() { @is_rating = true }
+
+pub fn close_ratings() { @is_rating = false }

@@ -1,12 +1,19 @@
 // The buttons and the field in which the lead enters what a scout thought.
 import icons { Icon }
+import widgets/toasts
 import ../actions
+import ../navigation
 import ../rules/report { Note, max_note, max_rating }
-import ../rules/roster { Watch }
+import ../rules/roster { Watch, WatchId }
 
-// Give this the watch's id as its key, so that a half-typed note can't pass to another scout.
+// The notes that have been typed and not yet saved. Each is kept under its own scout, robot and
+// match, so that it can't pass to a scout who takes over meanwhile.
+var drafts = Map<WatchId, Text>()
+
 pub view ReportFields(watch: Watch) {
   live subject = "{watch.robot} in match {watch.number}"
+  live note: Text = @drafts.get(watch.id()) else watch.report.note
+  live length = report.tidied(@note).char_count()
 
   <div class="report-fields">
     <div class="rating" role="group" aria-label="Rating of {@subject}">
@@ -29,42 +36,37 @@ pub view ReportFields(watch: Watch) {
         <Icon name={icons.eraser}/>
       </button>
     </div>
-    <NoteField
-      label="Note on {@subject}"
-      note={watch.report.note}
-      on.change={actions.change_report(watch.id(), :set_note(value))}
-    />
+    <textarea
+      rows="1"
+      aria-label="Note on {@subject}"
+      aria-invalid={@length > max_note}
+      placeholder="Note"
+      enterkeyhint="done"
+      value={@note}
+      on.input={@drafts[watch.id()] = value}
+      on.blur={save_note(watch.id())}
+      on.keydown.enter.prevent={save_note(watch.id())}
+    ></textarea>
+    if @length > max_note {
+      <small class="danger" role="alert">
+        "A note can have {max_note} characters. This has {@length}, so it won't be saved."
+      </small>
+    }
   </div>
 }
 
-view NoteField(label: Str, note: Str, on.change: Note) {
-  // What has been typed and not yet saved.
-  var draft: Text? = none
+fn save_note(id: WatchId) {
+  typed = @drafts.get(id) else return
+  note = Note.of(report.tidied(typed)) else return
+  _ = @drafts.swap_remove(id)
+  actions.change_report(id, :set_note(note))
+}
 
-  live length = report.tidied(@draft else note).char_count()
+// A field that goes with its sheet, as by Escape or Back, doesn't hear that it has lost the focus.
+task save_notes_on_closing {
+  restart on navigation.robot, navigation.is_rating
 
-  fn save() {
-    typed = Note.of(report.tidied(@draft else return)) else return
-    @draft = none
-    on.change(typed)
-  }
-
-  // Escape closes the sheet, and a field that's removed doesn't hear that it has lost the focus.
-  <textarea
-    rows="1"
-    aria-label={label}
-    aria-invalid={@length > max_note}
-    placeholder="Note"
-    enterkeyhint="done"
-    value={@draft else note}
-    on.input={@draft = value}
-    on.blur={save()}
-    on.keydown.enter.prevent={save()}
-    on.keydown.escape={save()}
-  ></textarea>
-  if @length > max_note {
-    <small class="danger" role="alert">
-      "A note can have {max_note} characters. This has {@length}, so it won't be saved."
-    </small>
-  }
+  for id in @drafts.keys() { save_note(id) }
+  if not @drafts.is_empty() { toasts.show("A note was too long, and wasn't saved.", kind: :warning) }
+  @drafts.clear()
 }

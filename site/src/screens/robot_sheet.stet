@@ -69,7 +69,7 @@ view ChanceRow(robot: Str, chance: Chance) {
     </ScoutMenu>
     if state.roster.watch_on(chance.number, robot) is some(watch)
         and state.roster.can_report(watch) {
-      <ReportFields key={watch.id()} watch={watch}/>
+      <ReportFields watch={watch}/>
       if watch.has_report() and chance.look != :seen {
         <small class="uncounted">
           "This report doesn't count while "

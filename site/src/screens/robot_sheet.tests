@@ -7,7 +7,8 @@ import ../rules/tournament { Tournament }
 with test_tabs
 
 fn open_sheet(tournament: Tournament, robot: Str) -> BrowserTab {
-  tab = open_with(tournament, "/?screen=robots")
+  tab = open_with(tournament)
+  tab.click("Robots")
   tab.click(css(".robot-link", text: robot))
   tab
 }
@@ -58,12 +59,21 @@ test "a note of 201 characters is refused, and stays to be shortened" {
   expect tab.value("Note on 50 in match 4") == "🤖".repeat(201) and saved(tab) == rated_day()
   enter(tab, "Note on 50 in match 4", "🤖".repeat(200))
   expect report_on(tab, 4, "50") == Report { note: "🤖".repeat(200) }
+
+  tab.type("Note on 50 in match 4", "x".repeat(201))
+  tab.click("Close")
+  expect toasts(tab) == ["A note was too long, and wasn't saved."]
 }
 
-test "a note that's being typed is saved when the sheet is closed" {
+test "a note that's being typed is saved however the sheet is closed" {
   tab = open_sheet(rated_day(), "50")
   tab.type("Note on 50 in match 4", "Very fast")
-  if each(true, false) { tab.click("Close") } else { tab.press("escape") }
+  match each(0..3) {
+    0 => tab.click("Close")
+    1 => tab.press("escape")
+    else => tab.back()
+  }
+
   expect tab.count(css(".robot-sheet")) == 0
   expect report_on(tab, 4, "50") == Report { note: "Very fast" }
 }
@@ -73,11 +83,10 @@ test "a report that's meant for one scout isn't given to another who has just ta
   tab.type("Note on 50 in match 4", "Very fast")
   var since = rated_day()
   since.roster.assign(4, "50", 1)
-  is_heard = each(true, false)
-  tab.store(:unsent, "tournament", json.encode(since), is_heard: is_heard)
+  tab.store(:unsent, "tournament", json.encode(since), is_heard: each(true, false))
   tab.click("Close")
   expect saved(tab) == since
-  expect is_heard or toasts(tab) == ["That observation has changed, so the report wasn't saved."]
+  expect toasts(tab) == ["That observation has changed, so the report wasn't saved."]
 }
 
 test "changing the scout in the sheet asks about the report" {

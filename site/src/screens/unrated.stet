@@ -1,6 +1,7 @@
 // The observations that still need a rating: their count on the board, and the list that it opens.
 import icons { Icon }
 import widgets/dialog
+import ../navigation
 import ../parts/report_fields { ReportFields }
 import ../rules/outlook
 import ../rules/roster { WatchId }
@@ -16,19 +17,17 @@ live summary = if @unrated.is_empty() {
 }
 
 pub view Unrated() {
-  var is_open = false
-
   <section class="panel unrated">
     <p>{@summary}</p>
-    <button disabled={@unrated.is_empty()} on.click={@is_open = true}>
+    <button disabled={@unrated.is_empty()} on.click={navigation.open_ratings()}>
       <Icon name={icons.star}/>
       "Rate"
     </button>
   </section>
-  if @is_open { <RatingSheet on.close={@is_open = false}/> }
+  if navigation.is_rating { <RatingSheet/> }
 }
 
-view RatingSheet(on.close) {
+view RatingSheet() {
   // A row stays once it has its rating, so that a note can follow and the rest don't move.
   var listed = Set<WatchId>.of(@unrated)
 
@@ -37,13 +36,18 @@ view RatingSheet(on.close) {
     for id in @unrated { @listed.add(id) }
   }
 
-  <dialog.Sheet side={:right} class="rating-sheet" aria-label="Ratings" on.close={on.close()}>
+  <dialog.Sheet
+    side={:right}
+    class="rating-sheet"
+    aria-label="Ratings"
+    on.close={navigation.close_ratings()}
+  >
     <header>
       <hgroup>
         <h2>"Ratings"</h2>
         <p role="status">{@summary}</p>
       </hgroup>
-      <button class="ghost icon" aria-label="Close" on.click={on.close()}>
+      <button class="ghost icon" aria-label="Close" on.click={navigation.close_ratings()}>
         <Icon name={icons.x}/>
       </button>
     </header>

@@ -26,7 +26,9 @@ test "the board leads to what needs a rating, which takes one tap, and a note ca
   tab.click("Rate")
   expect rows(tab) == both[..1]
   tab.click("Rate 50 in match 4 as 1")
-  tab.click("Close")
+  tab.type("Note on 50 in match 4", "Too fast")
+  tab.press("escape")
+  expect saved(tab).roster.watch_on(4, "50")?.report == Report { rating: 1, note: "Too fast" }
   expect count(tab) == "No observation needs a rating." and tab.is_disabled("Rate")
 }
 
