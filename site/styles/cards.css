@@ -91,12 +91,12 @@
   .scout-card hgroup p { color: inherit }
 
   .scout-card li {
-    grid-template-columns: 2.8rem 4rem 7.5rem 6.5rem;
+    grid-template-columns: 2.8rem 4.5rem 9rem 7.5rem;
     min-height: 0;
     padding-block: 0;
     break-inside: avoid;
   }
 
   .scout-card li:has(.watch) { min-height: 2.8rem }
-  .to-circle { display: flex; justify-content: space-between }
+  .to-circle { display: flex; justify-content: space-between; padding-inline-start: 1rem }
 }

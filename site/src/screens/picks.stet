@@ -75,7 +75,7 @@ view Part(group: Group) {
 
 table hint(group: Group, is_empty: Bool) -> Str {
   :shortlisted | true  => "Shortlist a robot to put it first, in your own order."
-  :shortlisted | false => "To move a robot, drag its handle, or tap that and then its new place."
+  :shortlisted | false => "To move a robot, drag its handle, or tap that and then its new place. To remove it, press Shortlist again."
   _            | true  => "There are none."
   :other       | false => "Every scout weighs the same. Choose a robot to change its reports."
   :do_not_pick | false => "None of these is ever the next pick."

@@ -1,4 +1,4 @@
-import test_tabs { BrowserTab, css, open_tab }
+import test_tabs { BrowserTab, css, open_blank_tab, open_tab, wait }
 import ../pages { enter, open_backup, open_with, pick, questions, rated_day, saved }
 
 with test_tabs
@@ -204,4 +204,23 @@ test "the list fits a phone even with the longest note, and is printed without i
   expect tab.texts(css(".pick s")) == ["50", "20"] and notes(tab).size == 2
   expect tab.texts(css(".score")) == ["3.5", "4.0", "3.5", "4.0"]
   expect not tab.overflows_horizontally(css("html"))
+}
+
+test "on a phone, a double tap shortlists just one robot, and two taps move one" {
+  set_time_limit(2m)
+  open_picks().close()
+  tab = open_blank_tab()
+  tab.add_touch_screen()
+  tab.resize(360, 740)
+  tab.visit("/?screen=picks")
+  for robot in ["30", "40"] {
+    tab.double_click("Shortlist {robot}")
+    wait(1s)
+  }
+
+  expect saved(tab).picks.shortlist == ["30", "40"]
+  tab.tap(css("li:has([data-robot='40']) > button"))
+  tab.tap("Taken 30")
+  expect saved(tab).picks.shortlist == ["40", "30"]
+  expect saved(tab).picks.taken.is_empty() and saved(tab).picks.do_not_pick.is_empty()
 }
