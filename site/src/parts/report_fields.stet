@@ -67,6 +67,9 @@ task save_notes_on_closing {
   restart on navigation.robot, navigation.is_rating
 
   for id in @drafts.keys() { save_note(id) }
-  if not @drafts.is_empty() { toasts.show("A note was too long, and wasn't saved.", kind: :warning) }
+  if not @drafts.is_empty() {
+    toasts.show("A note was too long, and wasn't saved.", kind: :warning)
+  }
+
   @drafts.clear()
 }

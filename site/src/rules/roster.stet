@@ -65,8 +65,11 @@ pub type Roster {
   claim every method except [change_report] {
     every watch in @watches { not watch.has_report() or has_report_of(watch, old self) }
   }
-  // Only the lead's own corrections take a miss back, and each says which watches it touches.
-  claim every method except [assign, unassign, set_missed] { keeps_misses(old self, self) }
+  // Only the lead's own corrections take a miss back or alter it, and each says which watches it
+  // touches.
+  claim every method except [assign, unassign, set_missed, change_report] {
+    keeps_misses(old self, self)
+  }
   // A scout who leaves stays in the crew's list, so a watch never loses its scout. This covers each
   // change that the page passes to `change_crew`.
   claim every method { @crew.scouts.size >= old @crew.scouts.size }
@@ -328,9 +331,10 @@ pub fn Roster.play_through(edit self, number: Int) {
   }
 
   played_through = @played_through
-  @revise(copy @schedule, copy @crew, number)
+  fitting = @watches.filter(watch => refusal_of(watch, @schedule, @crew, number) is none)
+  @played_through = number
   if number < played_through { @reopened_through = max(@reopened_through, played_through) }
-  @watches = @watches.map(watch => {
+  @watches = fitting.map(watch => {
     is_reopened = number < watch.number <= played_through
     if is_reopened and not watch.is_missed { Watch { ..watch, was_seen: true } } else { watch }
   })
@@ -367,7 +371,7 @@ pub fn Roster.change_crew(edit self, change: fn(edit Crew)) {
     }
   }
 
-  @revise(copy @schedule, changed(@crew, change), @played_through)
+  @revise(copy @schedule, changed(@crew, change))
 }
 
 fn changed(take crew: Crew, change: fn(edit Crew)) -> Crew {
@@ -387,8 +391,9 @@ pub fn Roster.set_schedule(edit self, take schedule: Schedule) {
   }
 
   last_number = schedule.matches.last()?.number else 0
+  @revise(schedule, copy @crew)
+  @played_through = min(@played_through, last_number)
   @reopened_through = min(@reopened_through, last_number)
-  @revise(schedule, copy @crew, min(@played_through, last_number))
 }
 
 spec fn takes_list(was: Roster, now: Roster, schedule: Schedule) -> Bool {
@@ -412,14 +417,14 @@ pub fn Roster.with_schedule(self, schedule: Schedule) -> Roster {
 }
 
 // Changes what the watches depend on, and drops just those that can no longer stand.
-fn Roster.revise(edit self, take schedule: Schedule, take crew: Crew, played_through: Int) {
+fn Roster.revise(edit self, take schedule: Schedule, take crew: Crew) {
   proved require crew.scouts.size >= @crew.scouts.size
-  claim @schedule == schedule and @crew == crew and @played_through == played_through
+  claim @schedule == schedule and @crew == crew and @played_through == old @played_through
   claim @reopened_through == old @reopened_through
   claim keeps_what_fits(old self, self)
 
+  played_through = @played_through
   @watches.retain(watch => refusal_of(watch, schedule, crew, played_through) is none)
   @schedule = schedule
   @crew = crew
-  @played_through = played_through
 }

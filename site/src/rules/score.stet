@@ -36,8 +36,16 @@ fn opinions_of(roster: Roster, robot: Str) -> List<Opinion> {
     watch.robot == robot and roster.is_made(watch) and watch.report.rating is not none
   })
 
+  prove rated == roster.watches.filter(watch => counts_for(watch, roster, robot))
+
   var opinions = List<Opinion>()
   for scout, _ in roster.crew.scouts {
+    invariant has_no_repeats(opinions.map(it => it.scout))
+    invariant every it in opinions { it.scout < scout and sums_up(it, rated) }
+    invariant every watch in rated {
+      watch.scout >= scout or any it in opinions { it.scout == watch.scout }
+    }
+
     theirs = rated.filter(watch => watch.scout == scout)
     if theirs.is_empty() { continue }
     total = theirs.sum(watch => watch.report.rating else panic("each of these has a rating"))
@@ -51,17 +59,48 @@ fn average(take opinions: List<Opinion>) -> Score {
   proved require not opinions.is_empty()
   claim result.opinions == opinions and result.is_their_average()
 
-  var bottom = Integer.from_int(opinions.size)
-  for it in opinions { bottom = bottom.mul_int(it.count) }
-
+  scale = common_multiple(opinions)
   var top = Integer.from_int(0)
-  for it in opinions {
-    weight = bottom.div_rem_floor(Integer.from_int(it.count * opinions.size))
-      else panic("there's a rating")
-    top = top.add(weight.quotient.mul_int(it.total))
+  for at, it in opinions {
+    invariant top.value() == opinions[..at].sum(done => scaled(done, scale.value()))
+
+    top = top.add(it.average_times(scale))
   }
 
-  Score { opinions, top, bottom }
+  Score { bottom: scale.mul_int(opinions.size), top, opinions }
+}
+
+fn common_multiple(opinions: [Opinion]) -> Integer {
+  claim result.value() > 0 and every it in opinions { result.value() % it.count == 0 }
+
+  var product = Integer.from_int(1)
+  for at, it in opinions {
+    invariant product.value() > 0
+    invariant every done in 0..at { product.value() % opinions[done].count == 0 }
+
+    prove every done in 0..=at { (product.value() * it.count) % opinions[done].count == 0 } by {
+      divides_product(opinions[done].count, product.value(), it.count)
+    }
+
+    product = product.mul_int(it.count)
+  }
+
+  product
+}
+
+proof fn divides_product(divisor: Int, a: Int, b: Int) {
+  require divisor > 0 and a > 0 and b > 0 and (a % divisor == 0 or b == divisor)
+  claim (a * b) % divisor == 0
+
+  if a % divisor == 0 { prove a * b == (a / divisor * b) * divisor }
+}
+
+fn Opinion.average_times(self, scale: Integer) -> Integer {
+  proved require scale.value() > 0
+  claim result.value() == scaled(self, scale.value())
+
+  division = scale.div_rem_floor(Integer.from_int(@count)) else panic("the count isn't 0")
+  division.quotient.mul_int(@total)
 }
 
 // Returns -1, 0 or 1, as this score is lower than the other, exactly equal to it or higher.
@@ -124,19 +163,30 @@ spec fn are_the_ratings(opinions: [Opinion], roster: Roster, robot: Str) -> Bool
     and (every watch in counting {
       any it in opinions { it.scout == watch.scout }
     })
-    and every it in opinions {
-      theirs = counting.filter(watch => watch.scout == it.scout)
-      it.count == theirs.size and it.total == theirs.sum(watch => watch.report.rating else 0)
-    }
+    and every it in opinions { sums_up(it, counting) }
 }
 
-// Every scout has an equal share of the whole, which is split evenly among their ratings.
-spec fn Score.is_their_average(self) -> Bool {
-  (every it in @opinions { @bottom.value() % (it.count * @opinions.size) == 0 })
-    and @top.value()
-      == @opinions.sum(it => @bottom.value() / (it.count * @opinions.size) * it.total)
+spec fn sums_up(opinion: Opinion, counting: [Watch]) -> Bool {
+  theirs = counting.filter(watch => watch.scout == opinion.scout)
+  opinion.count == theirs.size and opinion.total == theirs.sum(watch => watch.report.rating else 0)
 }
+
+// The top adds up the averages and the bottom counts them, at a scale that makes each one whole.
+spec fn Score.is_their_average(self) -> Bool {
+  if @opinions.is_empty() { return false }
+  scale = @bottom.value() / @opinions.size
+  @bottom.value() == scale * @opinions.size
+    and (every it in @opinions { scale % it.count == 0 })
+    and @top.value() == @opinions.sum(it => scaled(it, scale))
+}
+
+spec fn scaled(opinion: Opinion, scale: Int) -> Int { scale / opinion.count * opinion.total }
 
 pub spec fn Score.is_above(self, other: Score) -> Bool {
   @top.value() * other.bottom.value() > other.top.value() * @bottom.value()
+}
+
+// Scores can be sorted: if one is above another, any third is below the first or above the second.
+pub proof fn scores_are_ordered(a: Score, b: Score, c: Score) {
+  claim not a.is_above(c) or a.is_above(b) or b.is_above(c)
 }

@@ -1,6 +1,7 @@
 import test_tabs { BrowserTab, css, open_tab }
 import ../pages {
-  after_three_matches, open_backup, open_with, questions, rated_day, saved, small_tournament, toasts,
+  after_three_matches, open_backup, open_with, questions, rated_day, saved, small_tournament,
+  toasts,
 }
 
 with test_tabs
