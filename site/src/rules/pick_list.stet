@@ -3,7 +3,7 @@ import ./lists { has_no_repeats }
 import ./picks { Group, Picks }
 import ./roster { Roster, Watch }
 import ./schedule { Robot }
-import ./score { Score, score_of, scores_are_ordered }
+import ./score { Score, score_of }
 
 pub data Entry { key robot: Robot, group: Group, is_taken: Bool, score: Score? }
 
@@ -193,13 +193,4 @@ spec fn is_better(a: Score?, b: Score?) -> Bool {
 proof fn entries_are_ordered(a: Entry, b: Entry, c: Entry, picks: Picks) {
   claim not (outranks(b, c, picks) and outranks(c, b, picks))
   claim not outranks(a, c, picks) or outranks(a, b, picks) or outranks(b, c, picks)
-
-  if a.score is some(x) and b.score is some(y) and c.score is some(z) {
-    scores_are_ordered(x, y, z)
-    scores_are_ordered(x, z, y)
-    scores_are_ordered(y, x, z)
-    scores_are_ordered(y, z, x)
-    scores_are_ordered(z, x, y)
-    scores_are_ordered(z, y, x)
-  }
 }

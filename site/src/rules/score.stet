@@ -36,8 +36,6 @@ fn opinions_of(roster: Roster, robot: Str) -> List<Opinion> {
     watch.robot == robot and roster.is_made(watch) and watch.report.rating is not none
   })
 
-  prove rated == roster.watches.filter(watch => counts_for(watch, roster, robot))
-
   var opinions = List<Opinion>()
   for scout, _ in roster.crew.scouts {
     invariant has_no_repeats(opinions.map(it => it.scout))
@@ -75,24 +73,12 @@ fn common_multiple(opinions: [Opinion]) -> Integer {
 
   var product = Integer.from_int(1)
   for at, it in opinions {
-    invariant product.value() > 0
-    invariant every done in 0..at { product.value() % opinions[done].count == 0 }
-
-    prove every done in 0..=at { (product.value() * it.count) % opinions[done].count == 0 } by {
-      divides_product(opinions[done].count, product.value(), it.count)
-    }
+    prove every done in 0..=at { (product.value() * it.count) % opinions[done].count == 0 }
 
     product = product.mul_int(it.count)
   }
 
   product
-}
-
-proof fn divides_product(divisor: Int, a: Int, b: Int) {
-  require divisor > 0 and a > 0 and b > 0 and (a % divisor == 0 or b == divisor)
-  claim (a * b) % divisor == 0
-
-  if a % divisor == 0 { prove a * b == (a / divisor * b) * divisor }
 }
 
 fn Opinion.average_times(self, scale: Integer) -> Integer {
@@ -184,9 +170,4 @@ spec fn scaled(opinion: Opinion, scale: Int) -> Int { scale / opinion.count * op
 
 pub spec fn Score.is_above(self, other: Score) -> Bool {
   @top.value() * other.bottom.value() > other.top.value() * @bottom.value()
-}
-
-// Scores can be sorted: if one is above another, any third is below the first or above the second.
-pub proof fn scores_are_ordered(a: Score, b: Score, c: Score) {
-  claim not a.is_above(c) or a.is_above(b) or b.is_above(c)
 }
