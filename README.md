@@ -2,8 +2,9 @@
 
 A page for the scouting lead of a school robotics team. It assigns her few scouts to the robots in
 each match, around the team's own driving and repairs, so that every rival is seen often enough and
-by different eyes. It has no server, saves in the browser, and opens offline once it has been
-loaded. It's written in Stet, whose pages are experimental, and has only been tried in Chromium.
+by different eyes. It keeps their ratings, and ranks a pick list from them. It has no server, saves
+in the browser, and opens offline once it has been loaded. It's written in Stet, whose pages are
+experimental, and has only been tried in Chromium.
 
     stet run --watch    # serves it at http://127.0.0.1:8080
     stet release        # writes the site to site/dist, which works in any folder
@@ -18,9 +19,13 @@ A first visit shows a sample day. Choose **Start your own**, and then:
 2. In **Scouts**, add names and tick who drives or repairs. **Call away** covers anything else.
 3. On the **Board**, press **Fill the gaps**, or choose any robot to pick its scout by hand. As the
    day goes on, mark any misses and end each match. The side column shows the robots that are
-   running out of chances, have only one opinion, or can't reach their target.
-4. **Robots** has every rival's day. Open one to give it a target of its own.
-5. **Cards** has each scout's card, to print with room for notes or to copy as a message.
+   running out of chances, have only one opinion, or can't reach their target. **Rate** lists the
+   observations that still need a rating.
+4. **Robots** has every rival's day. Open one to edit its reports or give it a target of its own.
+5. **Cards** has each scout's card, to copy as a message, or to print with ratings to circle and
+   room for notes.
+6. **Picks** ranks the rivals and names the next pick. Shortlist some, drag those into your own
+   order, and mark robots as taken while the teams choose. It prints, and copies as a message.
 
 Undo takes back the last 200 changes, until the page is reloaded or another tab changes the roster.
 
@@ -66,25 +71,42 @@ These are proved for every roster, by the claims in site/src/rules:
   cards name the same robot in a match. (card.stet, crew.stet)
 - **A backup that can be decoded is refused exactly when** it has a robot twice in a match, or two
   scouts whose names differ only as "Ana" and "ana" do, even if one has left. (backup.stet)
+- **A report never passes to another scout, robot or match.** Just an observation can be given one,
+  and a mere booking never has one. Changing a rating or a note changes nothing else. (roster.stet)
+- **No report is dropped unless that's been agreed to,** by any change that's checked for lost
+  observations, or by giving out a robot or taking a scout off. If one would be, nothing changes,
+  and the rule gives exactly those that would go. Marking a miss, ending a match and filling the
+  gaps drop none. Here too, that the page asks is only tested. (revision.stet, roster.stet)
+- **A score rests on exactly the ratings of observations that count as made,** and is exactly the
+  average of the scouts' averages. Its rounding to tenths, its two marks and the notes that count
+  are as given below. (score.stet, pick_list.stet)
+- **The pick list has every rival once, in the order given below.** Which of two team numbers is the
+  lower is only tested. Shortlisting, marking or moving a robot leaves the others as they were, and
+  none is both shortlisted and "Do not pick". Where a moved robot lands is only tested.
+  (pick_list.stet, picks.stet)
+- **The next pick is the list's first rival that's neither taken nor "Do not pick",** and there's
+  none only if no rival is left to pick. (pick_list.stet)
 
 Where the proofs stop:
 
 - They're about calls that return. That the planner and the cards never panic is only tested.
 - They end at the values that the rules give out. That a screen asks for the right ones and draws
-  them is only tested, as are the order of the lists and the wording of a copied card.
+  them is only tested, as are the order of the warnings, the count of what needs a rating and the
+  wording of a copied card or pick list.
 - The claims about a change of duties are proved for each kind in `CrewChange`, and a new one has to
   pass them too.
 - Undo, a backup, the sample and a new tournament replace the whole roster, so the claims about what
   a change keeps don't cover them.
-- Claims in app.stet make every screen clear the bookings, change the crew or the list and go to a
-  match by way of that check on observations. They don't stop one from making the lead's by-hand
-  changes for her, or from ending an earlier match, which would reopen those after it. No screen
-  does either.
+- Claims in app.stet make every screen clear the bookings, change an assignment, the crew or the
+  list and go to a match by way of that check on observations and reports. They don't stop one from
+  making the lead's by-hand changes for her, withdrawing a miss without the check, or ending an
+  earlier match, which would reopen those after it. No screen does any of those.
 
 Checked at run time: a saved roster or a backup is refused as it's read if it has two robots for a
 scout or two scouts for a robot in a match, a robot that isn't playing, or a booking that isn't
-allowed. A day that's already saved in the browser isn't refused for a repeated robot or name, so
-that the lead can correct it.
+allowed. So is one with a bad rating, an overlong note, a report on a mere booking, or a robot
+that's shortlisted twice or is also "Do not pick". A day that's already saved in the browser isn't
+refused for a repeated name or a robot that's twice in a match, so that the lead can correct it.
 
 These are only tested:
 
@@ -99,9 +121,11 @@ These are only tested:
 - **Printing.** Page tests check what the print styles show and the room for notes, and
   test/print.py prints the built site to see that each of the sample's cards gets its own sheet.
 - **The planner's speed.** test/big_day.py times five days of 130 matches in the built site. The
-  slowest takes about 0.2 s, and the test allows 3 s.
+  slowest takes 0.2 to 0.5 s, and the test allows 3 s.
+- **The speed of rating and picking.** test/many_reports.py times them at 130 matches with 780
+  reports. The slowest step takes about 0.4 s, and the test allows 5 s.
 
-The scripts are skipped without Chromium. The Print button itself and the speed of the other steps
+The scripts are skipped without Chromium. The Print buttons and the speed of the other steps
 at 130 matches, where the slowest took about 0.2 s, were tried by hand and have no tests.
 
 ## Match lists
@@ -175,9 +199,11 @@ another scout, robot or match, and is never dropped without the lead's say.**
 - The Board counts the observations made of rivals that have no rating, and lists them newest match
   first. One that gets its rating stays in that list until it's closed, so that a note can follow.
 - A note is one line, without the spaces at its ends. Its characters are Unicode code points, so
-  some emoji count as several. One that's too long is refused, and never cut short.
+  some emoji count as several. One that's too long is refused, and never cut short. It's saved by
+  Enter, by leaving its field or by closing its sheet.
 - A backup with a bad rating, an overlong note or a report on a mere booking is refused. So is one
-  with a report under a miss in a match that has never been ended.
+  with a report under a miss in a match that has never been ended. An older save or backup
+  opens with no reports. Going back to an older page loses the reports and picks at its next save.
 
 ## Scores and picks
 
@@ -225,6 +251,8 @@ site/src/rules has no vars or views. state.stet saves the tournament, actions.st
 that several screens make, and screens/ and parts/ draw it. The styles are in site/styles.
 
 It uses Stet's look, data table, code field, undo, file button, icons, avatars, dialogs, menus, tabs,
-toasts, tooltips and shortcuts. It leaves two parts that might have fitted. The board and the cards
-are ordered lists and not data tables, since their order is fixed and a match has to keep its red
-and blue sides on a phone. A scout is picked from a menu and not a combobox, since there are few.
+toasts, tooltips, shortcuts and sortable list. It leaves two parts that might have fitted. The board
+and the cards are ordered lists and not data tables, since their order is fixed and a match has to
+keep its red and blue sides on a phone. So is the pick list, which mustn't be sorted another way,
+and whose shortlist is a sortable list, which can't be a table. A scout is picked from a menu and
+not a combobox, since there are few.
