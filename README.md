@@ -16,7 +16,8 @@ A first visit shows a sample day. Choose **Start your own**, and then:
 1. In **Setup**, paste the match list and give your team's number. A line is a match number and
    then four or six robots. What you've typed stays in that tab until you use it, discard it or
    replace the tournament.
-2. In **Scouts**, add names and tick who drives or repairs. **Call away** covers anything else.
+2. In **Scouts**, add names and tick who drives or repairs. **Call away** covers anything else, and
+   **Hand over** gives a scout's bookings to a teammate.
 3. On the **Board**, press **Fill the gaps**, or choose any robot to pick its scout by hand. As the
    day goes on, mark any misses and end each match. The side column shows the robots that are
    running out of chances, have only one opinion, or can't reach their target. **Rate** lists the
@@ -25,7 +26,8 @@ A first visit shows a sample day. Choose **Start your own**, and then:
 5. **Cards** has each scout's card, to copy as a message, or to print with ratings to circle and
    room for notes.
 6. **Picks** ranks the rivals and names the next pick. Shortlist some, drag those into your own
-   order, and mark robots as taken while the teams choose. It prints, and copies as a message.
+   order, and mark robots as taken while the teams choose. The next pick stays in view as the list
+   scrolls. It prints, and copies as a message.
 
 Undo takes back the last 200 changes, until the page is reloaded or another tab changes the roster.
 
@@ -185,6 +187,22 @@ observation, even after a reload.
 - A save or a backup from before this rule doesn't say which matches had been reopened, so all that
   it has in unplayed matches is taken for bookings.
 
+## Hand-overs
+
+A hand-over gives one scout's bookings, in a span of the matches to come, to another who hasn't
+left. **It changes who watches, and never which robots are watched in which matches.** It changes
+nothing outside that span or of a third scout's, and one Undo takes it all back.
+
+- **A booking that the second scout can't take stays with the first,** and the rest move. They can't
+  take one in a match where they have a duty or already have a robot, even one that they missed.
+  The ticket didn't say what happens then, so this is for the owner to confirm.
+- A miss stays with its scout. So does what was seen in a reopened match, with any report, though it
+  counts as booked. So a hand-over loses nothing, and never asks.
+- The page says how many bookings moved, and how many stayed and why, with the first few matches for
+  each reason. Misses aren't counted. If none moved, there's nothing to undo.
+- The first scout isn't called away, so filling the gaps may book them again.
+- If the scout who's chosen in an open form leaves, the lead has to choose again.
+
 ## Reports
 
 An observation, in a played or reopened match, can have a report: a whole rating from 1 to 5, a note
@@ -239,8 +257,9 @@ shortlisting and marks again if it returns. A new tournament has no reports, sho
 - A played match can be corrected whatever the duties were, though a scout who has left has to be
   brought back first. Reopening one puts it under the duties again, which drops the booking of any
   scout who has one then or has left since. The page asks first if any of those were observations.
-- In an open "Call away" form, a choice that has been played moves up to the match on the field. One
-  that has left the list moves to the next match, or to the last if there's none after it.
+- In an open "Call away" or "Hand over" form, a choice that has been played moves up to the match on
+  the field. One that has left the list moves to the next match, or to the last if there's none
+  after it.
 - The sample is replaced without a question, unless the lead has added or renamed a scout in it.
 - What a scout saw still counts after they leave, and they come back as the same pair of eyes.
 - The totals count a robot's observations only up to its target.
