@@ -3,6 +3,7 @@ import json
 import ./coverage { look_at }
 import ./crew { Absence, ScoutId }
 import ./fixtures { roster_of, schedule_of }
+import ./handover { Handover }
 import ./planner { fill_gaps }
 import ./roster { Roster, Watch }
 import ./targets { Targets }
@@ -20,6 +21,7 @@ type Step =
   | withdraw(Spot)
   | take_off(Spot)
   | choose(Spot, Few)
+  | hand_over(Few, Few)
   | fill(Few)
   | clear
   | go_to(Few)
@@ -37,6 +39,7 @@ fn take_step(edit roster: Roster, step: Step) {
     :withdraw(spot) => roster.set_missed(spot.number(), spot.robot(), false)
     :take_off(spot) => roster.unassign(spot.number(), spot.robot())
     :choose(spot, scout) => _ = roster.assign(spot.number(), spot.robot(), scout) catch _ {}
+    :hand_over(from, to) => _ = roster.hand_over(Handover { from, to, first: 1, last: 3 })
     :fill(extra) => fill_gaps(edit roster, Targets { usual: extra + 1 })
     :clear => roster.clear_upcoming()
     :go_to(game) => roster.go_to(game + 1)

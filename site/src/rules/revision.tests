@@ -2,6 +2,7 @@
 import json
 import ./crew { Absence, ScoutId }
 import ./fixtures { roster_of, schedule_of }
+import ./handover { Handover }
 import ./report { Rating }
 
 // With so few matches, robots and scouts, the steps often meet the same observation.
@@ -25,7 +26,13 @@ type Move =
   | choose(Spot, Few)
   | take_off(Spot)
 
-type Step = ask(Move, agrees: Bool) | end_match | fill | mark(Spot) | rate(Spot, Rating?)
+type Step =
+  | ask(Move, agrees: Bool)
+  | end_match
+  | fill
+  | mark(Spot)
+  | rate(Spot, Rating?)
+  | hand_over(Few, Few)
 
 const lists: List<List<Str>> = [["ABC", "ABC", "ABCU"], ["ABCU", "AC", "BC"], ["CB", "ABCU"]]
 const wanted = Targets { usual: 3 }
@@ -129,6 +136,10 @@ test "she's asked about just what was seen and would go, whatever came before" (
       :fill => planner.fill_gaps(edit roster, wanted)
       :mark(spot) => roster.set_missed(spot.number(), spot.robot(), true)
       :rate(spot, rating) => rate(edit roster, edit memory, spot, rating)
+      :hand_over(from, to) => {
+        _ = roster.hand_over(Handover { from, to, first: 1, last: 3 })
+        for it in memory.seen { expect counted(roster).has(it) }
+      }
     }
 
     memory.follow(roster)

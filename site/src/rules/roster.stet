@@ -2,6 +2,7 @@
 // here, each of which is proved to keep its claims.
 import json { Json }
 import ./crew { Crew, ScoutId }
+import ./handover { Handover, Obstacle, Outcome }
 import ./lists { has_no_repeats }
 import ./report { Report, ReportChange }
 import ./schedule { Match, Robot, Schedule }
@@ -257,6 +258,38 @@ pub fn Roster.unassign(edit self, number: Int, robot: Str) {
   claim identical(self, Roster { ..old self, watches: @watches })
 
   @watches.retain(watch => not watch.is_at(number, robot))
+}
+
+// Moves each booking that the second scout can take. The rest stay with the first, since dropping
+// one, or putting it in another's place, would leave a robot unwatched.
+pub fn Roster.hand_over(edit self, wanted: Handover) -> Outcome {
+  offered = @watches.filter(watch => @is_offered(watch, wanted))
+  outcome = Outcome {
+    moved: offered.count(watch => @obstacle(watch, wanted.to) is none),
+    stayed: offered.filter_map(watch => @obstacle(watch, wanted.to).map(it => (watch.number, it))),
+  }
+
+  @watches = @watches.map(watch => {
+    can_move = @is_offered(watch, wanted) and @obstacle(watch, wanted.to) is none
+    if can_move { Watch { ..watch, scout: wanted.to } } else { watch }
+  })
+
+  outcome
+}
+
+// Whether a watch counts as one of the first scout's bookings in a hand-over's matches.
+fn Roster.is_offered(self, watch: Watch, wanted: Handover) -> Bool {
+  watch.scout == wanted.from
+    and wanted.first <= watch.number <= wanted.last
+    and not watch.is_missed
+    and not @is_played(watch.number)
+}
+
+fn Roster.obstacle(self, watch: Watch, to: ScoutId) -> Obstacle? {
+  if watch.was_seen { return :was_seen }
+  if @crew.duty(@schedule, to, watch.number) is not none { return :away }
+  if @watch_by(watch.number, to) is not none { return :has_robot }
+  none
 }
 
 pub fn Roster.clear_upcoming(edit self) {
