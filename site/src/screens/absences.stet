@@ -2,6 +2,7 @@
 import icons { Icon }
 import widgets/menus
 import ../actions
+import ../parts/span_form { SpanForm }
 import ../rules/crew { Absence, Duty, Scout, ScoutId }
 import ../state
 
@@ -39,44 +40,19 @@ pub view Absences(id: ScoutId, scout: Scout) {
 
 view AbsenceForm(id: ScoutId, next: Int) {
   var duty = Duty.repairs
-  var chosen_first = next
-  var chosen_last = next
 
-  // A chosen match may have been played since, or taken out of the list, as in another tab.
-  live first = state.roster.nearest_upcoming(@chosen_first)?.number else next
-  live last = state.roster.nearest_upcoming(max(@chosen_last, @first))?.number else next
-
-  fn submit() {
-    absence = Absence { duty: @duty, first: @first, last: @last }
-    actions.change_crew(:call_away(id, absence))
-    menus.close_popover()
+  fn call_away(first: Int, last: Int) {
+    actions.change_crew(:call_away(id, Absence { duty: @duty, first, last }))
   }
 
-  <form class="stack absence-form" on.submit={submit()}>
+  <SpanForm next={next} until={next} accept="Call away" on.confirm={call_away(value.0, value.1)}>
     <label>
       "For"
       <select value={edit @duty}>
         for reason in reasons { <option value={reason.name}>{reason.label}</option> }
       </select>
     </label>
-    <label>
-      "From"
-      <select value={@first} on.change={(@chosen_first, @chosen_last) = (value, max(value, @last))}>
-        <MatchOptions from={next}/>
-      </select>
-    </label>
-    <label>
-      "Through"
-      <select value={@last} on.change={@chosen_last = value}><MatchOptions from={@first}/></select>
-    </label>
-    <button class="primary">"Call away"</button>
-  </form>
-}
-
-view MatchOptions(from: Int) {
-  for game in state.roster.schedule.matches if game.number >= from {
-    <option value="{game.number}">"Match {game.number}"</option>
-  }
+  </SpanForm>
 }
 
 fn describe(absence: Absence) -> Text {
