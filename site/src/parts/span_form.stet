@@ -3,7 +3,7 @@ import widgets/menus
 import ../state
 
 // It opens on `next`, the match on the field, through `until`. `children` is its other fields.
-pub view SpanForm(next: Int, until: Int, accept: Str, children: view(), on.confirm: (Int, Int)) {
+pub view SpanForm(next: Int, until: Int, accept: Str, is_ready: Bool = true, children: view(), on.confirm: (Int, Int)) {
   var chosen_first = next
   var chosen_last = until
 
@@ -28,7 +28,7 @@ pub view SpanForm(next: Int, until: Int, accept: Str, children: view(), on.confi
       "Through"
       <select value={@last} on.change={@chosen_last = value}><MatchOptions from={@first}/></select>
     </label>
-    <button class="primary">{accept}</button>
+    <button class="primary" disabled={not is_ready}>{accept}</button>
   </form>
 }
 

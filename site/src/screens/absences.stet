@@ -5,6 +5,7 @@ import ../actions
 import ../parts/span_form { SpanForm }
 import ../rules/crew { Absence, Duty, Scout, ScoutId }
 import ../state
+import ./hand_over { HandOver }
 
 const reasons: List<Duty> = [:repairs, :driving, :judging, :time_off]
 
@@ -35,6 +36,7 @@ pub view Absences(id: ScoutId, scout: Scout) {
         <AbsenceForm id={id} next={next.number}/>
       </menus.Popover>
     }
+    <HandOver id={id} name={scout.name}/>
   </div>
 }
 

@@ -1,0 +1,215 @@
+import json
+import test_tabs { BrowserTab, css, open_blank_tab, open_tab }
+import ../pages { choose_plan, open_with, pick, questions, saved, toasts, totals, watchers }
+import ../rules/crew { Crew, Scout }
+import ../rules/match_list
+import ../rules/roster { Roster }
+import ../rules/targets { Targets }
+import ../rules/tournament { Tournament }
+
+with test_tabs
+
+const matches = """
+  Q1 10 20 vs 30 40
+  Q2 10 30 vs 20 40
+  Q3 10 40 vs 20 30
+  Q4 10 20 vs 30 40
+  Q5 1 20 vs 30 40
+  """
+
+// We are 1, and match 1 is over. Ana and Ben each have three bookings, and Cal has none.
+fn before_lunch() -> Tournament {
+  scouts = ["Ana", "Ben", "Cal"].map(name => Scout { name })
+  var roster = Roster(crew: Crew { robot: "1", scouts })
+  roster.set_schedule(match_list.read(matches).schedule)
+  for (number, robot, scout) in [
+    (1, "10", 0), (2, "20", 0), (3, "30", 0), (4, "40", 0),
+    (1, "20", 1), (2, "30", 1), (3, "10", 1), (5, "40", 1),
+  ] {
+    roster.assign(number, robot, scout) catch _ { panic("each of these is free") }
+  }
+
+  roster.play_through(1)
+  _ = roster.change_report((1, "10", 0), :set_rating(4))
+  Tournament { roster, targets: Targets { usual: 2 } }
+}
+
+fn open_form(tab: BrowserTab, name: Str) {
+  tab.click("Scouts")
+  tab.click("Hand over {name}'s bookings")
+}
+
+fn offered(tab: BrowserTab) -> List<Text> { tab.texts(css("label:first-child option")) }
+
+fn shown_span(tab: BrowserTab) -> (Text, Text) { (tab.value("From"), tab.value("Through")) }
+
+fn hand_to(tab: BrowserTab, name: Str, first: Int, last: Int) {
+  open_form(tab, "Ana")
+  tab.type("Who takes over?", name)
+  tab.type("From", "Match {first}")
+  tab.type("Through", "Match {last}")
+  tab.click("Hand over")
+}
+
+fn offers(tab: BrowserTab) -> Int {
+  tab.click("Scouts")
+  tab.count(css("button", text: "Hand over…"))
+}
+
+fn card(tab: BrowserTab, name: Str) -> List<Text> {
+  tab.click("Cards")
+  tab.click(name)
+  tab.texts(css(".job"))
+}
+
+// Returns who has the robot in each of its matches.
+fn open_sheet(tab: BrowserTab, robot: Str) -> List<Text> {
+  tab.click("Robots")
+  tab.click(css(".robot-link", text: robot))
+  tab.texts(css(".chances .watcher"))
+}
+
+test "a teammate takes over a whole card, and one Undo gives it back" {
+  tab = open_with(before_lunch())
+  open_form(tab, "Ana")
+  expect offered(tab) == ["Ben", "Cal"] and shown_span(tab) == ("2", "5")
+  tab.type("Who takes over?", "Cal")
+  tab.click("Hand over")
+  expect toasts(tab) == ["3 bookings went from Ana to Cal."] and not tab.is_visible("From")
+  expect card(tab, "Cal") == ["20 Blue 1", "30 Blue 2", "40 Blue 2", "Free"]
+  expect card(tab, "Ana") == ["Free", "Free", "Free", "Free"]
+  expect card(tab, "Ben") == ["30 Red 2", "10 Red 1", "Free", "40 Blue 2"]
+
+  tab.click("Board")
+  expect totals(tab)[..2] == [2, 6] and watchers(tab, 2) == ["No scout", "Ben", "Cal", "No scout"]
+  expect open_sheet(tab, "20") == ["Ben", "Cal", "No scout", "No scout", "No scout"]
+  tab.click("Close")
+  expect open_sheet(tab, "10") == ["Ana", "No scout", "Ben", "No scout"]
+  expect tab.texts(css(".rating [aria-pressed=true]")) == ["4"]
+  tab.click("Close")
+
+  tab.click("Undo")
+  expect saved(tab) == before_lunch() and tab.is_disabled("Undo")
+}
+
+test "one match is handed over, saved, shared, and planned around as if by hand" {
+  tab = open_with(before_lunch())
+  second = open_tab("/")
+  hand_to(tab, "Cal", 3, 3)
+  expect toasts(tab) == ["1 booking went from Ana to Cal."]
+  tab.reload()
+  for it in [tab, second] {
+    expect card(it, "Cal") == ["Free", "30 Blue 2", "Free", "Free"]
+    expect card(it, "Ana") == ["20 Blue 1", "Free", "40 Blue 2", "Free"]
+  }
+
+  handed = saved(tab)
+  tab.click("Board")
+  tab.click("Fill the gaps")
+  expect saved(tab) == handed
+  choose_plan(tab, "Clear all bookings")
+  expect questions(tab).is_empty() and saved(tab).roster.watches.size == 2
+}
+
+test "a hand-over can leave a robot with one opinion, and isn't offered once the day is over" {
+  tab = open_with(before_lunch())
+  hand_to(tab, "Ben", 4, 4)
+  expect offers(tab) == 3
+  tab.click("Board")
+  for number in 2..=5 { tab.click("Match {number} is over") }
+  expect tab.texts(css(".one-opinion .entry > b")) == ["40"]
+  expect saved(tab).roster.watches.filter(it => it.robot == "40").map(it => it.scout) == [1, 1]
+  expect offers(tab) == 0
+}
+
+test "if nothing moves, the page says so, and Undo and Redo are as they were" {
+  tab = open_with(before_lunch())
+  hand_to(tab, "Cal", 5, 5)
+  expect toasts(tab) == ["No bookings went from Ana to Cal."]
+  expect saved(tab) == before_lunch() and tab.is_disabled("Undo")
+
+  for button in ["Ben repairs", "Cal repairs", "Undo"] { tab.click(button) }
+  for it in [tab, open_tab("/")] { hand_to(it, "Cal", 5, 5) }
+  expect not tab.is_disabled("Redo")
+  tab.click("Undo")
+  expect saved(tab) == before_lunch()
+}
+
+test "only the other scouts who haven't left can take over" {
+  tab = open_with(before_lunch(), "/?screen=scouts")
+  tab.click("Remove Cal")
+  open_form(tab, "Ana")
+  expect offered(tab) == ["Ben"]
+  tab.press("escape")
+  tab.click("Remove Ben")
+  expect offers(tab) == 0 and tab.is_visible("Call Ana away")
+}
+
+test "a match that another tab ends isn't handed over, even if this one hasn't heard" {
+  tab = open_with(before_lunch())
+  open_form(tab, "Ana")
+  tab.type("Who takes over?", "Cal")
+  if each(true, false) {
+    open_tab("/").click("Match 2 is over")
+    expect shown_span(tab) == ("3", "5")
+  } else {
+    var later = before_lunch()
+    later.roster.play_through(2)
+    tab.store(:unsent, "tournament", json.encode(later), is_heard: false)
+  }
+
+  tab.click("Hand over")
+  expect toasts(tab) == ["2 bookings went from Ana to Cal."]
+  expect saved(tab).roster.watches.filter(it => it.scout != 1).map(it => it.id())
+    == [(1, "10", 0), (2, "20", 0), (3, "30", 2), (4, "40", 2)]
+}
+
+test "if the chosen scout leaves while the form is open, the lead chooses again" {
+  tab = open_with(before_lunch())
+  open_form(tab, "Ana")
+  tab.type("Who takes over?", "Cal")
+  open_tab("/?screen=scouts").click("Remove Cal")
+  expect offered(tab) == ["Choose a scout", "Ben"] and tab.value("Who takes over?") == "2"
+  expect tab.is_disabled("Hand over")
+  tab.type("Who takes over?", "Ben")
+  expect offered(tab) == ["Ben"]
+  tab.click("Hand over")
+  expect toasts(tab)
+    == ["1 booking went from Ana to Ben. 2 stayed with Ana. Ben already has a robot in Q2, Q3."]
+  expect card(tab, "Ana") == ["20 Blue 1", "30 Blue 2", "Free", "Free"]
+  expect card(tab, "Ben") == ["30 Red 2", "10 Red 1", "40 Blue 2", "40 Blue 2"]
+}
+
+test "a miss and a reopened match's observation stay with their scout, and nothing is asked" {
+  tab = open_with(before_lunch())
+  pick(tab, 3, "30", "Mark as missed")
+  tab.click("Reopen 1")
+  hand_to(tab, "Cal", 1, 5)
+  expect questions(tab).is_empty()
+  expect toasts(tab)
+    == ["2 bookings went from Ana to Cal. 1 stayed with Ana. Ana has already watched Q1."]
+  expect card(tab, "Ana") == ["10 Red 1", "Free", "30 Missed", "Free", "Free"]
+  expect saved(tab).roster.watch_by(1, 0)?.report.rating == 4
+}
+
+test "on a phone, the form fits, and a double tap hands a new scout the bookings just once" {
+  set_time_limit(2m)
+  open_with(before_lunch()).close()
+  tab = open_blank_tab()
+  tab.add_touch_screen()
+  tab.resize(360, 740)
+  tab.visit("/?screen=scouts")
+  tab.type("Who's scouting?", "Dee")
+  tab.tap("Add")
+  tab.tap("Hand over Ben's bookings")
+  tab.type("Who takes over?", "Dee")
+  form = tab.bounding_box(css("form.stack"))
+  expect form.x >= 0.0 and form.x + form.width <= 360.0
+  expect form.y >= 0.0 and form.y + form.height <= 740.0
+  expect not tab.overflows_horizontally(css("html, form.stack"))
+
+  tab.double_click("Hand over")
+  expect toasts(tab) == ["3 bookings went from Ben to Dee."]
+  expect tab.texts(css("#scout-1 .load")) == ["1 seen · 0 missed · 0 booked"]
+  expect card(tab, "Dee") == ["30 Red 2", "10 Red 1", "Free", "40 Blue 2"]
+}
