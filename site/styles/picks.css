@@ -47,6 +47,17 @@
   color: var(--panel);
 }
 
+/* The next pick stays under the top bar, and a row that gets the focus is scrolled clear of both. */
+@media screen {
+  .picks > header { position: sticky; top: 3.25rem; z-index: 2; padding-block: 0.5rem }
+  .picks section :is(li, button) { scroll-margin-top: 8rem }
+}
+
+/* The top bar is taller once it holds links for a finger, as on a phone that's turned on its side. */
+@media screen and (pointer: coarse) and (width > 48rem) {
+  .picks > header { top: 4rem }
+}
+
 @media screen and (width < 62rem) {
   .pick { grid-template-columns: 1.3rem 3.8rem minmax(0, 1fr) }
   .pick :is(.notes, .pick-buttons) { grid-column: 1 / -1 }

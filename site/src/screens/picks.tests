@@ -224,3 +224,37 @@ test "on a phone, a double tap shortlists just one robot, and two taps move one"
   expect saved(tab).picks.shortlist == ["40", "30"]
   expect saved(tab).picks.taken.is_empty() and saved(tab).picks.do_not_pick.is_empty()
 }
+
+// Whether this is all on the screen, below `cover` and above any links along the bottom.
+fn is_clear_of(tab: BrowserTab, target: Str, cover: Str, height: Int) -> Bool {
+  (box, above) = (tab.bounding_box(target), tab.bounding_box(css(cover)))
+  nav = tab.bounding_box(css("nav"))
+  bottom = if nav.y > above.y + above.height { nav.y } else { F64(height) }
+  box.y >= above.y + above.height and box.y + box.height <= bottom
+}
+
+test "on a phone, the next pick stays in view as the list scrolls, and hides no row for good" {
+  set_time_limit(2m)
+  (width, height) = each((360, 740), (768, 360), (844, 390))
+  tab = open_blank_tab()
+  tab.add_touch_screen()
+  tab.resize(width, height)
+  tab.visit("/?screen=picks")
+  tab.scroll_by(css("html"), 0.0, 9000.0)
+  expect next_pick(tab) == "Next pick: 4522" and tab.texts(css(".robot-link")).last() == "2206"
+  expect is_clear_of(tab, css(".next-pick"), ".shell > header", height)
+  expect is_clear_of(tab, "Taken 2206", ".picks > header", height)
+  tab.tap("Taken 2206")
+  expect saved(tab).picks.taken.has("2206")
+
+  // Going back up by the keys never leaves the focus under it.
+  tab.focus("Taken 2206")
+  for _ in 0..28 {
+    tab.press("shift+tab")
+    expect is_clear_of(tab, css(":focus"), ".picks > header", height)
+  }
+
+  tab.scroll_by(css("html"), 0.0, -9000.0)
+  header = tab.bounding_box(css(".picks > header"))
+  expect tab.bounding_box(css("[data-group=shortlisted]")).y >= header.y + header.height
+}
