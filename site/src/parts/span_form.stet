@@ -3,7 +3,14 @@ import widgets/menus
 import ../state
 
 // It opens on `next`, the match on the field, through `until`. `children` is its other fields.
-pub view SpanForm(next: Int, until: Int, accept: Str, is_ready: Bool = true, children: view(), on.confirm: (Int, Int)) {
+pub view SpanForm(
+  next: Int,
+  until: Int,
+  accept: Str,
+  is_ready: Bool = true,
+  children: view(),
+  on.confirm: (Int, Int),
+) {
   var chosen_first = next
   var chosen_last = until
 

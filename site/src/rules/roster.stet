@@ -263,6 +263,36 @@ pub fn Roster.unassign(edit self, number: Int, robot: Str) {
 // Moves each booking that the second scout can take. The rest stay with the first, since dropping
 // one, or putting it in another's place, would leave a robot unwatched.
 pub fn Roster.hand_over(edit self, wanted: Handover) -> Outcome {
+  claim identical(self, Roster { ..old self, watches: @watches })
+  claim @watches.size == old @watches.size and every at, watch in old @watches {
+    @watches[at]
+      == if changes_hands(watch, old self, wanted) {
+        Watch { ..watch, scout: wanted.to }
+      } else {
+        watch
+      }
+  }
+
+  // The same robots are watched in the same matches.
+  claim @watches.map(it => (it.number, it.robot, it.is_missed))
+    == (old @watches).map(it => (it.number, it.robot, it.is_missed))
+
+  // Nothing changes in another match or for another scout, and nor does any record of what
+  // happened.
+  claim every watch in old @watches {
+    is_elsewhere = watch.number < wanted.first or watch.number > wanted.last
+    is_record = watch.is_missed or (old self).is_observation(watch) or watch.has_report()
+    if is_elsewhere or is_record or watch.scout != wanted.from { @watches.has(watch) }
+  }
+
+  claim every watch in @watches { watch.scout == wanted.to or (old @watches).has(watch) }
+
+  // The lead is told how many moved and how many stayed. If none moved, there's nothing to undo.
+  claim result.moved == (old @watches).count(watch => changes_hands(watch, old self, wanted))
+  claim result.moved + result.stayed.size
+    == (old @watches).count(watch => is_asked_for(watch, old self, wanted))
+  claim if result.moved == 0 { identical(self, old self) }
+
   offered = @watches.filter(watch => @is_offered(watch, wanted))
   outcome = Outcome {
     moved: offered.count(watch => @obstacle(watch, wanted.to) is none),
@@ -275,6 +305,18 @@ pub fn Roster.hand_over(edit self, wanted: Handover) -> Outcome {
   })
 
   outcome
+}
+
+spec fn is_asked_for(watch: Watch, roster: Roster, wanted: Handover) -> Bool {
+  is_booked = watch.number > roster.played_through and not watch.is_missed
+  is_booked and watch.scout == wanted.from and wanted.first <= watch.number <= wanted.last
+}
+
+spec fn changes_hands(watch: Watch, roster: Roster, wanted: Handover) -> Bool {
+  is_asked_for(watch, roster, wanted)
+    and not watch.was_seen
+    and roster.crew.duty(roster.schedule, wanted.to, watch.number) is none
+    and every other in roster.watches { other.number != watch.number or other.scout != wanted.to }
 }
 
 // Whether a watch counts as one of the first scout's bookings in a hand-over's matches.
