@@ -71,6 +71,11 @@ These are proved for every roster, by the claims in site/src/rules:
   station where that robot stands. Otherwise it gives a duty that they really have then, or says
   Free if they have none. In a match still to come, it gives their duty even beside a miss. No two
   cards name the same robot in a match. (card.stet, crew.stet)
+- **A hand-over moves exactly the bookings that the second scout can take,** from the first scout
+  and in the chosen matches. The same robots are watched in the same matches, and nothing else
+  changes: no other match, third scout, miss, observation or report. Its counts of what moved and
+  what stayed are exact. The reasons that it gives, and that one Undo takes it back, are only
+  tested. (roster.stet)
 - **A backup that can be decoded is refused exactly when** it has a robot twice in a match, or two
   scouts whose names differ only as "Ana" and "ana" do, even if one has left. (backup.stet)
 - **A report never passes to another scout, robot or match.** Just an observation can be given one,
@@ -102,7 +107,8 @@ Where the proofs stop:
 - Claims in app.stet make every screen clear the bookings, change an assignment, the crew or the
   list and go to a match by way of that check on observations and reports. They don't stop one from
   making the lead's by-hand changes for her, withdrawing a miss without the check, or ending an
-  earlier match, which would reopen those after it. No screen does any of those.
+  earlier match, which would reopen those after it. No screen does any of those. A hand-over skips
+  the check, since it's proved to lose nothing.
 
 Checked at run time: a saved roster or a backup is refused as it's read if it has two robots for a
 scout or two scouts for a robot in a match, a robot that isn't playing, or a booking that isn't
@@ -126,6 +132,8 @@ These are only tested:
   slowest takes 0.2 to 0.5 s, and the test allows 3 s.
 - **The speed of rating and picking.** test/many_reports.py times them at 130 matches with 780
   reports. The slowest step takes about 0.4 s, and the test allows 5 s.
+- **A hand-over's speed.** test/big_handover.py moves 130 bookings of 780. That takes under 0.1 s,
+  and the test allows 5 s.
 
 The scripts are skipped without Chromium. The Print buttons and the speed of the other steps
 at 130 matches, where the slowest took about 0.2 s, were tried by hand and have no tests.
@@ -195,9 +203,9 @@ nothing outside that span or of a third scout's, and one Undo takes it all back.
 
 - **A booking that the second scout can't take stays with the first,** and the rest move. They can't
   take one in a match where they have a duty or already have a robot, even one that they missed.
-  The ticket didn't say what happens then, so this is for the owner to confirm.
+  Nobody has said what should happen then, so this is for the owner to confirm.
 - A miss stays with its scout. So does what was seen in a reopened match, with any report, though it
-  counts as booked. So a hand-over loses nothing, and never asks.
+  counts as booked. A hand-over loses nothing, and never asks.
 - The page says how many bookings moved, and how many stayed and why, with the first few matches for
   each reason. Misses aren't counted. If none moved, there's nothing to undo.
 - The first scout isn't called away, so filling the gaps may book them again.
