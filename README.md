@@ -33,13 +33,17 @@ Undo takes back the last 200 changes, until the page is reloaded or another tab 
 
 ## The rules, and what's proved
 
+A *booking* gives a scout a robot in a match to come. It becomes an *observation* when the match is
+over, unless it's marked as a *miss*. An *assignment* is any of the three. A *report* is an
+observation's rating or note, and a *rival* is any robot in the list but our own.
+
 These are proved for every roster, by the claims in site/src/rules:
 
 - **A scout watches at most one robot in a match, and only one that's playing in it.** A robot has
   at most one scout in a match. In a match still to come, nobody is booked while on duty, or for
   the team's own robot. An assignment that's allowed is never refused, and choosing the scout who
-  already has the robot changes nothing. For a rival, the menu's choices are the scouts who haven't
-  left, and a choice is open exactly when it's allowed. (roster.stet, crew.stet, candidates.stet)
+  already has the robot changes nothing. A rival's menu lists every scout who hasn't left, and lets
+  the lead choose exactly those who are allowed. (roster.stet, crew.stet, candidates.stet)
 - **A missed observation stops counting at once,** as an observation, as a booking and as that
   scout's opinion. (coverage.stet)
 - **A miss stays, in any match,** through planning, clearing the bookings, a change of duties, the
@@ -54,67 +58,71 @@ These are proved for every roster, by the claims in site/src/rules:
   (outlook.stet)
 - The totals count each rival once, and no other robot. Each of made, booked, still to book and out
   of reach is exact. (targets.stet, outlook.stet)
-- **Planning only adds bookings, to matches still to come.** The lead's bookings, her misses, the
-  past and the rest of the roster stay as they were. For a plan that has been rearranged to give
-  more second opinions, this is checked on every call. (planner.stet, allotment.stet)
-- **A change of duties keeps every observation in a played match.** No change takes a scout out of
-  the crew's list or reorders it. A revised list keeps each such observation whose robot is still in
-  that match. Ending a match drops nothing, and reopening one leaves the earlier matches alone and
-  remembers what was seen in it. Each of these drops just the assignments that no longer fit. Taking
-  a scout off and clearing the bookings change nothing else. (roster.stet)
-- **No observation is dropped or replaced unless that's been agreed to, even in a reopened match,**
-  by reopening, planning afresh, clearing the bookings, a change to the crew or our number, a
-  revised list or withdrawing a miss. If one would be, nothing changes, and the rule gives exactly
-  those that would go. That the page then asks the lead, and passes on only her answer, is only
-  tested. (revision.stet)
+- **Fill the gaps only adds bookings, to matches still to come.** The lead's bookings, her misses,
+  the past and the rest of the roster stay as they were. If it rearranges its plan to get more
+  second opinions, this is checked on every call. Planning afresh clears all the bookings first,
+  including those that she made by hand or handed over. (planner.stet, allotment.stet)
+- **A change of duties keeps every observation in a played match.** A revised list keeps each one
+  whose robot is still in that match. Ending a match drops nothing, and reopening one leaves the
+  earlier matches alone and remembers what was seen in it. Each of these drops just the assignments
+  that no longer fit. Taking a scout off a robot and clearing the bookings change nothing else.
+  (roster.stet)
+- **These changes drop or replace no observation unless the lead agrees, even in a reopened match:**
+  reopening, planning afresh, clearing the bookings, changing the scouts, their duties or our
+  number, revising the list and withdrawing a miss. Until she agrees, nothing changes, and she's
+  asked about exactly those that would go. Choosing a robot's scout by hand, or taking one off, can
+  drop an observation without that question. (revision.stet)
 - **A scout's card** names a robot in a match exactly when the roster has them on it, with the
   station where that robot stands. Otherwise it gives a duty that they really have then, or says
   Free if they have none. In a match still to come, it gives their duty even beside a miss. No two
   cards name the same robot in a match. (card.stet, crew.stet)
 - **A hand-over moves exactly the bookings that the second scout can take,** from the first scout
-  and in the chosen matches. The same robots are watched in the same matches, and nothing else
-  changes: no other match, third scout, miss, observation or report. Its counts of what moved and
-  what stayed are exact. The reasons that it gives, and that one Undo takes it back, are only
-  tested. (roster.stet)
-- **A backup that can be decoded is refused exactly when** it has a robot twice in a match, or two
-  scouts whose names differ only as "Ana" and "ana" do, even if one has left. (backup.stet)
-- **A report never passes to another scout, robot or match.** Just an observation can be given one,
+  and in the chosen matches. The rest stay with the first, as "Hand-overs" below says. The same
+  robots are watched in the same matches, and nothing else changes: no other match, third scout,
+  miss, observation or report. Its counts of what moved and what stayed are exact. The reasons that
+  it gives, and that one Undo takes it back, are only tested. (roster.stet)
+- **A backup is refused if it has a robot twice in a match, or two scouts of one name,** such as
+  "Ana" and "ana", even if one has left. Any other that can be read, and passes the checks on saved
+  data below, is accepted. (backup.stet)
+- **A report never passes to another scout, robot or match.** Only an observation can be given one,
   and a mere booking never has one. Changing a rating or a note changes nothing else. (roster.stet)
-- **No report is dropped unless that's been agreed to,** by any change that's checked for lost
-  observations, or by giving out a robot or taking a scout off. If one would be, nothing changes,
-  and the rule gives exactly those that would go. Marking a miss, ending a match and filling the
-  gaps drop none. Here too, that the page asks is only tested. (revision.stet, roster.stet)
+- **No report is dropped unless the lead agrees.** That covers the changes listed above for
+  observations, and also choosing a robot's scout or taking one off. Until she agrees, nothing
+  changes, and she's asked about exactly those that would go. Marking a miss, ending a match and
+  filling the gaps drop none. (revision.stet, roster.stet)
 - **A score rests on exactly the ratings of observations that count as made,** and is exactly the
   average of the scouts' averages. Its rounding to tenths, its two marks and the notes that count
   are as given below. (score.stet, pick_list.stet)
-- **The pick list has every rival once, in the order given below.** Which of two team numbers is the
-  lower is only tested. Shortlisting, marking or moving a robot leaves the others as they were, and
-  none is both shortlisted and "Do not pick". Where a moved robot lands is only tested.
-  (pick_list.stet, picks.stet)
+- **The pick list has every rival once, in the order given below.** Two of its tie-breaks are only
+  tested: which robot has more ratings, and which team number is lower. Shortlisting, marking or
+  moving a robot leaves the others as they were, and none is both shortlisted and "Do not pick".
+  Where a moved robot lands is only tested. (pick_list.stet, picks.stet)
 - **The next pick is the list's first rival that's neither taken nor "Do not pick",** and there's
   none only if no rival is left to pick. (pick_list.stet)
 
 Where the proofs stop:
 
-- They're about calls that return. That the planner and the cards never panic is only tested.
-- They end at the values that the rules give out. That a screen asks for the right ones and draws
-  them is only tested, as are the order of the warnings, the count of what needs a rating and the
+- They take the match list and the duties as they're stored. That those are what the lead pasted
+  and entered is only tested, and a misread list makes the duties, warnings and cards wrong too.
+  REVIEWS.md has lists that are misread.
+- They cover the answers that are worked out, and not the screens. That a screen shows the right
+  ones is only tested, as are the order of the warnings, the count of what needs a rating and the
   wording of a copied card or pick list.
-- The claims about a change of duties are proved for each kind in `CrewChange`, and a new one has to
-  pass them too.
-- Undo, a backup, the sample and a new tournament replace the whole roster, so the claims about what
-  a change keeps don't cover them.
-- Claims in app.stet make every screen clear the bookings, change an assignment, the crew or the
-  list and go to a match by way of that check on observations and reports. They don't stop one from
-  making the lead's by-hand changes for her, withdrawing a miss without the check, or ending an
-  earlier match, which would reopen those after it. No screen does any of those. A hand-over skips
-  the check, since it's proved to lose nothing.
+- It's proved that no screen can skip the check for lost observations and reports when it assigns or
+  takes off a scout, clears the bookings, changes the scouts or the list, or uses Reopen (app.stet).
+  That the page then puts the question to the lead, and acts only on her answer, is only tested. So
+  is that it uses the check to withdraw a miss, and never reopens a match by ending an earlier one.
+- Undo, opening a backup, loading the sample and starting a new tournament replace the whole roster,
+  so the rules about what a change keeps don't cover them.
+- They don't promise that a step finishes. That planning and making the cards never stop with an
+  error is only tested.
 
-Checked at run time: a saved roster or a backup is refused as it's read if it has two robots for a
-scout or two scouts for a robot in a match, a robot that isn't playing, or a booking that isn't
-allowed. So is one with a bad rating, an overlong note, a report on a mere booking, or a robot
-that's shortlisted twice or is also "Do not pick". A day that's already saved in the browser isn't
-refused for a repeated name or a robot that's twice in a match, so that the lead can correct it.
+Checks on saved data: each time a saved roster or a backup is read, it's refused if it has two
+robots for a scout or two scouts for a robot in a match, a robot that isn't playing, or a booking
+that isn't allowed. So is one with a bad rating, an overlong note, a report on a mere booking, or a
+robot that's shortlisted twice or is also "Do not pick". A day that's already saved in the browser
+isn't refused for a repeated name or a robot that's twice in a match, so that the lead can correct
+it.
 
 These are only tested:
 
