@@ -85,6 +85,31 @@ pub fn rated_day() -> Tournament {
   Tournament { roster }
 }
 
+pub const lunch_matches = """
+  Q1 10 20 vs 30 40
+  Q2 10 30 vs 20 40
+  Q3 10 40 vs 20 30
+  Q4 10 20 vs 30 40
+  Q5 1 20 vs 30 40
+  """
+
+// We are 1, and match 1 is over. Ana and Ben each have three bookings, and Cal has none.
+pub fn before_lunch() -> Tournament {
+  scouts = ["Ana", "Ben", "Cal"].map(name => Scout { name })
+  var roster = Roster(crew: Crew { robot: "1", scouts })
+  roster.set_schedule(match_list.read(lunch_matches).schedule)
+  for (number, robot, scout) in [
+    (1, "10", 0), (2, "20", 0), (3, "30", 0), (4, "40", 0),
+    (1, "20", 1), (2, "30", 1), (3, "10", 1), (5, "40", 1),
+  ] {
+    roster.assign(number, robot, scout) catch _ { panic("each of these is free") }
+  }
+
+  roster.play_through(1)
+  _ = roster.change_report((1, "10", 0), :set_rating(4))
+  Tournament { roster, targets: Targets { usual: 2 } }
+}
+
 pub fn open_with(tournament: Tournament, address: Str = "/") -> BrowserTab {
   tab = open_tab(address)
   tab.store(:unsent, "tournament", json.encode(tournament))
