@@ -39,6 +39,9 @@ claim never uses Roster.set_schedule except [
   sample.tournament,
 ]
 
+// A match is ended only by the controls that say so. `Roster.go_to` is proved not to end one.
+claim never uses Roster.play_through except [actions.play_through, Roster.go_to, sample.tournament]
+
 // Every change says if it has put a target out of reach, unless it replaces the whole tournament.
 claim never uses state.change except [actions.change, keeping.replace_with]
 

@@ -36,6 +36,9 @@ pub fn apply(edit roster: Roster, targets: Targets, revision: Revision, agreed: 
     not watch.has_report() or has_report_of(watch, roster) or agreed.reports.has(watch)
   }
 
+  // However the day has moved on since she was asked, her answer ends no match.
+  claim roster.played_through <= old roster.played_through
+
   // She's asked only when there's something new to agree to, and about just what would go.
   claim if result is some(lost) {
     (lost.observations.any(watch => not agreed.observations.has(watch))

@@ -71,6 +71,8 @@ pub type Roster {
   claim every method except [assign, unassign, set_missed, change_report] {
     keeps_misses(old self, self)
   }
+  // No other change ends a match, which would count its bookings as observations.
+  claim every method except [play_through] { @played_through <= old @played_through }
   // A scout who leaves stays in the crew's list, so a watch never loses its scout. This covers each
   // change that the page passes to `change_crew`.
   claim every method { @crew.scouts.size >= old @crew.scouts.size }
