@@ -67,6 +67,9 @@ These are proved for every roster, by the claims in site/src/rules:
   earlier matches alone and remembers what was seen in it. Each of these drops just the assignments
   that no longer fit. Taking a scout off a robot and clearing the bookings change nothing else.
   (roster.stet)
+- **Reopening never ends a match,** and nor does any other change that the lead can be asked about.
+  Reopening one that's already open, or has left the list, changes nothing. (roster.stet,
+  revision.stet)
 - **These changes drop or replace no observation unless the lead agrees, even in a reopened match:**
   reopening, planning afresh, clearing the bookings, changing the scouts, their duties or our
   number, revising the list and withdrawing a miss. Until she agrees, nothing changes, and she's

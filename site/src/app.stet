@@ -31,7 +31,7 @@ claim never uses Roster.assign except [revision.apply, planner.fill_gaps]
 claim never uses Roster.unassign except [revision.apply, Roster.set_missed]
 claim never uses Roster.clear_upcoming except [revision.apply]
 claim never uses Roster.change_crew except [revision.apply]
-claim never uses Roster.go_to except [revision.apply]
+claim never uses Roster.reopen except [revision.apply]
 
 claim never uses Roster.set_schedule except [
   revision.apply,
@@ -39,8 +39,8 @@ claim never uses Roster.set_schedule except [
   sample.tournament,
 ]
 
-// A match is ended only by the controls that say so. `Roster.go_to` is proved not to end one.
-claim never uses Roster.play_through except [actions.play_through, Roster.go_to, sample.tournament]
+// A match is ended only by the controls that say so. `Roster.reopen` is proved not to end one.
+claim never uses Roster.play_through except [actions.play_through, Roster.reopen, sample.tournament]
 
 // Every change says if it has put a target out of reach, unless it replaces the whole tournament.
 claim never uses state.change except [actions.change, keeping.replace_with]

@@ -175,7 +175,7 @@ test "a scout whom another tab has just called away isn't assigned" {
 
 test "ending a match that another tab has just gone past drops no report" {
   var (behind, ahead) = (rated_day(), rated_day())
-  behind.roster.go_to(2)
+  behind.roster.reopen(2)
   ahead.roster.change_crew(crew => Since.one_left.apply(edit crew))
   tab = open_with(behind)
   tab.store(:unsent, "tournament", json.encode(ahead), is_heard: false)

@@ -99,7 +99,7 @@ test "a miss is marked unasked, and is an observation once it's withdrawn" {
 
 test "clearing asks again if another tab reopens more meanwhile" {
   var tournament = after_three_matches()
-  tournament.roster.go_to(2)
+  tournament.roster.reopen(2)
   tab = open_with(tournament)
   choose_plan(tab, "Clear all bookings")
   expect questions(tab) == ["Lose 2 observations?"]
@@ -138,7 +138,7 @@ fn reopened_day() -> Tournament {
     last: 1,
   }))
 
-  roster.go_to(1)
+  roster.reopen(1)
   tournament
 }
 

@@ -45,7 +45,7 @@ test "what was seen or missed stays, even in a reopened match, where a new booki
   var roster = all_with_ana(["AB", "AB", "AB", "AB", "AB"])
   roster.play_through(4)
   expect roster.change_report((2, "A", ana), :set_rating(4))
-  roster.go_to(2)
+  roster.reopen(2)
   roster.assign(4, "B", ana)
   roster.set_missed(5, "A", true)
   expect give_to_cal(edit roster, 1, 5)

@@ -42,7 +42,7 @@ fn take_step(edit roster: Roster, step: Step) {
     :hand_over(from, to) => _ = roster.hand_over(Handover { from, to, first: 1, last: 3 })
     :fill(extra) => fill_gaps(edit roster, Targets { usual: extra + 1 })
     :clear => roster.clear_upcoming()
-    :go_to(game) => roster.go_to(game + 1)
+    :go_to(game) => roster.play_through(game)
     :end_the_day => roster.play_through(3)
     :call_away(scout, game) => roster.change_crew(crew => {
       crew.scouts[scout].absences.push(Absence { duty: :repairs, first: game + 1, last: game + 1 })

@@ -58,7 +58,7 @@ test "filling only adds to what's to come, and leaves nothing for a second go" (
         scout % 3,
       ) catch _ {}
       :miss(game, robot) => roster.set_missed(game + 1, robot_at(robot), true)
-      :go_to(game) => roster.go_to(game + 1)
+      :go_to(game) => roster.play_through(game)
       :send_away(scout, game) => roster.change_crew(crew => {
         crew.scouts[scout % 3].absences.push(Absence {
           duty: :repairs,

@@ -75,7 +75,7 @@ fn is_same_job(a: Watch, b: Watch) -> Bool { a.is_at(b.number, b.robot) and a.sc
 fn revised(take roster: Roster, targets: Targets, revision: Revision) -> Roster {
   match revision {
     :use_list(schedule) => roster.set_schedule(schedule)
-    :reopen(number) => roster.go_to(number)
+    :reopen(number) => roster.reopen(number)
     :change_crew(change) => roster.change_crew(crew => crew.apply(change))
     :clear_bookings => roster.clear_upcoming()
     :plan_afresh => {

@@ -417,10 +417,18 @@ pub fn Roster.play_through(edit self, number: Int) {
   })
 }
 
-// Makes a match the one on the field, whether that means going forward or back.
-pub fn Roster.go_to(edit self, number: Int) {
+// Puts a played match back on the field. One that's open, or isn't in the list, changes nothing.
+pub fn Roster.reopen(edit self, number: Int) {
+  spec is_over = number <= old @played_through
+    and any game in old @schedule.matches { game.number == number }
+
   claim @schedule == old @schedule and @crew == old @crew
-  claim every game in @schedule.matches { @is_played(game.number) == (game.number < number) }
+  claim if is_over {
+    every game in @schedule.matches { @is_played(game.number) == (game.number < number) }
+  } else {
+    identical(self, old self)
+  }
+
   claim remembers_what_fits(old self, self)
 
   // Only a match that's reopened can lose anything.
@@ -428,6 +436,7 @@ pub fn Roster.go_to(edit self, number: Int) {
     number <= watch.number <= old @played_through or @watches.has(watch)
   }
 
+  if not @is_played(number) or @schedule.get(number) is none { return }
   @play_through(@schedule.matches.last_where(game => game.number < number)?.number else 0)
 }
 

@@ -50,11 +50,18 @@ test "matches that are added to a list haven't been played" {
   expect roster.upcoming().map(game => game.number) == [2]
 }
 
-test "going to a match plays those before it, and reopens those after" {
+test "reopening a match reopens those after it, and does nothing unless it's over" {
   var roster = roster_of(["AB", "AB", "AB"])
-  roster.go_to(3)
+  roster.play_through(3)
+  roster.reopen(3)
   expect roster.last_played()?.number == 2
-  roster.go_to(1)
+
+  // One isn't in the list, and the other is open.
+  before = copy roster
+  for number in [0, 3] { roster.reopen(number) }
+  expect roster == before
+
+  roster.reopen(1)
   expect roster.last_played() is none and roster.upcoming().size == 3
 }
 
@@ -93,7 +100,7 @@ test "only an observation can be given a report, which a miss and reopening then
   expect roster.change_report((1, "A", ana), :set_rating(3))
   roster.set_missed(1, "A", true)
   expect roster.change_report((1, "A", ana), :set_rating(4))
-  roster.go_to(1)
+  roster.reopen(1)
   roster.set_missed(1, "A", false)
   expect roster.change_report((1, "A", ana), :set_note("Fast"))
   expect roster.watch_on(1, "A")?.report == Report { rating: 4, note: "Fast" }

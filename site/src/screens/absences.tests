@@ -29,7 +29,7 @@ fn Meanwhile.happen(self, edit roster: Roster) {
     :nothing => {}
     :end_one => roster.play_through(4)
     :end_two => roster.play_through(5)
-    :reopen => roster.go_to(3)
+    :reopen => roster.reopen(3)
     :drop_the_middle =>
       roster.set_schedule(match_list.read(six_matches.replace("Q5", "Q7")).schedule)
     :drop_the_last => roster.set_schedule(match_list.read(six_matches.cut_text("Q6").0).schedule)

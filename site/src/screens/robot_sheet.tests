@@ -42,7 +42,7 @@ test "a booking and a miss are offered no report, and one that's kept says why i
 
   var tournament = rated_day()
   for robot in ["10", "40"] { tournament.roster.set_missed(3, robot, true) }
-  tournament.roster.go_to(2)
+  tournament.roster.reopen(2)
   expect open_sheet(tournament, "40").count(css("#chance-3 .rating")) == 0
   tab = open_sheet(tournament, "10")
   expect tab.texts(css(".rating [aria-pressed=true]")) == ["5", "5", "2"]

@@ -36,7 +36,7 @@ test "a miss, a reopened match and our own robot need no rating" {
   var tournament = rated_day()
   match each(0..3) {
     0 => tournament.roster.set_missed(4, "50", true)
-    1 => tournament.roster.go_to(4)
+    1 => tournament.roster.reopen(4)
     else => tournament.roster.change_crew(crew => crew.robot = "50")
   }
 
