@@ -2,7 +2,8 @@
 import json
 import test_tabs { BrowserTab, css, open_tab }
 import ./pages {
-  before_lunch, lunch_matches, open_backup, open_with, questions, saved, toasts, totals,
+  before_lunch, choose_plan, enter, lunch_matches, open_backup, open_with, pick, questions, saved,
+  toasts, totals,
 }
 import ./rules/crew { Crew, Scout }
 import ./rules/roster { Roster }
@@ -10,7 +11,13 @@ import ./rules/tournament { Tournament }
 
 with test_tabs
 
-fn agree(tab: BrowserTab) { tab.click(css("dialog button", showing: "anyway")) }
+fn agree(tab: BrowserTab) { tab.click(css("dialog button.danger")) }
+
+fn add(tab: BrowserTab, name: Str) {
+  tab.click("Scouts")
+  enter(tab, "Who's scouting?", name)
+  tab.click("Board")
+}
 
 fn remove(tab: BrowserTab, name: Str) {
   tab.click("Scouts")
@@ -51,9 +58,7 @@ test "reopening a match that another tab has reopened already does nothing" {
 
 test "agreeing still reopens the match if another tab has only added a scout" {
   asked = asked_to_reopen()
-  other = open_tab("/?screen=scouts")
-  other.type("Who's scouting?", "Dee")
-  other.click("Add")
+  add(open_tab("/"), "Dee")
   agree(asked)
   expect progress(asked) == ("3 of 5 matches played", 6, 1)
   roster = saved(asked).roster
@@ -113,4 +118,189 @@ test "agreeing to remove a scout leaves a backup that another tab has opened as 
   restore(open_tab("/"), only_dee)
   agree(asked)
   expect saved(asked) == only_dee and toasts(asked).first() == tournament_replaced
+}
+
+// Ana has left, and match 3 is reopened. In that match, Ben saw 10 and she missed 30.
+fn much_to_lose() -> Tournament {
+  var tournament = before_lunch()
+  edit roster = tournament.roster
+  roster.play_through(3)
+  roster.set_missed(3, "30", true)
+  roster.change_crew(crew => crew.scouts[0].has_left = true)
+  roster.reopen(3)
+  tournament
+}
+
+// Each kind of question that the page can ask.
+type Question =
+  | reopen
+  | remove_scout
+  | team_number
+  | use_list
+  | clear
+  | plan_afresh
+  | withdraw_miss
+  | assign
+  | take_off
+  | new_tournament
+  | sample
+  | backup
+
+fn Question.ask(self, tab: BrowserTab) {
+  if self is :team_number | :use_list | :new_tournament | :sample | :backup { tab.click("Setup") }
+  match self {
+    :reopen => tab.click("Reopen 2")
+    :remove_scout => for button in ["Scouts", "Remove Ben"] { tab.click(button) }
+    :team_number => enter(tab, "Our team's number", "10")
+    :use_list => {
+      tab.type("Match list", lunch_matches.replace("Q1 10", "Q1 50"))
+      tab.click("Use this list")
+    }
+    :clear => choose_plan(tab, "Clear all bookings")
+    :plan_afresh => choose_plan(tab, "Plan the rest of the day afresh")
+    :withdraw_miss => tab.click("Missed 30")
+    :assign => pick(tab, 1, "10", "Cal")
+    :take_off => pick(tab, 1, "10", "Take the scout off")
+    :new_tournament => tab.click("New tournament")
+    :sample => tab.click("Load the sample")
+    :backup => open_backup(tab, json.encode(before_lunch()))
+  }
+
+  expect questions(tab).size == 1
+}
+
+// A backup of the very same day is the hardest to tell from the one that the question was about.
+test "no question's answer changes a tournament that has replaced its own" {
+  set_time_limit(3m)
+  asked = open_with(much_to_lose())
+  each(Question.all).ask(asked)
+  restore(open_tab("/?screen=cards"), much_to_lose())
+  agree(asked)
+  expect saved(asked) == much_to_lose() and toasts(asked) == [tournament_replaced]
+  expect questions(asked).is_empty()
+}
+
+type Replacement = new_tournament | sample | backup | undo | redo | undone_again
+
+test "however another tab replaces the tournament, the answer changes nothing" {
+  set_time_limit(3m)
+  way = each(Replacement.all)
+  other = open_with(much_to_lose(), "/?screen=setup")
+  if way is :undo | :redo {
+    restore(other, Tournament { ..much_to_lose(), name: "Restored" })
+  }
+
+  if way == :redo { other.click("Undo") }
+
+  asked = open_tab("/")
+  Question.remove_scout.ask(asked)
+  match way {
+    :new_tournament | :undone_again => Question.new_tournament.ask(other)
+    :sample => Question.sample.ask(other)
+    :backup => Question.backup.ask(other)
+    :undo => other.click("Undo")
+    :redo => other.click("Redo")
+  }
+
+  if way is not :undo | :redo { agree(other) }
+  if way == :undone_again { other.click("Undo") }
+  left = saved(other)
+  agree(asked)
+  expect saved(asked) == left and toasts(asked) == [tournament_replaced]
+}
+
+// A tab that shares nothing with the others.
+fn open_elsewhere(tournament: Tournament) -> BrowserTab {
+  tab = open_tab("/?screen=scouts", browser: "phone")
+  tab.store(:unsent, "tournament", json.encode(tournament))
+  tab.visit("/")
+  tab
+}
+
+test "an answer sees a replacement that its tab hasn't heard of" {
+  asked = open_with(much_to_lose())
+  Question.remove_scout.ask(asked)
+  elsewhere = open_elsewhere(much_to_lose())
+  restore(elsewhere, much_to_lose())
+  text = elsewhere.stored(:unsent, "tournament") else panic("it has been saved")
+  asked.store(:unsent, "tournament", text, is_heard: false)
+  agree(asked)
+  expect saved(asked) == much_to_lose() and toasts(asked) == [tournament_replaced]
+}
+
+test "agreeing to replace the sample can't replace the day that another tab has begun" {
+  asked = open_tab("/?screen=cards")
+  add(asked, "Dee")
+  asked.click("Start your own")
+  other = open_tab("/?screen=setup")
+  open_backup(other, json.encode(before_lunch()))
+  for tab in [other, asked] { agree(tab) }
+  expect saved(asked) == before_lunch()
+}
+
+test "after ordinary changes and their Undo, an answer does what it would if it were asked anew" {
+  set_time_limit(4m)
+  question = each<Question>(:reopen, :remove_scout, :assign, :take_off, :new_tournament)
+  other = open_with(much_to_lose())
+  add(other, "Dee")
+  Question.new_tournament.ask(other)
+  agree(other)
+  other.click("Undo")
+
+  // This Undo only takes Dee away. The replacement came before the question.
+  asked = open_tab("/")
+  question.ask(asked)
+  other.click("Undo")
+  add(other, "Eve")
+  other.click("Scouts")
+  enter(other, "Name of Ben", "Benjamin")
+  enter(other, "Name of Cal", "Ben")
+
+  anew = open_elsewhere(saved(other))
+  if question == :remove_scout {
+    for button in ["Scouts", "Remove Benjamin"] { anew.click(button) }
+  } else if question == :assign {
+    pick(anew, 1, "10", "Ben")
+  } else {
+    question.ask(anew)
+  }
+
+  before = saved(asked)
+  for tab in [anew, asked] { agree(tab) }
+  expect saved(asked) == saved(anew) and saved(asked) != before
+}
+
+const scout_replaced = "Nothing was changed, because that scout is no longer there."
+
+test "an answer about a scout whom Undo has taken away does nothing to one who has their place" {
+  other = open_with(much_to_lose())
+  add(other, "Dee")
+  pick(other, 3, "20", "Dee")
+  for button in ["Match 3 is over", "Reopen 3"] { other.click(button) }
+
+  asked = open_tab("/")
+  if each(true, false) {
+    for button in ["Scouts", "Remove Dee"] { asked.click(button) }
+  } else {
+    pick(asked, 1, "10", "Dee")
+  }
+
+  for _ in 0..4 { other.click("Undo") }
+  if each(true, false) { add(other, "Eve") }
+  left = saved(other)
+  agree(asked)
+  expect saved(asked) == left and toasts(asked) == [scout_replaced]
+}
+
+test "an answer about a robot's scout does nothing to another who has taken the robot over" {
+  (question, number, robot) =
+    each<(Question, Int, Text)>((:take_off, 1, "10"), (:withdraw_miss, 3, "30"))
+  asked = open_with(much_to_lose())
+  question.ask(asked)
+  var since = much_to_lose()
+  since.roster.assign(number, robot, 2)
+  since.roster.set_missed(number, robot, question == :withdraw_miss)
+  asked.store(:unsent, "tournament", json.encode(since))
+  agree(asked)
+  expect saved(asked) == since and toasts(asked) == [scout_replaced]
 }
