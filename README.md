@@ -206,6 +206,22 @@ observation, even after a reload.
 - A save or a backup from before this rule doesn't say which matches had been reopened, so all that
   it has in unplayed matches is taken for bookings.
 
+## A question that's left open
+
+**Agreeing to a question changes only the scout, match and tournament that it was about.** That goes
+for a question about a loss, and for one about replacing the tournament or the sample.
+
+- If the tournament has been replaced since, the answer changes nothing, and the page says why. A
+  new tournament, the sample and any backup replace it, even a backup of the same day. So does an
+  Undo or Redo of one of those, even if it brings back the day that the question was about.
+- The same goes for a question about a scout whose adding has been undone, and for one about taking
+  a scout off a robot or withdrawing their miss, once they no longer have that robot.
+- After any other change, such as a new name or the Undo of an ordinary step, agreeing acts on the
+  day as it now is, and asks again if more would be lost. Reopening a match also reopens any later
+  ones that have been ended meanwhile.
+- A tab that's still running an older version of the page doesn't record that it has replaced the
+  tournament, so reload every tab after an update.
+
 ## Hand-overs
 
 A hand-over gives one scout's bookings, in a span of the matches to come, to another who hasn't

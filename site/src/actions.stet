@@ -8,6 +8,7 @@ import ./rules/report { ReportChange }
 import ./rules/revision { Loss, Revision }
 import ./rules/roster { Watch, WatchId }
 import ./rules/schedule { Robot }
+import ./rules/succession { Succession }
 import ./rules/tournament { Tournament }
 import ./state
 
@@ -97,10 +98,12 @@ pub action change_crew(take wanted: CrewChange) {
 }
 
 // Asks first if the revision would lose observations or reports, and again if another tab adds to
-// them meanwhile. Returns false if the lead thinks better of it.
+// them meanwhile. Returns false if the lead thinks better of it, or what it was about has gone.
 pub fn revise(take wanted: Revision, detail: Str, accept: Str) -> Bool {
+  asked_in = copy state.succession
   var agreed = Loss {}
   loop {
+    if not is_same_tournament(asked_in) or not is_same_scout(asked_in, wanted) { return false }
     before = state.roster.watches.size
     lost = change(it => revision.apply(edit it.roster, it.targets, wanted, agreed)) else {
       // What she has cleared or changed by hand needs no notice.
@@ -114,6 +117,21 @@ pub fn revise(take wanted: Revision, detail: Str, accept: Str) -> Bool {
     if not await may_lose(lost, detail, accept) { return false }
     agreed = lost
   }
+}
+
+// Whether this is still the tournament that a question was asked in. If not, the lead is told.
+pub fn is_same_tournament(asked_in: Succession) -> Bool {
+  if state.latest().has_tournament_of(asked_in) { return true }
+  toasts.show("Nothing was changed, because the tournament has been replaced.", kind: :warning)
+  false
+}
+
+fn is_same_scout(asked_in: Succession, wanted: Revision) -> Bool {
+  scout = wanted.scout(asked_in.tournament().roster) else return true
+  is_same = wanted.scout(state.roster) == scout and state.succession.has_scout_of(asked_in, scout)
+  if is_same { return true }
+  toasts.show("Nothing was changed, because that scout is no longer there.", kind: :warning)
+  false
 }
 
 fn may_lose(lost: Loss, detail: Str, accept: Str) -> Bool {

@@ -43,7 +43,8 @@ claim never uses Roster.set_schedule except [
 claim never uses Roster.play_through except [actions.play_through, Roster.reopen, sample.tournament]
 
 // Every change says if it has put a target out of reach, unless it replaces the whole tournament.
-claim never uses state.change except [actions.change, keeping.replace_with]
+claim never uses state.change except [actions.change]
+claim never uses state.replace except [keeping.replace_with]
 
 type Shortcut = undo | redo
 

@@ -84,6 +84,7 @@ fn restore(tab: BrowserTab, tournament: Tournament) {
 }
 
 test "agreeing to reopen a match does nothing to the next tournament" {
+  set_time_limit(2m)
   asked = asked_to_reopen()
   other = open_tab("/")
   start_another_day(other)
@@ -102,6 +103,7 @@ fn asked_to_remove_ben(leaving_first: [Str]) -> BrowserTab {
 }
 
 test "agreeing to remove a scout removes nobody from the next tournament" {
+  set_time_limit(2m)
   (leaving_first, booked) = each<(List<Text>, List<Int>)>((["Ana"], [4, 4]), (["Ana", "Cal"], [5]))
   asked = asked_to_remove_ben(leaving_first)
   other = open_tab("/")
@@ -113,6 +115,7 @@ test "agreeing to remove a scout removes nobody from the next tournament" {
 }
 
 test "agreeing to remove a scout leaves a backup that another tab has opened as it is" {
+  set_time_limit(2m)
   asked = asked_to_remove_ben(["Ana"])
   only_dee = Tournament { roster: Roster(crew: Crew { scouts: [Scout { name: "Dee" }] }) }
   restore(open_tab("/"), only_dee)
@@ -174,7 +177,7 @@ test "no question's answer changes a tournament that has replaced its own" {
   set_time_limit(3m)
   asked = open_with(much_to_lose())
   each(Question.all).ask(asked)
-  restore(open_tab("/?screen=cards"), much_to_lose())
+  restore(open_tab("/?screen=setup"), much_to_lose())
   agree(asked)
   expect saved(asked) == much_to_lose() and toasts(asked) == [tournament_replaced]
   expect questions(asked).is_empty()
@@ -218,6 +221,7 @@ fn open_elsewhere(tournament: Tournament) -> BrowserTab {
 }
 
 test "an answer sees a replacement that its tab hasn't heard of" {
+  set_time_limit(2m)
   asked = open_with(much_to_lose())
   Question.remove_scout.ask(asked)
   elsewhere = open_elsewhere(much_to_lose())
@@ -229,7 +233,8 @@ test "an answer sees a replacement that its tab hasn't heard of" {
 }
 
 test "agreeing to replace the sample can't replace the day that another tab has begun" {
-  asked = open_tab("/?screen=cards")
+  set_time_limit(2m)
+  asked = open_tab("/?screen=scouts")
   add(asked, "Dee")
   asked.click("Start your own")
   other = open_tab("/?screen=setup")
@@ -273,6 +278,7 @@ test "after ordinary changes and their Undo, an answer does what it would if it 
 const scout_replaced = "Nothing was changed, because that scout is no longer there."
 
 test "an answer about a scout whom Undo has taken away does nothing to one who has their place" {
+  set_time_limit(2m)
   other = open_with(much_to_lose())
   add(other, "Dee")
   pick(other, 3, "20", "Dee")

@@ -81,3 +81,11 @@ test "what an earlier version saved is opened, and goes on from there" {
   tab.reload()
   expect tab.texts(css(".plan h2")) == ["5 of 12 observations"]
 }
+
+test "a saved day that breaks one of the roster's rules isn't opened" {
+  tab = open_tab("/")
+  doubled = json.encode(after_three_matches()).replace(`"30","scout":1`, `"30","scout":0`)
+  tab.store(:unsent, "tournament", doubled)
+  tab.reload()
+  expect tab.count(css(".unreadable")) == 1
+}

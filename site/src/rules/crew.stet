@@ -4,7 +4,7 @@ import unicode
 import ./lists { has_no_repeats }
 import ./schedule { Schedule }
 
-// A scout's position in the crew. Nobody is ever taken out of that list, so an id is never reused.
+// A scout's position in the crew. Only Undo takes anyone out of that list, and so frees an id.
 pub type ScoutId = Size
 
 pub table Duty | label: Str {
@@ -154,6 +154,14 @@ pub type CrewChange =
   | set_robot(Text)
   | set_queue_margin(Margin)
   | set_repair_margin(Margin)
+
+pub fn CrewChange.scout(self) -> ScoutId? {
+  match self {
+    :rename(id, _) | :set_drives(id, _) | :set_repairs(id, _) | :remove(id) => id
+    :call_away(id, _) | :cancel_absence(id, _) => id
+    :enlist(_) | :set_robot(_) | :set_queue_margin(_) | :set_repair_margin(_) => none
+  }
+}
 
 pub fn Crew.apply(edit self, change: CrewChange) {
   match change {

@@ -18,6 +18,17 @@ pub type Revision =
 // The lead has picked out the observations that such a change costs, but maybe not their reports.
 pub fn Revision.is_by_hand(self) -> Bool { self is :assign(_, _, _) | :unassign(_, _) }
 
+// The one scout whom a revision is about, if there is one.
+pub fn Revision.scout(self, roster: Roster) -> ScoutId? {
+  match self {
+    :change_crew(change) => change.scout()
+    :assign(_, _, scout) => scout
+    :withdraw_miss(number, robot) | :unassign(number, robot) =>
+      roster.watch_on(number, robot)?.scout
+    :use_list(_) | :reopen(_) | :clear_bookings | :plan_afresh => none
+  }
+}
+
 // The watches whose observations would go, and those whose reports would.
 pub data Loss { observations: List<Watch> = [], reports: List<Watch> = [] }
 

@@ -5,6 +5,7 @@ import json
 import uploads
 import widgets/dialog
 import widgets/toasts
+import ../actions
 import ../navigation
 import ../rules/backup
 import ../rules/sample
@@ -79,8 +80,15 @@ action show_sample() {
   navigation.go_to(:board)
 }
 
-// Asks, unless there's only the sample to lose.
+// Her answer is for this tournament, and not for one that another tab has put in its place.
 fn may_replace(accept: Str) -> Bool {
+  asked_in = copy state.succession
+  is_agreed = await agrees_to_replace(accept)
+  is_agreed and actions.is_same_tournament(asked_in)
+}
+
+// Asks, unless there's only the sample to lose.
+fn agrees_to_replace(accept: Str) -> Bool {
   (question, detail) = if not state.tournament.is_sample {
     (
       "Replace this tournament?",
@@ -96,6 +104,6 @@ fn may_replace(accept: Str) -> Bool {
 }
 
 fn replace_with(next: Tournament) {
-  state.change(it => it = copy next)
+  state.replace(next)
   list_editor.discard()
 }

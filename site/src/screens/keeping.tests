@@ -20,6 +20,14 @@ test "a backup takes the tournament's place once the lead agrees" {
   expect tab.texts(css(".plan h2")) == ["4 of 12 observations"]
 }
 
+test "a backup of the very same day leaves nothing to undo, and no trace in the next backup" {
+  tab = open_with(rated_day(), "/?screen=setup")
+  open_backup(tab, json.encode(rated_day()))
+  tab.click("Open the backup")
+  tab.click("Save a backup")
+  expect tab.is_disabled("Undo") and tab.downloads()[0].text() == json.encode(rated_day())
+}
+
 test "a file that's no backup, or has a scout on two robots, is refused" {
   doubled = json.encode(after_three_matches()).replace(`"30","scout":1`, `"30","scout":0`)
   for text in ["\{}", "hello", doubled] {
