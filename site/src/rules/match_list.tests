@@ -64,6 +64,27 @@ test "a line is refused if its sides part anywhere but at the middle of its robo
   ]
 }
 
+test "a line isn't read as four robots if a word among them joins two numbers" {
+  (before, word, after) = each(
+    ("254 1678", "971/118", "148 33"),
+    ("254 1678", "971-118", "148 33"),
+    ("254 1678", "971vs118", "148 33"),
+    ("10 20", "88-102", "30 40"),
+  )
+  expect problems_in(["Match list", "Q1 {before} {word} {after}"]) == [
+    "Line 2 has “{word}” among its robots, which joins two numbers. Put spaces between robots, and leave any scores out.",
+  ]
+}
+
+test "such a word is skipped before the robots, after them, or among six" {
+  for line in ["Q1 1/8 9:00 10 20 vs. 30 40 88-102", "Q1 Red1 10 Red2 20 Blue1 30 Blue2 40"] {
+    expect write(read(line).schedule).ends_with("  10 20  vs  30 40")
+  }
+
+  expect write(read("Q1 254 1678 971 88-102 118 148 33").schedule)
+    == "Q1  254 1678 971  vs  118 148 33"
+}
+
 test "words that come after the robots change nothing" {
   for rest in ["85 72 Red", "85 vs 72 Blue", "Blue 72 Red 85"] {
     expect write(read("Q1 254 1678 971 vs 118 148 33 {rest}").schedule)

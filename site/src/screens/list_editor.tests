@@ -1,5 +1,5 @@
 import json
-import test_tabs { BrowserTab }
+import test_tabs { BrowserTab, css }
 import ../pages { open_with, saved, small_tournament }
 import ../rules/sample
 import ../rules/tournament { Tournament }
@@ -50,4 +50,11 @@ test "a list that she typed can't become the sample's" {
   expect tab.is_enabled("Use this list")
   tab.store(:unsent, "tournament", json.encode(sample.tournament()))
   expect tab.is_disabled("Use this list")
+}
+
+test "a list that would lose two robots from a match can't be used" {
+  tab = open_with(small_tournament(), "/?screen=setup")
+  tab.type("Match list", "Q1 254 1678 971/118 148 33")
+  expect tab.is_disabled("Use this list") and saved(tab) == small_tournament()
+  expect tab.texts(css(".preview .danger"))[0].starts_with("Line 1 has “971/118” among its robots")
 }
