@@ -281,3 +281,53 @@ test "wherever a line's sides part, it's refused just if that's among its robots
     }
   }
 }
+
+// Every ASCII mark, some others, and the ways to write "vs".
+fn joins() -> List<Text> {
+  marks = List
+    .filled_by(94, at => u8(33 + at))
+    .filter(byte => byte is not '0'..='9' | 'a'..='z' | 'A'..='Z')
+  marks.map(byte => "{Char(byte)}") + ["–", "—", "·", "×", "//", "vs", "VS", "Vs.", "-vs-"]
+}
+
+// # stands for a team's number.
+const spellings: List<Text> = ["#", "frc#", "#A", "0#"]
+
+test "however two of its inner robots are joined, a line gives all six or is refused" (
+  first_robot: u8,
+  spelling: u8,
+) {
+  words = List.filled_by(6, seat => {
+    spellings[Int(spelling) % spellings.size].replace("#", "{Int(first_robot) + 4 + seat}")
+  })
+
+  for join in joins() {
+    for at in 2..=4 {
+      reading = read("Q1 {words[..at].join(" ")}{join}{words[at..].join(" ")}")
+      if reading.problems.is_empty() {
+        expect reading.schedule.matches.map(it => it.robots()) == [words.filter_map(read_robot)]
+      }
+    }
+  }
+}
+
+test "a date, a time or a score is refused just if it's between the first and last of four robots" {
+  word = each("1/8", "2027-01-08", "9:05", "9:05am", "88-102", "[88–102]", "88vs102")
+  robots = List.filled_by(each(4, 6), seat => "{10 + seat}")
+  for at in 0..=robots.size {
+    reading = read("Q1 {robots[..at].join(" ")} {word} {robots[at..].join(" ")}")
+    is_among = 0 < at < robots.size
+    if is_among and robots.size == 4 {
+      expect reading.problems.map(it => it.text().contains("“{word}”")) == [true]
+    } else if is_among and word.contains("vs") and at != 3 {
+      expect reading.problems.map(it => it.fault) == [:misplaced_vs(at, 6)]
+    } else {
+      expect reading.schedule.matches.map(it => it.robots()) == [robots]
+    }
+  }
+}
+
+test "a mark that only ever parts two numbers loses no robot, and isn't refused" {
+  mark = each(",", ";", "|", ":")
+  expect write(read("Q1 100 200{mark}300 400").schedule) == "Q1  100 200  vs  300 400"
+}
