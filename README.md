@@ -160,6 +160,10 @@ at 130 matches, where the slowest took about 0.2 s, were tried by hand and have 
 - A line is refused if "vs", or the change from one color to the other, falls among its robots
   anywhere but at their middle.
 - Capitals don't matter, and nor do marks or digits beside those words, as in "vs." or "Blue1".
+- A word that joins two numbers by a mark or by "vs", such as `971/118`, `971vs118`, `88-102` or
+  `9:05`, gives no robot. A line that would have four robots is refused if it has one between its
+  first robot and its last. Anywhere else, or among six robots, it's skipped. Commas, semicolons,
+  bars and a colon that isn't a clock's part two robots as a space does.
 - Setup always shows the list in use with red first.
 
 ## Plans

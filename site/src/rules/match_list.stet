@@ -6,6 +6,7 @@ pub type Fault =
   | no_number
   | worded_date
   | robot_count(Size)
+  | joined_numbers(word: Text)
   | misplaced_vs(after: Int, count: Size)
   | misplaced_color(after: Int, count: Size)
   | unlike_the_first(count: Size, expected: Size)
@@ -26,13 +27,14 @@ const months: List<Text> = [
 ]
 
 // The parts of a line that matter: its time, the numbers of its match and its robots, and where it
-// says "vs" or names a color.
+// says "vs", names a color or has a word that was skipped though it joins two numbers.
 data Line {
   time: Text = "",
   numbers: List<Text> = [],
   has_worded_date: Bool = false,
   vs_places: List<Place> = [],
   colors: List<(Alliance, Place)> = [],
+  joined_words: List<(Text, Place)> = [],
 }
 
 // How many numbers come between the match's own and a word. It's -1 in front of the match's.
@@ -119,6 +121,7 @@ fn parts_of(raw: Str) -> Line {
     // A colon may follow the match's number or a color, as in "Q12: 254" or "Red:254".
     for part in upper.split(':') {
       line.note_sides(part)
+      if is_time or joins_numbers(part) { line.joined_words.push((word, line.place())) }
       if is_time or previous == "FIELD" { continue }
       if read_robot(part.strip_suffix(".") else part) is some(number) { line.numbers.push(number) }
     }
@@ -129,9 +132,18 @@ fn parts_of(raw: Str) -> Line {
   line
 }
 
+fn Line.place(self) -> Place { @numbers.size - 1 }
+
+// Whether marks or "VS" join two numbers in a word, as in 971/118, 88-102 or FRC971VS.FRC118.
+fn joins_numbers(part: Str) -> Bool {
+  spaced = part.replace("VS", " ")
+  pieces = unicode.split_where(spaced, c => not unicode.is_letter(c) and not c.is_digit())
+  pieces.count(piece => read_robot(piece) is not none) >= 2
+}
+
 // A word counts with anything but letters round it, as in "VS.", "BLUE1" or "RED/BLUE".
 fn Line.note_sides(edit self, part: Str) {
-  place = @numbers.size - 1
+  place = @place()
   for letters in unicode.split_where(part, c => not unicode.is_letter(c)) {
     match letters {
       "VS" => @vs_places.push(place)
@@ -200,6 +212,12 @@ fn match_in(line: Line, earlier: [Match], headed_first: Alliance) -> Match {
   // A list of results has two scores after its six robots.
   robots = if line.numbers.size == 9 { line.numbers[1..7] } else { line.numbers[1..] }
   if robots.size != 4 and robots.size != 6 { fail Fault.robot_count(robots.size) }
+
+  // Such a word may be the two robots that would make it six.
+  if robots.size == 4 and line.joined_words.first_where(it => 0 < it.1 < 4) is some((word, _)) {
+    fail Fault.joined_numbers(word)
+  }
+
   if off_middle(line.vs_places, robots.size) is some(place) {
     fail Fault.misplaced_vs(place, robots.size)
   }
@@ -233,6 +251,7 @@ pub fn Problem.text(self) -> Text {
     :no_number => "doesn't begin with a match number"
     :worded_date => "has a date whose numbers could be robots. Leave the date out"
     :robot_count(count) => "has {count} robots after its match number, and needs 4 or 6"
+    :joined_numbers(word) => "has “{word}” among its robots, which joins two numbers. Put spaces between robots, and leave any scores out"
     :misplaced_vs(after, count) =>
       "has “vs” after {after} of its {count} robots, and not at their middle. Leave any scores out"
     :misplaced_color(after, count) => "changes color after {after} of its {count} robots, and not at their middle. Leave any scores out"
