@@ -85,6 +85,18 @@ test "such a word is skipped before the robots, after them, or among six" {
     == "Q1  254 1678 971  vs  118 148 33"
 }
 
+test "a line is refused if it would have 0 as a robot" {
+  heading = each("", "Match Red 1 Red 2 Red 3 Red Score Blue 1 Blue 2 Blue 3 Blue Score")
+  line = each("Q1 254 1678 971 0 118 148 33 0", "Q1 10 20 vs 30 0", "Q1 10 20 00 30 40 frc0")
+  expect problems_in([heading, line])
+    == ["Line 2 has 0 as a robot, and no team has that number. Leave any scores out."]
+}
+
+test "two scores after six robots may be 0" {
+  expect write(read("Q1 254 1678 971 118 148 33 0 0").schedule)
+    == "Q1  254 1678 971  vs  118 148 33"
+}
+
 test "words that come after the robots change nothing" {
   for rest in ["85 72 Red", "85 vs 72 Blue", "Blue 72 Red 85"] {
     expect write(read("Q1 254 1678 971 vs 118 148 33 {rest}").schedule)

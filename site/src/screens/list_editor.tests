@@ -1,6 +1,6 @@
 import json
 import test_tabs { BrowserTab, css }
-import ../pages { open_with, saved, small_tournament }
+import ../pages { open_backup, open_with, saved, six_matches, small_tournament }
 import ../rules/sample
 import ../rules/tournament { Tournament }
 import ../rules/roster { Roster }
@@ -57,4 +57,22 @@ test "a list that would lose two robots from a match can't be used" {
   tab.type("Match list", "Q1 254 1678 971/118 148 33")
   expect tab.is_disabled("Use this list") and saved(tab) == small_tournament()
   expect tab.texts(css(".preview .danger"))[0].starts_with("Line 1 has “971/118” among its robots")
+}
+
+test "a saved day or a backup that has a robot 0 opens, and its list can be corrected" {
+  set_time_limit(2m)
+  with_zero = json.encode(small_tournament()).replace(`"60"`, `"0"`)
+  tab = open_with(small_tournament(), "/?screen=setup")
+  if each(true, false) {
+    tab.store(:unsent, "tournament", with_zero)
+    tab.reload()
+  } else {
+    open_backup(tab, with_zero)
+    tab.click("Open the backup")
+  }
+
+  expect tab.value("Match list") == six_matches.replace(" 60", " 0")
+  tab.type("Match list", six_matches)
+  tab.click("Use this list")
+  expect saved(tab) == small_tournament()
 }
