@@ -41,6 +41,9 @@ data Line {
 type Place = Int
 
 pub fn read(text: Str) -> Reading {
+  // No team is numbered 0, so that would be a score in a robot's place.
+  claim every game in result.schedule.matches { not game.has("0") }
+
   var matches = List<Match>(), problems = List<Problem>(), skipped = List<Text>()
   var headed_first = Alliance.red
   for at, raw in text.lines() {

@@ -343,3 +343,19 @@ test "a mark that only ever parts two numbers loses no robot, and isn't refused"
   mark = each(",", ";", "|", ":")
   expect write(read("Q1 100 200{mark}300 400").schedule) == "Q1  100 200  vs  300 400"
 }
+
+test "wherever an unplayed line has its two scores, it gives its own robots or is refused" {
+  robots = List.filled_by(each(4, 6), seat => "{10 + seat}")
+  zero = each("0", "00", "0.", "(0)")
+  for first in 0..=robots.size {
+    for second in first..=robots.size {
+      words = robots[..first] + [zero] + robots[first..second] + [zero] + robots[second..]
+      reading = read("Q1 {words.join(" ")}")
+      if first == 6 {
+        expect reading.schedule.matches.map(it => it.robots()) == [robots]
+      } else {
+        expect reading.problems.map(it => it.text().ends_with("Leave any scores out.")) == [true]
+      }
+    }
+  }
+}
