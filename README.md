@@ -87,6 +87,8 @@ These are proved for every roster, by the claims in site/src/rules:
 - **A backup is refused if it has a robot twice in a match, or two scouts of one name,** such as
   "Ana" and "ana", even if one has left. Any other that can be read, and passes the checks on saved
   data below, is accepted. (backup.stet)
+- **A pasted list is never read with 0 as a robot.** The rest of reading it is only tested.
+  (match_list.stet)
 - **A report never passes to another scout, robot or match.** Only an observation can be given one,
   and a mere booking never has one. Changing a rating or a note changes nothing else. (roster.stet)
 - **No report is dropped unless the lead agrees.** That covers the changes listed above for
@@ -107,7 +109,7 @@ Where the proofs stop:
 
 - They take the match list and the duties as they're stored. That those are what the lead pasted
   and entered is only tested, and a misread list makes the duties, warnings and cards wrong too.
-  REVIEWS.md has lists that are misread.
+  "Match lists" below has those that are known to be misread.
 - They cover the answers that are worked out, and not the screens. That a screen shows the right
   ones is only tested, as are the order of the warnings, the count of what needs a rating and the
   wording of a copied card or pick list.
@@ -164,7 +166,18 @@ at 130 matches, where the slowest took about 0.2 s, were tried by hand and have 
   `9:05`, gives no robot. A line that would have four robots is refused if it has one between its
   first robot and its last. Anywhere else, or among six robots, it's skipped. Commas, semicolons,
   bars and a colon that isn't a clock's part two robots as a space does.
+- No team is numbered 0, so a line that would have 0 as a robot is refused. Two scores after six
+  robots may be 0. A saved day or a backup with a robot 0 opens, so that its list can be corrected.
 - Setup always shows the list in use with red first.
+
+The page guesses no further, so **these lists are misread,** and the preview is the only check:
+
+- **A joined word at either end of the robots** is skipped. `Q1 254/1678 971 118 148 33` is 971 118
+  against 148 33.
+- **A score after each side,** unless the first is 0 or a "vs" or a color gives it away.
+  `Q1 254 1678 971 85 118 148 33 72` has 85, 118 and 148 as blue.
+- **Columns that alternate red and blue.** Under `Match Red 1 Blue 1 Red 2 Blue 2`, `Q1 10 20 30 40`
+  is 10 20 against 30 40.
 
 ## Plans
 

@@ -9,6 +9,7 @@ pub type Fault =
   | joined_numbers(word: Text)
   | misplaced_vs(after: Int, count: Size)
   | misplaced_color(after: Int, count: Size)
+  | zero_robot
   | unlike_the_first(count: Size, expected: Size)
   | repeated_robot(Robot)
   | repeated_match(Int)
@@ -209,6 +210,8 @@ fn is_heading(line: Line) -> Bool {
 
 // `headed_first` is the color that came first in the last heading to name both.
 fn match_in(line: Line, earlier: [Match], headed_first: Alliance) -> Match {
+  claim if succeeds { not result.has("0") }
+
   if line.has_worded_date { fail Fault.worded_date }
   number = MatchNumber.of(line.numbers[0].to_int() else 0) else fail Fault.no_number
 
@@ -229,6 +232,7 @@ fn match_in(line: Line, earlier: [Match], headed_first: Alliance) -> Match {
     fail Fault.misplaced_color(place, robots.size)
   }
 
+  if robots.has("0") { fail Fault.zero_robot }
   if earlier.first() is some(first) and first.robots().size != robots.size {
     fail Fault.unlike_the_first(robots.size, first.robots().size)
   }
@@ -258,6 +262,7 @@ pub fn Problem.text(self) -> Text {
     :misplaced_vs(after, count) =>
       "has “vs” after {after} of its {count} robots, and not at their middle. Leave any scores out"
     :misplaced_color(after, count) => "changes color after {after} of its {count} robots, and not at their middle. Leave any scores out"
+    :zero_robot => "has 0 as a robot, and no team has that number. Leave any scores out"
     :unlike_the_first(count, expected) => "has {count} robots, but the first match has {expected}"
     :repeated_robot(robot) => "has {robot} twice"
     :repeated_match(number) => "is a second match {number}"

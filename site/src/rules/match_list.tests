@@ -156,7 +156,7 @@ test "a list that's written reads back the same" (drawn: List<Drawn>, is_small: 
   for it in drawn {
     if matches.any(game => game.number == it.number) { continue }
     half = if is_small { 2 } else { 3 }
-    red = List.filled_by(half, at => "{Int(it.first_robot) + at}")
+    red = List.filled_by(half, at => "{Int(it.first_robot) + 1 + at}")
     blue = red.map(robot => "{robot}B")
     matches.push(Match {
       number: it.number,
@@ -358,4 +358,13 @@ test "wherever an unplayed line has its two scores, it gives its own robots or i
       }
     }
   }
+}
+
+test "the lists that the README says are misread are read as it says" {
+  (pasted, read_as) = each(
+    ("Q1 254/1678 971 118 148 33", "Q1  971 118  vs  148 33"),
+    ("Q1 254 1678 971 85 118 148 33 72", "Q1  254 1678 971  vs  85 118 148"),
+    ("Match Red 1 Blue 1 Red 2 Blue 2\nQ1 10 20 30 40", "Q1  10 20  vs  30 40"),
+  )
+  expect write(read(pasted).schedule) == read_as
 }

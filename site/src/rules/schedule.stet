@@ -53,6 +53,8 @@ fn is_in_order(matches: [Match]) -> Bool {
 
 // Puts the matches in order. Returns none if two have the same number.
 pub fn Schedule.sorted(matches: [Match]) -> Schedule? {
+  claim if result is some(schedule) { is_permutation(schedule.matches, matches) }
+
   in_order = matches.sorted_by(game => game.number)
   if is_in_order(in_order) { Schedule { matches: in_order } } else { none }
 }
