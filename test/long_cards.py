@@ -1,7 +1,9 @@
 #!/usr/bin/env python3
 """Prints cards that take several sheets each from the built site, and reads every sheet back."""
 import base64
+import itertools
 import json
+import re
 import sys
 import tempfile
 
@@ -10,6 +12,12 @@ import pdf
 from browser import address, server, tab_until_killed
 
 NAMES = ["Ana", "Ben", "Cal"]
+
+# In inches: Letter, A4, and A5 on its side.
+PAPERS = [(8.5, 11), (8.27, 11.69), (8.27, 5.83)]
+
+# Text is 12 points high, so two lines that are nearer than this overlap.
+LINE_POINTS = 14
 
 
 def plan(tab, match_count):
@@ -20,24 +28,56 @@ def plan(tab, match_count):
 
     crew = {"scouts": [{"name": name} for name in NAMES]}
     day = {"roster": {"schedule": {"matches": matches}, "crew": crew}, "targets": {"usual": 4}}
+    tab.wait_for(".sample-notice")
     tab.evaluate(f"localStorage.setItem('tournament', {json.dumps(json.dumps(day))})")
     tab.call("Page.reload")
-    tab.wait_for(f"#match-{match_count}")
+    tab.wait_for("main:not(:has(.sample-notice)) .field")
     tab.wait_for(".plan-buttons .primary", click=True)
     tab.wait_for("a[href$=cards]", click=True)
     tab.wait_for(".scout-card .watch")
 
 
-def printed(tab):
-    return pdf.sheets(base64.b64decode(tab.call("Page.printToPDF")["result"]["data"]))
+def printed(tab, width, height):
+    reply = tab.call("Page.printToPDF", paperWidth=width, paperHeight=height)
+    return pdf.sheets(base64.b64decode(reply["result"]["data"]))
 
 
-with tempfile.TemporaryDirectory(ignore_cleanup_errors=True) as profile:
-    with tab_until_killed(profile, address) as tab:
-        tab.wait_for(".sample-notice")
-        plan(tab, 80)
-        named = [[text for text, _ in sheet if text in NAMES] for sheet in printed(tab)]
+def check(sheets, names, match_count, watch_count, case):
+    """Checks what should be true however the cards fall on the sheets."""
+
+    def expect(is_right, what):
+        if not is_right:
+            sys.exit(f"{case}: {what}")
+
+    lines = []
+    for at, sheet in enumerate(sheets, 1):
+        named = [run for run in sheet if run[0] in NAMES]
+        numbered = [run for run in sheet if re.fullmatch(r"Q\d+", run[0])]
+        expect(len(named) == 1, f"sheet {at} of {len(sheets)} has {len(named)} names")
+        expect(numbered, f"sheet {at} has no matches")
+        heights = [height for _, height in named + numbered] + [0]
+        is_clear = all(upper - lower > LINE_POINTS for upper, lower in itertools.pairwise(heights))
+        expect(is_clear, f"a line of sheet {at} is covered, or is off the sheet")
+        lines += [(named[0][0], text) for text, _ in numbered]
+
+    wanted = [(name, f"Q{number}") for name in names for number in range(1, match_count + 1)]
+    expect(lines == wanted, "a line is lost, doubled or under another scout's name")
+    ratings = [text for sheet in sheets for text, _ in sheet if re.fullmatch("[1-5]", text)]
+    expect(ratings == list("12345") * watch_count, "each robot should have 1 to 5 to circle")
+
+
+for match_count in [80, 5, 130]:
+    with tempfile.TemporaryDirectory(ignore_cleanup_errors=True) as profile:
+        with tab_until_killed(profile, address) as tab:
+            plan(tab, match_count)
+            for names, choice in [(NAMES, 1), (["Ben"], 3)]:
+                tab.wait_for(f"[role=tab]:nth-of-type({choice})", click=True)
+                tab.wait_for(f".scout-card:nth-child({len(names)}):last-child")
+                watch_count = tab.evaluate("document.querySelectorAll('.watch').length")
+                for paper in PAPERS:
+                    sheets, case = printed(tab, *paper), f"{names}, {match_count} matches, {paper}"
+                    check(sheets, names, match_count, watch_count, case)
+                    if match_count >= 80 and len(sheets) <= len(names):
+                        sys.exit(f"{case}: each card should take several sheets")
 
 server.shutdown()
-if len(named) <= len(NAMES) or any(len(names) != 1 for names in named):
-    sys.exit(f"each card should take several sheets with a name on each, and they had {named}")
