@@ -24,7 +24,7 @@ A first visit shows a sample day. Choose **Start your own**, and then:
    observations that still need a rating.
 4. **Robots** has every rival's day. Open one to edit its reports or give it a target of its own.
 5. **Cards** has each scout's card, to copy as a message, or to print with ratings to circle and
-   room for notes.
+   room for notes. Each card starts a new sheet, and **every sheet names its scout, and no other.**
 6. **Picks** ranks the rivals and names the next pick. Shortlist some, drag those into your own
    order, and mark robots as taken while the teams choose. The next pick stays in view as the list
    scrolls. It prints, and copies as a message.
@@ -141,6 +141,8 @@ These are only tested:
   tournament that was worked out by hand. test/crash.py kills the browser and looks for a miss.
 - **Printing.** Page tests check what the print styles show and the room for notes, and
   test/print.py prints the built site to see that each of the sample's cards gets its own sheet.
+  test/long_cards.py reads each sheet's name and lines back, for up to 130 matches on three sizes of
+  paper. The name is repeated as a table's head is, which another browser may not do.
 - **The planner's speed.** test/big_day.py times five days of 130 matches in the built site. The
   slowest takes 0.2 to 0.5 s, and the test allows 3 s.
 - **The speed of rating and picking.** test/many_reports.py times them at 130 matches with 780

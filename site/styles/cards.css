@@ -22,7 +22,7 @@
   overflow: hidden;
 }
 
-.scout-card > header {
+.scout-card header {
   display: flex;
   align-items: center;
   gap: 0.6rem;
@@ -31,8 +31,8 @@
   color: #f2f6fa;
 }
 
-.scout-card > header button { color: inherit }
-.scout-card > header button:hover { background: #ffffff26 }
+.scout-card header button { color: inherit }
+.scout-card header button:hover { background: #ffffff26 }
 .scout-card hgroup { flex: 1; min-width: 0; line-height: 1.25 }
 .scout-card hgroup > * { margin: 0; overflow: hidden; text-overflow: ellipsis; white-space: nowrap }
 .scout-card hgroup p { color: #a9b7c6; font-size: 0.78rem }
@@ -79,7 +79,7 @@
 
 .to-circle { display: none }
 
-/* On paper, each card has its own sheet, with ratings to circle and room for notes by each robot. */
+/* On paper, each card starts a new sheet, with ratings to circle and room for notes by each robot. */
 @media print {
   body { background: none }
   .shell > header, .page > :not(.cards):has(~ .cards), .scout-card button { display: none }
@@ -87,8 +87,12 @@
   .cards { display: block }
   .scout-card { border: 0; border-radius: 0; overflow: visible }
   .scout-card + .scout-card { break-before: page }
-  .scout-card > header { background: none; color: black }
+  .scout-card header { background: none; color: black }
   .scout-card hgroup p { color: inherit }
+
+  /* A browser repeats a table's head on each sheet, so long as the head can't be split. */
+  .scout-card { display: table; table-layout: fixed; width: 100% }
+  .running-head { display: table-header-group; break-inside: avoid }
 
   .scout-card li {
     grid-template-columns: 2.8rem 4.5rem 9rem 7.5rem;

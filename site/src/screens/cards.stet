@@ -55,21 +55,23 @@ view Card(name: Str, lines: [Line]) {
   }
 
   <article class="scout-card" aria-label="{name}'s card">
-    <header>
-      <avatar.Avatar name={name}/>
-      <hgroup>
-        <h2>{name}</h2>
-        <p>{state.tournament.name}</p>
-      </hgroup>
-      <button
-        class="ghost icon"
-        aria-label="Copy {name}'s card"
-        data-tip="Copy as a message"
-        on.click={send()}
-      >
-        <Icon name={icons.copy_icon}/>
-      </button>
-    </header>
+    <div class="running-head">
+      <header>
+        <avatar.Avatar name={name}/>
+        <hgroup>
+          <h2>{name}</h2>
+          <p>{state.tournament.name}</p>
+        </hgroup>
+        <button
+          class="ghost icon"
+          aria-label="Copy {name}'s card"
+          data-tip="Copy as a message"
+          on.click={send()}
+        >
+          <Icon name={icons.copy_icon}/>
+        </button>
+      </header>
+    </div>
     if lines.is_empty() { <p class="muted">"There are no matches left. Thank you!"</p> }
     <ol>
       for line in lines { <CardLine line={line}/> }
