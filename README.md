@@ -75,6 +75,8 @@ These are proved for every roster, by the claims in site/src/rules:
   number, revising the list and withdrawing a miss. Until she agrees, nothing changes, and she's
   asked about exactly those that would go. Choosing a robot's scout by hand, or taking one off, can
   drop an observation without that question. (revision.stet)
+- **The saved day tells a tournament from any that has replaced it,** and a scout from any who has
+  their place after an Undo. An ordinary change never counts as a replacement. (succession.stet)
 - **A scout's card** names a robot in a match exactly when the roster has them on it, with the
   station where that robot stands. Otherwise it gives a duty that they really have then, or says
   Free if they have none. In a match still to come, it gives their duty even beside a miss. No two
@@ -117,6 +119,8 @@ Where the proofs stop:
   takes off a scout, clears the bookings, changes the scouts or the list, or uses Reopen (app.stet).
   That the page then puts the question to the lead, and acts only on her answer, is only tested. So
   is that it uses the check to withdraw a miss, and never reopens a match by ending an earlier one.
+- That the page records each replacement, knows which scout a question is about, and checks both
+  before it acts on an answer is only tested, with two tabs, in open_questions.tests.
 - Undo, opening a backup, loading the sample and starting a new tournament replace the whole roster,
   so the rules about what a change keeps don't cover them.
 - They don't promise that a step finishes. That planning and making the cards never stop with an
@@ -249,7 +253,6 @@ nothing outside that span or of a third scout's, and one Undo takes it all back.
 
 - **A booking that the second scout can't take stays with the first,** and the rest move. They can't
   take one in a match where they have a duty or already have a robot, even one that they missed.
-  Nobody has said what should happen then, so this is for the owner to confirm.
 - A miss stays with its scout. So does what was seen in a reopened match, with any report, though it
   counts as booked. A hand-over loses nothing, and never asks.
 - The page says how many bookings moved, and how many stayed and why, with the first few matches for
@@ -320,8 +323,9 @@ shortlisting and marks again if it returns. A new tournament has no reports, sho
 
 ## The code
 
-site/src/rules has no vars or views. state.stet saves the tournament, actions.stet has the changes
-that several screens make, and screens/ and parts/ draw it. The styles are in site/styles.
+site/src/rules has no vars or views. state.stet saves the tournament, with the counts of
+rules/succession.stet, which a backup leaves out. actions.stet has the changes that several screens
+make, and screens/ and parts/ draw it. The styles are in site/styles.
 
 It uses Stet's look, data table, code field, undo, file button, icons, avatars, dialogs, menus, tabs,
 toasts, tooltips, shortcuts and sortable list. It leaves two parts that might have fitted. The board
