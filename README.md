@@ -170,8 +170,8 @@ at 130 matches, where the slowest took about 0.2 s, were tried by hand and have 
 - Capitals don't matter, and nor do marks or digits beside those words, as in "vs." or "Blue1".
 - A word that joins two numbers by a mark or by "vs", such as `971/118`, `971vs118`, `88-102` or
   `9:05`, gives no robot. A line that would have four robots is refused if it has one between its
-  first robot and its last. Anywhere else, or among six robots, it's skipped. Commas, semicolons,
-  bars and a colon that isn't a clock's part two robots as a space does.
+  first robot and its last. Anywhere else, or among six robots, it's skipped. A comma, a semicolon
+  or a bar separates robots as a space does, and so does a colon unless it looks like a time's.
 - No team is numbered 0, so a line that would have 0 as a robot is refused. Two scores after six
   robots may be 0. A saved day or a backup with a robot 0 opens, so that its list can be corrected.
 - Setup always shows the list in use with red first.

@@ -45,13 +45,14 @@ pub fn Succession.change<R: Owned, E>(
   edit self,
   make_change: pure fn(edit Tournament) -> R fails E,
 ) -> R fails E {
-  claim @has_tournament_of(old self) and @vacated == old @vacated
+  claim @has_tournament_of(old self) and @arrival == old @arrival and @vacated == old @vacated
 
   make_change(edit @open.value)
 }
 
 pub fn Succession.replace(edit self, take next: Tournament) {
   claim @tournament() == next and not @has_tournament_of(old self)
+  claim @arrival > old @replacements and @arrival == @replacements
 
   @open = format.Flat(next)
   @replacements += 1
@@ -61,7 +62,7 @@ pub fn Succession.replace(edit self, take next: Tournament) {
 
 // Goes to another step of the history, as Undo and Redo do.
 pub fn Succession.restore(edit self, step: Succession) {
-  claim @tournament() == step.tournament()
+  claim @tournament() == step.tournament() and @arrival == step.arrival
   claim @has_tournament_of(old self) == (step.arrival == old @arrival)
   claim every scout in 0..(old self).scout_count() {
     @has_scout_of(old self, scout) == (step.arrival == old @arrival and scout < @scout_count())
