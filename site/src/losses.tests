@@ -2,8 +2,8 @@
 import json
 import test_tabs { BrowserTab, css, open_tab }
 import ./pages {
-  after_three_matches, choose_plan, enter, five_matches, open_menu, open_with, pick, questions,
-  rated_day, saved, six_matches, toasts,
+  after_three_matches, before_lunch, choose_plan, enter, five_matches, open_menu, open_with, pick,
+  questions, rated_day, saved, six_matches, toasts, totals, watchers,
 }
 import ./rules/crew { Absence, Crew }
 import ./rules/roster { Watch }
@@ -108,6 +108,18 @@ test "a change by hand asks about the reports that it would drop, and hands none
   expect questions(tab) == ["Lose 1 report?"]
   tab.click("Take them off anyway")
   expect report_count(tab) == 6
+}
+
+test "a change by hand explains which report would go, and then needs no notice" {
+  tab = open_with(before_lunch())
+  pick(tab, 1, "20", "Ana")
+  expect questions(tab) == ["Lose 1 report?"]
+  expect tab.texts(css("dialog p")) == [
+    "This scout would take over 20, and leave any other robot in match 1. A rating or a note goes when its scout no longer has that robot in that match.",
+  ]
+  tab.click("Assign it anyway")
+  expect watchers(tab, 1) == ["Not seen", "Ana", "Not seen", "Not seen"]
+  expect totals(tab) == [1, 6, 1, 0] and toasts(tab).is_empty()
 }
 
 test "a revised list asks about a report that's kept under a miss" {

@@ -1,7 +1,9 @@
 import json
 import test_tabs { BrowserTab, css, open_tab }
 import ./navigation { Screen }
-import ./pages { after_three_matches, open_with, pick, saved, small_tournament, watchers }
+import ./pages {
+  after_three_matches, before_lunch, open_with, pick, saved, small_tournament, totals, watchers,
+}
 
 with test_tabs
 
@@ -18,6 +20,18 @@ test "each change is one step to undo, and one that changes nothing is none" {
   tab.click("Redo")
   tab.reload()
   expect watchers(tab, 2)[0] == "Ana"
+}
+
+test "the keys undo and redo, and a reload keeps the day but not its history" {
+  tab = open_with(before_lunch())
+  tab.click("Match 2 is over")
+  tab.press("ctrl+z")
+  expect tab.is_visible("Team 1 · 4 rivals · 1 of 5 matches played") and totals(tab)[..2] == [2, 6]
+  tab.press("ctrl+shift+z")
+  expect tab.is_visible("Team 1 · 4 rivals · 2 of 5 matches played") and totals(tab)[..2] == [4, 4]
+  tab.reload()
+  expect tab.is_visible("Team 1 · 4 rivals · 2 of 5 matches played") and totals(tab)[..2] == [4, 4]
+  expect tab.is_disabled("Undo") and tab.is_disabled("Redo")
 }
 
 test "two tabs keep one roster, and neither can undo the other's work" {

@@ -1,5 +1,5 @@
 import test_tabs { css }
-import ../pages { after_three_matches, open_with, pick, small_tournament }
+import ../pages { after_three_matches, before_lunch, open_with, pick, small_tournament, toasts }
 
 with test_tabs
 
@@ -57,6 +57,20 @@ test "a target is unreachable once the sum falls short, and not before" {
   expect tab.texts(css(".unreachable .entry > b")) == ["50", "60"]
   pick(tab, 2, "60", "Cal")
   expect tab.texts(css(".unreachable .entry > b")) == ["50"]
+}
+
+test "a miss that's marked once the day is over leaves one opinion, and no match to mend it" {
+  tab = open_with(before_lunch())
+  tab.click("Q5")
+  tab.click("Mark as played up to here")
+  pick(tab, 5, "40", "Mark as missed")
+  expect toasts(tab).has("40 can no longer reach its target.")
+  expect tab.texts(css(".one-opinion .entry > b, .unreachable .entry > b")) == ["40", "40"]
+  expect tab.texts(css(".one-opinion .why")) == ["Only Ana, with no match left"]
+  expect tab.texts(css(".unreachable .why")) == ["1 seen and 0 to play can't make 2"]
+  tab.click("Cards")
+  expect tab.texts(css(".scout-card > p"))
+    == List<Text>.filled(3, "There are no matches left. Thank you!")
 }
 
 test "before the first match, nothing is unreachable and nobody has an opinion" {

@@ -1,5 +1,5 @@
-import test_tabs { BrowserTab, css }
-import ../pages { after_three_matches, open_with, pick }
+import test_tabs { BrowserTab, css, open_tab }
+import ../pages { after_three_matches, before_lunch, open_with, pick }
 
 with test_tabs
 
@@ -36,6 +36,15 @@ test "a miss doesn't hide a duty that's still to come" {
   expect jobs(tab, "Ana") == ["20 Missed", "Driving", "Queueing", "Driving"]
   tab.click("Copy Ana's card")
   expect (tab.copied() else "").lines()[1] == "Q4 at 9:30: Missed 20 (Blue 1), Driving"
+}
+
+test "the screen goes back to everyone's cards if the chosen scout leaves" {
+  tab = open_with(before_lunch(), "/?screen=cards")
+  tab.click("Cal")
+  expect tab.texts(css(".scout-card h2")) == ["Cal"]
+  open_tab("/?screen=scouts").click("Remove Cal")
+  expect tab.texts(css("[role=tab][aria-selected=true]")) == ["Everyone"]
+  expect tab.texts(css(".scout-card h2")) == ["Ana", "Ben"]
 }
 
 test "a card is copied as a message" {

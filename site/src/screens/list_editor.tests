@@ -1,6 +1,6 @@
 import json
 import test_tabs { BrowserTab, css }
-import ../pages { open_backup, open_with, saved, six_matches, small_tournament }
+import ../pages { before_lunch, open_backup, open_with, saved, six_matches, small_tournament }
 import ../rules/sample
 import ../rules/tournament { Tournament }
 import ../rules/roster { Roster }
@@ -57,6 +57,15 @@ test "a list that would lose two robots from a match can't be used" {
   tab.type("Match list", "Q1 254 1678 971/118 148 33")
   expect tab.is_disabled("Use this list") and saved(tab) == small_tournament()
   expect tab.texts(css(".preview .danger"))[0].starts_with("Line 1 has “971/118” among its robots")
+}
+
+test "the first five faulty lines are named, and the rest are counted" {
+  tab = open_with(before_lunch(), "/?screen=setup")
+  tab.type("Match list", List.filled_by(7, at => "Q{at + 1} 10 20 30").join("\n"))
+  named =
+    List.filled_by(5, at => "Line {at + 1} has 3 robots after its match number, and needs 4 or 6.")
+  expect tab.texts(css(".preview .alert")) == named + ["And 2 more."]
+  expect tab.is_disabled("Use this list")
 }
 
 test "a saved day or a backup that has a robot 0 opens, and its list can be corrected" {

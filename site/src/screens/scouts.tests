@@ -1,5 +1,5 @@
 import test_tabs { BrowserTab, css }
-import ../pages { after_three_matches, open_with, toasts, watchers }
+import ../pages { after_three_matches, before_lunch, enter, open_with, toasts, watchers }
 
 with test_tabs
 
@@ -47,6 +47,16 @@ test "a new name shows everywhere, and a blank or taken one is refused" {
   tab.type("Name of Ana", "Anya")
   tab.click("Board")
   expect watchers(tab, 1)[0] == "Anya"
+}
+
+test "a scout who has left keeps their name, and comes back under it however it's typed" {
+  tab = open_with(before_lunch(), "/?screen=scouts")
+  tab.click("Remove Cal")
+  enter(tab, "Name of Ben", "cal")
+  expect toasts(tab) == ["Each scout needs a name that no other has had."]
+  expect tab.value("Name of Ben") == "Ben"
+  add(tab, "CAL")
+  expect tab.count(css(".scout")) == 3 and tab.value(css("#scout-2 .scout-name")) == "Cal"
 }
 
 test "joining the drive team drops the bookings that clash" {

@@ -1,6 +1,7 @@
 import test_tabs { BrowserTab, css }
 import ../pages {
-  after_three_matches, enter, open_with, round_robin, six_matches, toasts, watchers,
+  after_three_matches, before_lunch, enter, lunch_matches, open_with, round_robin, six_matches,
+  toasts, totals, watchers,
 }
 
 with test_tabs
@@ -89,6 +90,36 @@ test "the target and the length of each duty can be changed" {
   expect tab.texts(css(".plan h2")) == ["4 of 18 observations"]
   expect tab.texts(css("#match-5 .duties li")) == ["Repairs: Cal"]
   expect tab.texts(css("#match-6 .duties li")) == ["Driving: Ben", "Repairs: Cal"]
+}
+
+test "a robot that's put back to the usual target follows it, and only that carries over" {
+  set_time_limit(2m)
+  tab = open_with(before_lunch(), "/?screen=robots")
+  for (robot, target) in [("10", "4"), ("10", "2"), ("20", "1")] {
+    tab.click(robot)
+    enter(tab, "Target for this robot", target)
+    tab.click("Close")
+  }
+
+  tab.click("Setup")
+  enter(tab, "Observations of each rival", "3")
+  tab.click("Board")
+  expect tab.texts(css(".plan h2")) == ["2 of 10 observations"] and totals(tab) == [2, 5, 3, 0]
+
+  for button in ["Setup", "New tournament", "Start a new one"] { tab.click(button) }
+  tab.type("Match list", lunch_matches)
+  tab.click("Use this list")
+  tab.click("Board")
+  expect tab.texts(css(".plan h2")) == ["0 of 12 observations"]
+}
+
+test "with no team's number every robot is a rival, and five that go out of reach are counted" {
+  tab = open_with(before_lunch(), "/?screen=setup")
+  enter(tab, "Observations of each rival", "1")
+  enter(tab, "Our team's number", "")
+  expect tab.is_visible("5 rivals · 1 of 5 matches played")
+  enter(tab, "Observations of each rival", "9")
+  expect toasts(tab) == ["5 robots can no longer reach their targets."]
 }
 
 test "Undo puts the earlier list back in the editor" {
