@@ -7,6 +7,7 @@ import ./pages {
 }
 import ./rules/crew { Crew, Scout }
 import ./rules/roster { Roster }
+import ./rules/sample
 import ./rules/tournament { Tournament }
 
 with test_tabs
@@ -172,6 +173,44 @@ fn Question.ask(self, tab: BrowserTab) {
   expect questions(tab).size == 1
 }
 
+const about_reports =
+  " A rating or a note goes when its scout no longer has that robot in that match."
+
+const about_the_crew = "What was seen in a reopened match can't stay if its scout has left or has a duty then, or the robot is ours. To keep it, end the match first."
+
+const about_clearing =
+  "What was seen in a reopened match would go with the bookings. To keep it, end the match first."
+
+const about_replacing =
+  "Its match list and observations will go. Save a backup first if you want to keep them."
+
+// The explanation, and the button that agrees.
+table wording(question: Question) -> (Text, Text) {
+  :reopen                       => ("They can't be bookings again, as their scouts have left or have duties then, or the robot is ours. A played match can be corrected without reopening it.", "Reopen anyway")
+  :remove_scout or :team_number => (about_the_crew, "Change it anyway")
+  :use_list                     => ("Your scouts have seen robots in matches that this list doesn't have them in." + about_reports, "Use it anyway")
+  :clear                        => (about_clearing, "Clear them anyway")
+  :plan_afresh                  => (about_clearing, "Plan it anyway")
+  :withdraw_miss                => ("This match is reopened, and that scout has left or has a duty then, so the robot would have no scout. To keep what they saw, end the match first.", "Withdraw it anyway")
+  :assign                       => ("This scout would take over 10, and leave any other robot in match 1." + about_reports, "Assign it anyway")
+  :take_off                     => ("10 would have no scout in match 1." + about_reports, "Take them off anyway")
+  :new_tournament               => (about_replacing, "Start a new one")
+  :sample                       => (about_replacing, "Load the sample")
+  :backup                       => (about_replacing, "Open the backup")
+}
+
+test "each question explains itself, and only what she didn't set out to drop gets a notice" {
+  set_time_limit(3m)
+  question = each(Question.all)
+  tab = open_with(much_to_lose())
+  question.ask(tab)
+  (detail, accept) = wording(question)
+  expect tab.texts(css("dialog :is(p, button.danger)")) == [detail, accept]
+  agree(tab)
+  expect toasts(tab).any(it => it.ends_with(" dropped."))
+    == (question is :reopen | :remove_scout | :team_number | :use_list | :withdraw_miss)
+}
+
 // A backup of the very same day is the hardest to tell from the one that the question was about.
 test "no question's answer changes a tournament that has replaced its own" {
   set_time_limit(3m)
@@ -230,6 +269,19 @@ test "an answer sees a replacement that its tab hasn't heard of" {
   asked.store(:unsent, "tournament", text, is_heard: false)
   agree(asked)
   expect saved(asked) == much_to_lose() and toasts(asked) == [tournament_replaced]
+}
+
+test "a click that needs no question sees such a replacement too" {
+  set_time_limit(2m)
+  (open, button) =
+    each<(Tournament, Text)>((before_lunch(), "Reopen 1"), (sample.tournament(), "Start your own"))
+  behind = open_with(open)
+  elsewhere = open_elsewhere(much_to_lose())
+  restore(elsewhere, much_to_lose())
+  text = elsewhere.stored(:unsent, "tournament") else panic("it has been saved")
+  behind.store(:unsent, "tournament", text, is_heard: false)
+  behind.click(button)
+  expect saved(behind) == much_to_lose() and toasts(behind) == [tournament_replaced]
 }
 
 test "agreeing to replace the sample can't replace the day that another tab has begun" {

@@ -109,6 +109,7 @@ test "the lead is asked before she loses a scout whom she added to the sample" {
   add_dee(tab)
   tab.click("Start your own")
   expect questions(tab) == ["Replace the sample?"]
+  expect tab.texts(css("dialog p")) == ["The scouts that you added or renamed will go with it."]
 }
 
 test "a scout who is added in another tab while the question is open carries over" {
