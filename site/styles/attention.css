@@ -78,7 +78,7 @@
 
 [data-share="made"] { background: var(--good) }
 [data-share="booked"] { background: color-mix(in srgb, var(--good) 32%, transparent) }
-[data-share="unplanned"] { background: #f5b02e }
+[data-share="to_book"] { background: #f5b02e }
 [data-share="out_of_reach"] { background: var(--red) }
 
 .plan-buttons { display: flex; gap: 0.4rem; margin-top: 0.25rem }

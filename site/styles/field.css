@@ -135,8 +135,8 @@
   background: color-mix(in srgb, currentColor 16%, transparent);
 }
 
-.pips i.seen { background: var(--good) }
-.pips i.planned { background: none; box-shadow: inset 0 0 0 1px var(--good) }
+.pips i.made { background: var(--good) }
+.pips i.booked { background: none; box-shadow: inset 0 0 0 1px var(--good) }
 
 .pips i.lost {
   background: repeating-linear-gradient(120deg, var(--red) 0 2px, transparent 2px 4px);

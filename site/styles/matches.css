@@ -65,7 +65,7 @@
 
 .station b { color: var(--alliance); font-size: 1rem }
 
-.station:is([data-look="planned"], [data-look="seen"]) {
+.station:is([data-look="booked"], [data-look="made"]) {
   background: color-mix(in srgb, var(--alliance) 11%, transparent);
 }
 
@@ -92,7 +92,7 @@ button.station:is(:hover, [aria-expanded="true"]) { border-color: var(--alliance
   color: var(--muted-foreground);
 }
 
-.watcher[data-look="seen"] svg { color: var(--good) }
+.watcher[data-look="made"] svg { color: var(--good) }
 .watcher[data-look="missed"] svg { color: var(--red) }
 
 .duties {

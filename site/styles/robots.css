@@ -24,8 +24,8 @@
   border-radius: 50%;
 }
 
-.look[data-look="seen"] { background: var(--good) }
-.look[data-look="planned"] { border: 2.5px solid var(--good) }
+.look[data-look="made"] { background: var(--good) }
+.look[data-look="booked"] { border: 2.5px solid var(--good) }
 .look[data-look="open"] { border: 1.5px dashed var(--muted-foreground) }
 .look[data-look="passed"] { background: var(--muted-foreground); opacity: 0.45; scale: 0.4 }
 .look[data-look="missed"] {

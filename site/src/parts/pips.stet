@@ -6,12 +6,12 @@ pub view Pips(coverage: Coverage) {
     <span class="pips" aria-hidden="true">
       for at in 0..coverage.target {
         <i
-          class.seen={at < coverage.seen}
-          class.planned={coverage.seen <= at < coverage.seen + coverage.planned}
-          class.lost={at >= coverage.seen + coverage.remaining}
+          class.made={at < coverage.made}
+          class.booked={coverage.made <= at < coverage.made + coverage.booked}
+          class.lost={at >= coverage.made + coverage.remaining}
         ></i>
       }
     </span>
-    <small>"Seen {coverage.seen} of {coverage.target}"</small>
+    <small>"Seen {coverage.made} of {coverage.target}"</small>
   </span>
 }

@@ -58,7 +58,7 @@ pub view Watcher(number: Int, robot: Str, look: Look) {
 
   <span class="watcher" data-look={look.name}>
     match look {
-      :seen => {
+      :made => {
         <Icon name={icons.check}/>
         <span>{@name}</span>
       }
@@ -67,7 +67,7 @@ pub view Watcher(number: Int, robot: Str, look: Look) {
         <span class="sr-only">"Missed by "</span>
         <s>{@name}</s>
       }
-      :planned => <span>{@name}</span>
+      :booked => <span>{@name}</span>
       :open => <span>"No scout"</span>
       :passed => <span>"Not seen"</span>
     }

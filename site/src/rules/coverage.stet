@@ -12,10 +12,10 @@ pub type Target = Int where 0 <= it <= max_target
 
 // What became of a robot's match. One with no scout is `open` until it's played, and then `passed`.
 pub table Look | label: Str {
-  seen         | "Seen"
+  made         | "Seen"
   missed       | "Missed"
   passed       | "Not seen"
-  planned      | "Booked"
+  booked       | "Booked"
   open         | "No scout yet"
 }
 
@@ -33,17 +33,17 @@ pub table Standing | label: Str {
 pub data Coverage {
   key robot: Robot,
   target: Target,
-  seen: Size,
-  planned: Size,
+  made: Size,
+  booked: Size,
   remaining: Size,
   standing: Standing,
   observers: List<ScoutId>,
-} where planned <= remaining
+} where booked <= remaining
 
 pub fn look_at(roster: Roster, number: Int, robot: Str) -> Look {
   spec counts = is_watched(roster, number, robot)
-  claim (result == :seen) == (counts and number <= roster.played_through)
-  claim (result == :planned) == (counts and number > roster.played_through)
+  claim (result == :made) == (counts and number <= roster.played_through)
+  claim (result == :booked) == (counts and number > roster.played_through)
   claim (result == :missed) == any watch in roster.watches {
     watch.number == number and watch.robot == robot and watch.is_missed
   }
@@ -52,7 +52,7 @@ pub fn look_at(roster: Roster, number: Int, robot: Str) -> Look {
 
   match roster.watch_on(number, robot) {
     some(watch) if watch.is_missed => :missed
-    some(_) => if roster.is_played(number) { :seen } else { :planned }
+    some(_) => if roster.is_played(number) { :made } else { :booked }
     none => if roster.is_played(number) { :passed } else { :open }
   }
 }
@@ -66,56 +66,56 @@ pub fn chances_of(roster: Roster, robot: Str) -> List<Chance> {
 }
 
 pub fn coverage_of(roster: Roster, robot: Str, target: Target) -> Coverage {
-  spec made = observations_made(roster, robot)
+  spec so_far = observations_made(roster, robot)
   spec left = matches_left(roster, robot)
   claim result.robot == robot and result.target == target
-  claim result.seen == made and result.remaining == left
-  claim result.planned == observations_planned(roster, robot)
-  claim (result.standing == :unreachable) == (made + left < target)
-  claim (result.standing == :met) == (made >= target)
-  claim result.is_running_out() == (made < target and target <= made + left <= target + 1)
-  claim (result.standing == :none_to_spare) == (made < target and made + left == target)
+  claim result.made == so_far and result.remaining == left
+  claim result.booked == observations_booked(roster, robot)
+  claim (result.standing == :unreachable) == (so_far + left < target)
+  claim (result.standing == :met) == (so_far >= target)
+  claim result.is_running_out() == (so_far < target and target <= so_far + left <= target + 1)
+  claim (result.standing == :none_to_spare) == (so_far < target and so_far + left == target)
   claim (result.standing == :on_course)
-    == (made < target and target <= made + result.planned and made + left > target + 1)
+    == (so_far < target and target <= so_far + result.booked and so_far + left > target + 1)
   claim every scout: ScoutId {
-    result.observers.has(scout) == has_seen(roster, scout, robot)
+    result.observers.has(scout) == is_observer(roster, scout, robot)
   }
 
   claim has_no_repeats(result.observers)
   claim result.has_one_opinion() == rests_on_one_scout(roster, robot)
 
-  var seen: Size = 0, planned: Size = 0, remaining: Size = 0
+  var made: Size = 0, booked: Size = 0, remaining: Size = 0
   for game in roster.schedule.matches {
     if not game.has(robot) { continue }
     look = look_at(roster, game.number, robot)
-    if look == :seen { seen += 1 }
-    if look == :planned { planned += 1 }
+    if look == :made { made += 1 }
+    if look == :booked { booked += 1 }
     if not roster.is_played(game.number) { remaining += 1 }
   }
 
-  standing = standing_of(target - seen, planned, remaining)
+  standing = standing_of(target - made, booked, remaining)
   Coverage {
     robot,
     target,
-    seen,
-    planned,
+    made,
+    booked,
     remaining,
     standing,
     observers: observers_of(roster, robot),
   }
 }
 
-fn standing_of(needed: Int, planned: Size, remaining: Size) -> Standing {
+fn standing_of(needed: Int, booked: Size, remaining: Size) -> Standing {
   if needed <= 0 { return :met }
   if needed > remaining { return :unreachable }
   if needed == remaining { return :none_to_spare }
   if needed == remaining - 1 { return :one_to_spare }
-  if needed > planned { :needs_scouts } else { :on_course }
+  if needed > booked { :needs_scouts } else { :on_course }
 }
 
 // The scouts who have really seen a robot, each listed once.
 fn observers_of(roster: Roster, robot: Str) -> List<ScoutId> {
-  claim every scout: ScoutId { result.has(scout) == has_seen(roster, scout, robot) }
+  claim every scout: ScoutId { result.has(scout) == is_observer(roster, scout, robot) }
   claim has_no_repeats(result)
 
   var observers = List<ScoutId>()
@@ -128,16 +128,16 @@ fn observers_of(roster: Roster, robot: Str) -> List<ScoutId> {
 }
 
 // How many more observations the target asks for.
-pub fn Coverage.needed(self) -> Int { max(0, @target - @seen) }
+pub fn Coverage.needed(self) -> Int { max(0, @target - @made) }
 
 // How many of those have no scout yet, though there's a match left for them.
-pub fn Coverage.unplanned(self) -> Int { max(0, min(@needed(), @remaining) - @planned) }
+pub fn Coverage.to_book(self) -> Int { max(0, min(@needed(), @remaining) - @booked) }
 
 pub fn Coverage.is_running_out(self) -> Bool { @standing is :none_to_spare | :one_to_spare }
 
 // Whether a match is one of the few that could still make up the robot's plan.
 pub fn Coverage.is_urgent(self, look: Look) -> Bool {
-  look is :open | :missed and @is_running_out() and @unplanned() > 0
+  look is :open | :missed and @is_running_out() and @to_book() > 0
 }
 
 pub fn Coverage.has_one_opinion(self) -> Bool { @observers.size == 1 }
@@ -150,7 +150,7 @@ pub spec fn is_watched(roster: Roster, number: Int, robot: Str) -> Bool {
   }
 }
 
-pub spec fn has_seen(roster: Roster, scout: ScoutId, robot: Str) -> Bool {
+pub spec fn is_observer(roster: Roster, scout: ScoutId, robot: Str) -> Bool {
   any watch in roster.watches {
     watch.scout == scout
       and watch.robot == robot
@@ -160,7 +160,7 @@ pub spec fn has_seen(roster: Roster, scout: ScoutId, robot: Str) -> Bool {
 }
 
 pub spec fn is_sole_observer(roster: Roster, scout: ScoutId, robot: Str) -> Bool {
-  every other: ScoutId { has_seen(roster, other, robot) == (other == scout) }
+  every other: ScoutId { is_observer(roster, other, robot) == (other == scout) }
 }
 
 pub spec fn rests_on_one_scout(roster: Roster, robot: Str) -> Bool {
@@ -175,7 +175,7 @@ pub spec fn observations_made(roster: Roster, robot: Str) -> Int {
   })
 }
 
-pub spec fn observations_planned(roster: Roster, robot: Str) -> Int {
+pub spec fn observations_booked(roster: Roster, robot: Str) -> Int {
   roster.schedule.matches.count(game => {
     game.has(robot)
       and game.number > roster.played_through
@@ -196,7 +196,7 @@ pub proof fn unreachable_is_never_met(now: Roster, later: Roster, robot: Str, ta
   }
 
   require coverage_of(now, robot, target).standing == :unreachable
-  claim coverage_of(later, robot, target).seen < target
+  claim coverage_of(later, robot, target).made < target
 }
 
 // Nor is she told that there's hope when there's none: any other target is met if the robot is
@@ -227,7 +227,7 @@ pub proof fn a_miss_stops_counting(before: Roster, number: Int, robot: Str) {
   claim if number <= before.played_through {
     observations_made(after, robot) == observations_made(before, robot) - 1
   } else {
-    observations_planned(after, robot) == observations_planned(before, robot) - 1
+    observations_booked(after, robot) == observations_booked(before, robot) - 1
   }
 }
 

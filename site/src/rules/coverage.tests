@@ -35,9 +35,9 @@ test "a miss stops counting, before its match is over or after" {
   roster.set_missed(2, "A", true)
   roster.set_missed(4, "A", true)
   after = coverage_of(roster, "A", 4)
-  expect (after.seen, after.planned, after.remaining) == (1, 0, 2)
-  expect after.standing == :unreachable and after.unplanned() == 2
-  expect chances_of(roster, "A").map(it => it.look) == [:seen, :missed, :missed, :open]
+  expect (after.made, after.booked, after.remaining) == (1, 0, 2)
+  expect after.standing == :unreachable and after.to_book() == 2
+  expect chances_of(roster, "A").map(it => it.look) == [:made, :missed, :missed, :open]
 }
 
 test "a robot that isn't in the list can't be reached" {

@@ -1,6 +1,6 @@
 // How the whole day is going: the totals, and the robots that need the lead's attention.
 import ./coverage {
-  Coverage, has_seen, is_sole_observer, matches_left, observations_made, rests_on_one_scout,
+  Coverage, is_observer, is_sole_observer, matches_left, observations_made, rests_on_one_scout,
 }
 import ./roster { Roster, Watch }
 import ./targets { Targets }
@@ -8,26 +8,26 @@ import ./crew { ScoutId }
 
 // What has become of the observations that the targets ask for. Extra ones aren't counted, so that
 // a robot that's seen often can't make up for one that isn't.
-pub data Totals { wanted: Int, made: Int, booked: Int, unplanned: Int, out_of_reach: Int }
+pub data Totals { wanted: Int, made: Int, booked: Int, to_book: Int, out_of_reach: Int }
 
 pub fn totals(coverages: [Coverage]) -> Totals {
   claim result.wanted == coverages.sum(it => it.target)
-  claim result.made + result.booked + result.unplanned + result.out_of_reach == result.wanted
-  claim result.made == coverages.sum(it => min(it.target, it.seen))
-  claim result.made + result.booked == coverages.sum(it => min(it.target, it.seen + it.planned))
-  claim result.out_of_reach == coverages.sum(it => max(0, it.target - it.seen - it.remaining))
+  claim result.made + result.booked + result.to_book + result.out_of_reach == result.wanted
+  claim result.made == coverages.sum(it => min(it.target, it.made))
+  claim result.made + result.booked == coverages.sum(it => min(it.target, it.made + it.booked))
+  claim result.out_of_reach == coverages.sum(it => max(0, it.target - it.made - it.remaining))
 
   // The page says that every target in reach is covered only when that's so.
-  claim (result.unplanned == 0) == every it in coverages {
-    it.seen + it.planned >= it.target or it.planned == it.remaining
+  claim (result.to_book == 0) == every it in coverages {
+    it.made + it.booked >= it.target or it.booked == it.remaining
   }
 
-  var sum = Totals { wanted: 0, made: 0, booked: 0, unplanned: 0, out_of_reach: 0 }
+  var sum = Totals { wanted: 0, made: 0, booked: 0, to_book: 0, out_of_reach: 0 }
   for it in coverages {
     sum.wanted += it.target
-    sum.made += min(it.seen, it.target)
-    sum.booked += min(it.planned, it.needed())
-    sum.unplanned += it.unplanned()
+    sum.made += min(it.made, it.target)
+    sum.booked += min(it.booked, it.needed())
+    sum.to_book += it.to_book()
     sum.out_of_reach += max(0, it.needed() - it.remaining)
   }
 
@@ -39,7 +39,7 @@ pub fn running_out(coverages: [Coverage]) -> List<Coverage> {
   claim is_permutation(result, coverages.filter(it => it.is_running_out()))
 
   found = coverages.filter(it => it.is_running_out())
-  found.sorted_by(it => (it.unplanned() == 0, it.standing != :none_to_spare))
+  found.sorted_by(it => (it.to_book() == 0, it.standing != :none_to_spare))
 }
 
 pub fn unreachable(coverages: [Coverage]) -> List<Coverage> {
@@ -124,7 +124,7 @@ pub proof fn a_lone_opinion_is_told_truly(roster: Roster, targets: Targets) {
   }
 
   prove every it in lone_opinions(roster, targets.coverages(roster)) {
-    if it.second is some(second) { not has_seen(roster, second.scout, it.coverage.robot) }
+    if it.second is some(second) { not is_observer(roster, second.scout, it.coverage.robot) }
   }
 }
 

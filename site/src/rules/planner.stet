@@ -110,7 +110,7 @@ fn robots_to_watch(roster: Roster, targets: Targets) -> List<(Int, List<Robot>)>
   (games, rivals) = (roster.upcoming(), targets.coverages(roster))
   wants = rivals.map(rival => {
     options = positions_where(games, game => is_open(roster, game, rival.robot))
-    Want { has: rival.seen + rival.planned, target: rival.target, options }
+    Want { has: rival.made + rival.booked, target: rival.target, options }
   })
 
   prove every robot, want in wants {

@@ -22,7 +22,7 @@ test "a robot's own target is used, and one of 0 leaves it alone" {
   targets.own["A"] = 0
   targets.own["B"] = 3
   fill_gaps(edit roster, targets)
-  expect targets.coverages(roster).map(it => it.planned) == [0, 3, 1]
+  expect targets.coverages(roster).map(it => it.booked) == [0, 3, 1]
 }
 
 test "a miss is made up for" {
@@ -31,7 +31,7 @@ test "a miss is made up for" {
   roster.play_through(1)
   roster.set_missed(1, "A", true)
   fill_gaps(edit roster, Targets { usual: 1 })
-  expect look_at(roster, 2, "A") == :planned
+  expect look_at(roster, 2, "A") == :booked
 }
 
 test "a robot that met its target under one scout gets a second opinion" {

@@ -179,18 +179,18 @@ pub fn Roster.rivals(self) -> List<Robot> {
 
 pub fn Roster.observation_count(self) -> Size { @watches.count(watch => @is_made(watch)) }
 
-pub data Load { seen: Size, missed: Size, booked: Size }
+pub data Load { made: Size, missed: Size, booked: Size }
 
 pub fn Roster.load_of(self, scout: ScoutId) -> Load {
-  claim result.seen == @watches.count(
+  claim result.made == @watches.count(
     watch => watch.scout == scout and watch.number <= @played_through and not watch.is_missed
   )
   claim result.missed == @watches.count(watch => watch.scout == scout and watch.is_missed)
-  claim result.seen + result.missed + result.booked == @watches.count(watch => watch.scout == scout)
+  claim result.made + result.missed + result.booked == @watches.count(watch => watch.scout == scout)
 
   theirs = @watches.filter(watch => watch.scout == scout)
   Load {
-    seen: theirs.count(watch => not watch.is_missed and @is_played(watch.number)),
+    made: theirs.count(watch => not watch.is_missed and @is_played(watch.number)),
     missed: theirs.count(watch => watch.is_missed),
     booked: theirs.count(watch => not watch.is_missed and not @is_played(watch.number)),
   }

@@ -7,10 +7,10 @@ test "the sample has something in each list, and gaps that the planner can fill"
   before = sample.targets.coverages(sample.roster)
   expect outlook.unreachable(before).size == 1 and outlook.running_out(before).size > 1
   expect outlook.lone_opinions(sample.roster, before).size > 1
-  expect outlook.totals(before).unplanned > 0
+  expect outlook.totals(before).to_book > 0
 
   planner.fill_gaps(edit sample.roster, sample.targets)
-  expect outlook.totals(sample.targets.coverages(sample.roster)).unplanned == 0
+  expect outlook.totals(sample.targets.coverages(sample.roster)).to_book == 0
 }
 
 test "the sample shows reports and picks in use, and leaves something to rate" {

@@ -18,7 +18,7 @@ pub view RunningOut() {
       for it in @robots {
         <Entry coverage={it}>
           "Needs {it.needed()} more from {it.remaining.with_noun("match", "matches")}"
-          if it.unplanned() > 0 { ", with " <em>"{it.unplanned()} to book"</em> }
+          if it.to_book() > 0 { ", with " <em>"{it.to_book()} to book"</em> }
         </Entry>
       }
     </Entries>
@@ -70,7 +70,7 @@ pub view Unreachable() {
       <Entries count={@robots.size}>
         for it in @robots {
           <Entry coverage={it}>
-            "{it.seen} seen and {it.remaining} to play can't make {it.target}"
+            "{it.made} seen and {it.remaining} to play can't make {it.target}"
           </Entry>
         }
       </Entries>

@@ -11,15 +11,15 @@ test "an observation counts once its match is over, unless it was missed" {
   pick(tab, 1, "30", "Ben")
   expect tab.texts(css(".idle")) == ["Free: Cal"]
   expect progress(tab) == ["Seen 0 of 2", "Seen 0 of 2", "Seen 0 of 2", "Seen 0 of 2"]
-  expect tab.count(css(".tile .pips .planned")) == 2
+  expect tab.count(css(".tile .pips .booked")) == 2
 
   tab.click("Missed 30")
-  expect tab.count(css(".tile .pips .planned")) == 1
+  expect tab.count(css(".tile .pips .booked")) == 1
   tab.click("Match 1 is over")
   expect toasts(tab) == ["Match 1 is over, with 1 observation made."]
   expect tab.texts(css(".field h2")) == ["Match 2 9:10"]
   expect progress(tab) == ["Seen 1 of 2", "Seen 0 of 2", "Seen 0 of 2", "Seen 0 of 2"]
-  expect tab.count(css(".tile .pips .seen")) == 1 and tab.count(css(".tile .pips i")) == 8
+  expect tab.count(css(".tile .pips .made")) == 1 and tab.count(css(".tile .pips i")) == 8
   expect watchers(tab, 1) == ["Ana", "Not seen", "Missed by Ben", "Not seen"]
 }
 

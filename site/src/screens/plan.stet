@@ -13,7 +13,7 @@ pub view Plan() {
   live shares = [
     (Share.made, @totals.made),
     (Share.booked, @totals.booked),
-    (Share.unplanned, @totals.unplanned),
+    (Share.to_book, @totals.to_book),
     (Share.out_of_reach, @totals.out_of_reach),
   ]
 
@@ -38,7 +38,7 @@ pub view Plan() {
 table Share    | label: Str {
   made         | "made"
   booked       | "booked"
-  unplanned    | "still to book"
+  to_book      | "still to book"
   out_of_reach | "out of reach"
 }
 
@@ -69,7 +69,7 @@ action plan_afresh() {
   skip if running
 
   if await actions.revise(:plan_afresh, detail: loss_by_clearing, accept: "Plan it anyway") {
-    announce_plan(state.coverages.sum(it => it.planned))
+    announce_plan(state.coverages.sum(it => it.booked))
   }
 }
 
@@ -90,11 +90,11 @@ fn announce_plan(added: Int) {
     "Booked {added.with_noun("observation", "observations")}."
   }
 
-  if @totals.unplanned == 0 {
+  if @totals.to_book == 0 {
     toasts.show("{done} Every target that's in reach is covered.", kind: :success)
   } else {
     toasts.show(
-      "{done} Another {@totals.unplanned} won't fit around the duties and bookings.",
+      "{done} Another {@totals.to_book} won't fit around the duties and bookings.",
       kind: :warning,
     )
   }

@@ -14,7 +14,7 @@ test "the totals account for every observation that's wanted, and for no extra o
   pick(tab, 5, "10", "Ana")
   expect tab.texts(css(".plan h2")) == ["4 of 12 observations"]
   expect tab.texts(css(".legend li")) == ["4 made", "2 booked", "5 still to book", "1 out of reach"]
-  for (share, count) in [("made", 4), ("booked", 2), ("unplanned", 5), ("out_of_reach", 1)] {
+  for (share, count) in [("made", 4), ("booked", 2), ("to_book", 5), ("out_of_reach", 1)] {
     style = tab.attribute(css(".shares [data-share={share}]"), "style") else ""
     expect style.contains("flex-grow: {count};")
   }

@@ -31,7 +31,7 @@ pub view RobotSheet(coverage: Coverage) {
     </header>
     <Pips coverage={coverage}/>
     <p class="verdict">
-      "{coverage.remaining.with_noun("match", "matches")} left, with {coverage.planned} booked. "
+      "{coverage.remaining.with_noun("match", "matches")} left, with {coverage.booked} booked. "
       match @observers {
         [] => "Nobody has seen it yet."
         [only] => "Only {only} has seen it."
@@ -70,7 +70,7 @@ view ChanceRow(robot: Str, chance: Chance) {
     if state.roster.watch_on(chance.number, robot) is some(watch)
         and state.roster.can_report(watch) {
       <ReportFields watch={watch}/>
-      if watch.has_report() and chance.look != :seen {
+      if watch.has_report() and chance.look != :made {
         <small class="uncounted">
           "This report doesn't count while "
           if watch.is_missed { "it's marked as missed." } else { "its match is reopened." }

@@ -9,7 +9,7 @@ import ../state
 data Row {
   robot: Text,
   standing: Standing,
-  seen: Int,
+  made: Int,
   target: Int,
   booked: Int,
   left: Int,
@@ -22,9 +22,9 @@ Row is fields.Fields
 live rows = state.coverages.map(it => Row {
   robot: it.robot,
   standing: it.standing,
-  seen: it.seen,
+  made: it.made,
   target: it.target,
-  booked: it.planned,
+  booked: it.booked,
   left: it.remaining,
   opinions: it.observers.size,
   observers: it.observers.map(id => state.roster.name_of(id)).join(", "),
@@ -44,7 +44,7 @@ pub view Robots() {
       searchable: false,
     ),
     column("matches", "Its matches", width: 255, cell_class: "wrap", has_data: false),
-    column("seen", "Seen", width: 88, searchable: false),
+    column("made", "Seen", width: 88, searchable: false),
     column("target", "Target", width: 88, searchable: false),
     column("booked", "Booked", width: 88, cell_class: "wide-only", searchable: false),
     column("left", "Left", width: 88, cell_class: "wide-only", searchable: false),

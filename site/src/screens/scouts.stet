@@ -92,7 +92,7 @@ view ScoutPanel(id: ScoutId, scout: Scout) {
         "Repairs"
       </label>
       <span class="load muted end">
-        "{@load.seen} seen · {@load.missed} missed · {@load.booked} booked"
+        "{@load.made} seen · {@load.missed} missed · {@load.booked} booked"
       </span>
       <button
         class="ghost icon"
