@@ -29,7 +29,7 @@ const config = site.Config { base: "./", offline: site.Offline { files: ["icon.s
 // without the check on lost observations and reports.
 claim never uses Roster.assign except [revision.apply, planner.fill_gaps]
 claim never uses Roster.unassign except [revision.apply, Roster.set_missed]
-claim never uses Roster.clear_upcoming except [revision.apply]
+claim never uses Roster.clear_bookings except [revision.apply]
 claim never uses Roster.change_crew except [revision.apply]
 claim never uses Roster.reopen except [revision.apply]
 

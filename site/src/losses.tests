@@ -79,7 +79,7 @@ test "the observations that go are just those that the lead was asked about" {
 
   after = saved(tab)
   lost = before.roster.watches.count(it => {
-    is_kept = after.roster.watches.any(kept => Watch { ..kept, was_seen: false } == it)
+    is_kept = after.roster.watches.any(kept => Watch { ..kept, was_made: false } == it)
     it.number <= 3 and not it.is_missed and not is_kept
   })
 

@@ -50,9 +50,10 @@ pub fn look_at(roster: Roster, number: Int, robot: Str) -> Look {
 
   claim if result is :open | :passed { (result == :open) == (number > roster.played_through) }
 
-  match roster.watch_on(number, robot) {
-    some(watch) if watch.is_missed => :missed
-    some(_) => if roster.is_played(number) { :made } else { :booked }
+  match roster.watch_on(number, robot).map(watch => roster.status_of(watch)) {
+    some(:booked) => :booked
+    some(:made) => :made
+    some(:missed) => :missed
     none => if roster.is_played(number) { :passed } else { :open }
   }
 }
@@ -120,8 +121,8 @@ fn observers_of(roster: Roster, robot: Str) -> List<ScoutId> {
 
   var observers = List<ScoutId>()
   for watch in roster.watches {
-    is_made = watch.robot == robot and roster.is_played(watch.number) and not watch.is_missed
-    if is_made and not observers.has(watch.scout) { observers.push(watch.scout) }
+    if watch.robot != robot or not roster.is_made(watch) { continue }
+    if not observers.has(watch.scout) { observers.push(watch.scout) }
   }
 
   observers

@@ -6,7 +6,7 @@ pub data Handover { from: ScoutId, to: ScoutId, first: Int, last: Int }
 
 // Why a booking stays where it is: the second scout is away or has a robot, or the match is
 // reopened and the first scout has watched it.
-pub type Obstacle = away | has_robot | was_seen
+pub type Obstacle = away | has_robot | was_made
 
 // `stayed` has the match of each booking that couldn't move.
 pub data Outcome { moved: Size, stayed: List<(Int, Obstacle)> }
@@ -24,7 +24,7 @@ pub fn Outcome.text(self, from: Str, to: Str) -> Text {
     reason = match obstacle {
       :away => "{to} is away in"
       :has_robot => "{to} already has a robot in"
-      :was_seen => "{from} has already watched"
+      :was_made => "{from} has already watched"
     }
 
     text.add(" {reason} {named(numbers)}.")

@@ -41,7 +41,7 @@ fn take_step(edit roster: Roster, step: Step) {
     :choose(spot, scout) => _ = roster.assign(spot.number(), spot.robot(), scout) catch _ {}
     :hand_over(from, to) => _ = roster.hand_over(Handover { from, to, first: 1, last: 3 })
     :fill(extra) => fill_gaps(edit roster, Targets { usual: extra + 1 })
-    :clear => roster.clear_upcoming()
+    :clear => roster.clear_bookings()
     :go_to(game) => roster.play_through(game)
     :end_the_day => roster.play_through(3)
     :call_away(scout, game) => roster.change_crew(crew => {
@@ -78,7 +78,7 @@ test "a miss goes only when the lead changes it, or its robot is ruled out" (
   for step in marked.map(spot => Step.mark(spot)) + steps {
     if step is :mark(spot) and roster.watch_on(spot.number(), spot.robot()) is some(watch) {
       if not watch.is_missed {
-        misses.push(Watch { ..watch, is_missed: true, was_seen: false })
+        misses.push(Watch { ..watch, is_missed: true, was_made: false })
       }
     }
 

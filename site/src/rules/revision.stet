@@ -65,8 +65,8 @@ pub fn apply(edit roster: Roster, targets: Targets, revision: Revision, agreed: 
   after = revised(roster, targets, revision)
   observations = roster.watches.filter(watch => {
     not revision.is_by_hand()
-      and (roster.is_observation(watch) or revision.makes_observation_of(watch, roster))
-      and not after.watches.any(kept => is_same_job(kept, watch) and after.is_observation(kept))
+      and (roster.is_or_was_made(watch) or revision.makes_observation_of(watch, roster))
+      and not after.watches.any(kept => is_same_job(kept, watch) and after.is_or_was_made(kept))
   })
 
   reports = roster.watches.filter(watch => {
@@ -88,9 +88,9 @@ fn revised(take roster: Roster, targets: Targets, revision: Revision) -> Roster 
     :use_list(schedule) => roster.set_schedule(schedule)
     :reopen(number) => roster.reopen(number)
     :change_crew(change) => roster.change_crew(crew => crew.apply(change))
-    :clear_bookings => roster.clear_upcoming()
+    :clear_bookings => roster.clear_bookings()
     :plan_afresh => {
-      roster.clear_upcoming()
+      roster.clear_bookings()
       planner.fill_gaps(edit roster, targets)
     }
     :withdraw_miss(number, robot) => roster.set_missed(number, robot, false)
@@ -117,7 +117,7 @@ spec fn is_at_stake(watch: Watch, roster: Roster, revision: Revision) -> Bool {
     revision == :withdraw_miss(watch.number, watch.robot)
       and (watch.number <= roster.played_through or watch.number <= roster.reopened_through)
   } else {
-    watch.number <= roster.played_through or watch.was_seen
+    watch.number <= roster.played_through or watch.was_made
   }
 }
 
@@ -126,6 +126,6 @@ spec fn is_on_record(watch: Watch, roster: Roster) -> Bool {
   any kept in roster.watches {
     (kept.number, kept.robot, kept.scout) == (watch.number, watch.robot, watch.scout)
       and not kept.is_missed
-      and (kept.number <= roster.played_through or kept.was_seen)
+      and (kept.number <= roster.played_through or kept.was_made)
   }
 }

@@ -7,17 +7,23 @@ import ./lists { has_no_repeats }
 import ./report { Report, ReportChange }
 import ./schedule { Match, Robot, Schedule }
 
-// One scout's job in the match with this number. It's a booking until that has been played, and
-// then an observation. One that was missed is neither, in any match.
-pub data Watch is Json {
+// An assignment: one scout's job in the match with this number.
+pub data Watch {
   number: Int,
   robot: Robot,
   scout: ScoutId,
   is_missed: Bool = false,
-  // In a match that's been reopened, this tells what was seen from what has been booked since.
-  was_seen: Bool = false,
+  // In a reopened match, this tells an observation that was made from what has been booked since.
+  was_made: Bool = false,
   report: Report = Report {},
 }
+
+// Saved days and backups have the field under its first name.
+pub Watch is Json { was_made as "was_seen" }
+
+// What a watch counts as. It's booked while its match is open, and made once that's played. One
+// that was missed is neither, in any match.
+pub type Status = booked | made | missed
 
 pub fn Watch.is_at(self, number: Int, robot: Str) -> Bool { @number == number and @robot == robot }
 
@@ -60,7 +66,7 @@ pub type Roster {
   claim every watch in @watches {
     not watch.has_report()
       or watch.number <= @played_through
-      or (watch.number <= @reopened_through and (watch.was_seen or watch.is_missed))
+      or (watch.number <= @reopened_through and (watch.was_made or watch.is_missed))
   }
   // A report never passes to another scout, robot or match, and only the lead writes one.
   claim every method except [change_report] {
@@ -106,7 +112,7 @@ spec fn keeps_what_fits(was: Roster, now: Roster) -> Bool {
 spec fn remembers_what_fits(was: Roster, now: Roster) -> Bool {
   now.watches == was.watches.filter(watch => fits(watch, now)).map(watch => {
     is_reopened = now.played_through < watch.number <= was.played_through
-    if is_reopened and not watch.is_missed { Watch { ..watch, was_seen: true } } else { watch }
+    if is_reopened and not watch.is_missed { Watch { ..watch, was_made: true } } else { watch }
   })
 }
 
@@ -127,19 +133,23 @@ pub fn Roster.has_been_ended(self, number: Int) -> Bool {
   number <= max(@played_through, @reopened_through)
 }
 
-// Whether a watch records what a scout saw. In a reopened match, it also counts as booked.
-pub fn Roster.is_observation(self, watch: Watch) -> Bool {
-  not watch.is_missed and (watch.was_seen or @is_played(watch.number))
+pub fn Roster.status_of(self, watch: Watch) -> Status {
+  if watch.is_missed { return :missed }
+  if @is_played(watch.number) { :made } else { :booked }
 }
 
-// Whether a watch counts as an observation made.
-pub fn Roster.is_made(self, watch: Watch) -> Bool {
-  @is_played(watch.number) and not watch.is_missed
+pub fn Roster.is_made(self, watch: Watch) -> Bool { @status_of(watch) == :made }
+
+pub fn Roster.is_booked(self, watch: Watch) -> Bool { @status_of(watch) == :booked }
+
+// Whether a watch records what a scout saw, even if its match is reopened and it counts as booked.
+pub fn Roster.is_or_was_made(self, watch: Watch) -> Bool {
+  @is_made(watch) or (@is_booked(watch) and watch.was_made)
 }
 
 // An observation can be given a report, and one that's kept under a miss can still be changed.
 pub fn Roster.can_report(self, watch: Watch) -> Bool {
-  watch.has_report() or (@is_observation(watch) and @has_been_ended(watch.number))
+  watch.has_report() or (@is_or_was_made(watch) and @has_been_ended(watch.number))
 }
 
 // The matches that are still to be played, starting with the one that's on the field.
@@ -177,7 +187,7 @@ pub fn Roster.rivals(self) -> List<Robot> {
   @schedule.robots().filter(robot => robot != @crew.robot)
 }
 
-pub fn Roster.observation_count(self) -> Size { @watches.count(watch => @is_made(watch)) }
+pub fn Roster.made_count(self) -> Size { @watches.count(watch => @is_made(watch)) }
 
 pub data Load { made: Size, missed: Size, booked: Size }
 
@@ -190,9 +200,9 @@ pub fn Roster.load_of(self, scout: ScoutId) -> Load {
 
   theirs = @watches.filter(watch => watch.scout == scout)
   Load {
-    made: theirs.count(watch => not watch.is_missed and @is_played(watch.number)),
+    made: theirs.count(watch => @is_made(watch)),
     missed: theirs.count(watch => watch.is_missed),
-    booked: theirs.count(watch => not watch.is_missed and not @is_played(watch.number)),
+    booked: theirs.count(watch => @is_booked(watch)),
   }
 }
 
@@ -283,7 +293,7 @@ pub fn Roster.hand_over(edit self, wanted: Handover) -> Outcome {
   // happened.
   claim every watch in old @watches {
     is_elsewhere = watch.number < wanted.first or watch.number > wanted.last
-    is_record = watch.is_missed or (old self).is_observation(watch) or watch.has_report()
+    is_record = watch.is_missed or (old self).is_or_was_made(watch) or watch.has_report()
     if is_elsewhere or is_record or watch.scout != wanted.from { @watches.has(watch) }
   }
 
@@ -316,33 +326,29 @@ spec fn is_asked_for(watch: Watch, roster: Roster, wanted: Handover) -> Bool {
 
 spec fn changes_hands(watch: Watch, roster: Roster, wanted: Handover) -> Bool {
   is_asked_for(watch, roster, wanted)
-    and not watch.was_seen
+    and not watch.was_made
     and roster.crew.duty(roster.schedule, wanted.to, watch.number) is none
     and every other in roster.watches { other.number != watch.number or other.scout != wanted.to }
 }
 
 // Whether a watch counts as one of the first scout's bookings in a hand-over's matches.
 fn Roster.is_offered(self, watch: Watch, wanted: Handover) -> Bool {
-  watch.scout == wanted.from
-    and wanted.first <= watch.number <= wanted.last
-    and not watch.is_missed
-    and not @is_played(watch.number)
+  watch.scout == wanted.from and wanted.first <= watch.number <= wanted.last and @is_booked(watch)
 }
 
 fn Roster.obstacle(self, watch: Watch, to: ScoutId) -> Obstacle? {
-  if watch.was_seen { return :was_seen }
+  if watch.was_made { return :was_made }
   if @crew.duty(@schedule, to, watch.number) is not none { return :away }
   if @watch_by(watch.number, to) is not none { return :has_robot }
   none
 }
 
-pub fn Roster.clear_upcoming(edit self) {
+pub fn Roster.clear_bookings(edit self) {
   claim @watches
     == (old @watches).filter(watch => watch.number <= @played_through or watch.is_missed)
   claim identical(self, Roster { ..old self, watches: @watches })
 
-  played_through = @played_through
-  @watches.retain(watch => watch.number <= played_through or watch.is_missed)
+  @watches = @watches.filter(watch => not @is_booked(watch))
 }
 
 // Withdrawing a miss in a match to come would book its scout again. If they're needed elsewhere by
@@ -359,7 +365,7 @@ pub fn Roster.set_missed(edit self, number: Int, robot: Str, is_missed: Bool) {
     @watches.size == old @watches.size and every at, watch in old @watches {
       @watches[at]
         == if watch.is_at(number, robot) and watch.is_missed != is_missed {
-          Watch { ..watch, is_missed, was_seen: not is_missed and number <= @reopened_through }
+          Watch { ..watch, is_missed, was_made: not is_missed and number <= @reopened_through }
         } else {
           watch
         }
@@ -368,8 +374,8 @@ pub fn Roster.set_missed(edit self, number: Int, robot: Str, is_missed: Bool) {
 
   at = @watches.find_where(watch => watch.is_at(number, robot)) else return
   if @watches[at].is_missed == is_missed { return }
-  was_seen = not is_missed and number <= @reopened_through
-  corrected = Watch { ..@watches[at], is_missed, was_seen }
+  was_made = not is_missed and number <= @reopened_through
+  corrected = Watch { ..@watches[at], is_missed, was_made }
   if @refusal(corrected) is not none { return @unassign(number, robot) }
   @watches[at] = corrected
 }
@@ -377,10 +383,10 @@ pub fn Roster.set_missed(edit self, number: Int, robot: Str, is_missed: Bool) {
 // Returns false if this scout doesn't have that robot in that match, or can't report on it.
 pub fn Roster.change_report(edit self, id: WatchId, change: ReportChange) -> Bool {
   claim result == any watch in old @watches {
-    is_seen =
-      watch.number <= @played_through or (watch.was_seen and watch.number <= @reopened_through)
+    is_observed =
+      watch.number <= @played_through or (watch.was_made and watch.number <= @reopened_through)
     (watch.number, watch.robot, watch.scout) == id
-      and if watch.is_missed { watch.has_report() } else { is_seen }
+      and if watch.is_missed { watch.has_report() } else { is_observed }
   }
 
   claim identical(self, Roster { ..old self, watches: @watches })
@@ -413,7 +419,7 @@ pub fn Roster.play_through(edit self, number: Int) {
   if number < played_through { @reopened_through = max(@reopened_through, played_through) }
   @watches = fitting.map(watch => {
     is_reopened = number < watch.number <= played_through
-    if is_reopened and not watch.is_missed { Watch { ..watch, was_seen: true } } else { watch }
+    if is_reopened and not watch.is_missed { Watch { ..watch, was_made: true } } else { watch }
   })
 }
 
