@@ -143,7 +143,7 @@ pub fn Coverage.is_urgent(self, look: Look) -> Bool {
 
 pub fn Coverage.has_one_opinion(self) -> Bool { @observers.size == 1 }
 
-// The brief's own terms, which the claims are written in.
+// The terms of SPEC.md, which the claims are written in.
 
 pub spec fn is_watched(roster: Roster, number: Int, robot: Str) -> Bool {
   any watch in roster.watches {

@@ -89,7 +89,7 @@ fn compare(a: Score?, b: Score?) -> Int {
     (some(first), some(second)) => {
       lead = first.compare(second)
       if lead != 0 { return lead }
-      more_scouts = first.opinions.size - second.opinions.size
+      more_scouts = first.averages.size - second.averages.size
       if more_scouts != 0 { more_scouts } else { first.rating_count() - second.rating_count() }
     }
     else => Int(a is not none) - Int(b is not none)
@@ -163,7 +163,7 @@ pub proof fn the_next_pick_can_be_picked(roster: Roster, picks: Picks, robot: Ro
   claim if is_available { next is not none }
 }
 
-// The order in the ticket's own terms.
+// The order that README.md gives, in the terms that the claims are written in.
 
 spec fn is_ranked(list: [Entry], picks: Picks) -> Bool {
   every later in 0..list.size {
@@ -182,8 +182,8 @@ spec fn is_better(a: Score?, b: Score?) -> Bool {
   first = a else return false
   second = b else return true
   if first.is_above(second) or second.is_above(first) { return first.is_above(second) }
-  if first.opinions.size != second.opinions.size {
-    return first.opinions.size > second.opinions.size
+  if first.averages.size != second.averages.size {
+    return first.averages.size > second.averages.size
   }
 
   first.rating_count() > second.rating_count()

@@ -4,7 +4,7 @@ import ./allotment { Want, allot }
 import ./coverage { look_at }
 import ./crew { ScoutId }
 import ./lists { has_no_repeats }
-import ./opinions { Booking, Opening, Rival }
+import ./rearrangement { Booking, Opening, Rival }
 import ./roster { Roster, Watch }
 import ./schedule { Match, Robot }
 import ./targets { Targets }
@@ -58,13 +58,13 @@ fn with_more_opinions(roster: Roster, targets: Targets, plan: Roster) -> List<Wa
     games: positions_where(openings, opening => opening.robots.has(Size(at))),
   })
 
-  planned = plan.watches[roster.watches.size..].map(watch => Booking {
+  added = plan.watches[roster.watches.size..].map(watch => Booking {
     game: games.find_where(game => game.number == watch.number) else panic("it's still to come"),
     robot: robots.find(watch.robot) else panic("only rivals are booked"),
     scout: watch.scout,
   })
 
-  better = try opinions.improve(rivals, openings, planned)
+  better = try rearrangement.improve(rivals, openings, added)
   better.map(it => Watch {
     number: games[it.game].number,
     robot: robots[it.robot],

@@ -35,7 +35,7 @@ pub data Loss { observations: List<Watch> = [], reports: List<Watch> = [] }
 // Makes a revision, unless it would lose something that the lead hasn't `agreed` to lose. Then it
 // changes nothing, and returns all that she has to be asked about.
 pub fn apply(edit roster: Roster, targets: Targets, revision: Revision, agreed: Loss) -> Loss? {
-  spec would_be = revised(old roster, targets, revision)
+  spec would_be = roster_after(old roster, targets, revision)
   claim if result is none { roster == would_be } else { identical(roster, old roster) }
   claim every watch in old roster.watches {
     if result is none and is_at_stake(watch, old roster, revision) {
@@ -62,7 +62,7 @@ pub fn apply(edit roster: Roster, targets: Targets, revision: Revision, agreed: 
       })
   }
 
-  after = revised(roster, targets, revision)
+  after = roster_after(roster, targets, revision)
   observations = roster.watches.filter(watch => {
     not revision.is_by_hand()
       and (roster.is_or_was_made(watch) or revision.makes_observation_of(watch, roster))
@@ -83,7 +83,7 @@ pub fn apply(edit roster: Roster, targets: Targets, revision: Revision, agreed: 
 
 fn is_same_job(a: Watch, b: Watch) -> Bool { a.is_at(b.number, b.robot) and a.scout == b.scout }
 
-fn revised(take roster: Roster, targets: Targets, revision: Revision) -> Roster {
+fn roster_after(take roster: Roster, targets: Targets, revision: Revision) -> Roster {
   match revision {
     :use_list(schedule) => roster.set_schedule(schedule)
     :reopen(number) => roster.reopen(number)

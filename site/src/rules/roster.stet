@@ -463,7 +463,7 @@ pub fn Roster.change_crew(edit self, change: fn(edit Crew)) {
     }
   }
 
-  @revise(copy @schedule, changed(@crew, change))
+  @refit(copy @schedule, changed(@crew, change))
 }
 
 fn changed(take crew: Crew, change: fn(edit Crew)) -> Crew {
@@ -483,7 +483,7 @@ pub fn Roster.set_schedule(edit self, take schedule: Schedule) {
   }
 
   last_number = schedule.matches.last()?.number else 0
-  @revise(schedule, copy @crew)
+  @refit(schedule, copy @crew)
   @played_through = min(@played_through, last_number)
   @reopened_through = min(@reopened_through, last_number)
 }
@@ -503,13 +503,13 @@ spec fn takes_list(was: Roster, now: Roster, schedule: Schedule) -> Bool {
 pub fn Roster.with_schedule(self, schedule: Schedule) -> Roster {
   claim takes_list(self, result, schedule)
 
-  var revised = copy self
-  revised.set_schedule(schedule)
-  revised
+  var after = copy self
+  after.set_schedule(schedule)
+  after
 }
 
 // Changes what the watches depend on, and drops just those that can no longer stand.
-fn Roster.revise(edit self, take schedule: Schedule, take crew: Crew) {
+fn Roster.refit(edit self, take schedule: Schedule, take crew: Crew) {
   proved require crew.scouts.size >= @crew.scouts.size
   claim @schedule == schedule and @crew == crew and @played_through == old @played_through
   claim @reopened_through == old @reopened_through

@@ -72,7 +72,7 @@ test "a score is that of a plain list of what counts" (glances: Glances, reopene
   score = found else return
 
   expect score.tenths() == (averages.sum() * 100 / (whole * averages.size) + 5) / 10
-  expect score.opinions.size == averages.size
+  expect score.averages.size == averages.size
   expect score.rating_count() == played.count(it => not it.is_missed)
   expect (score.mark() == :disagreement) == averages.any(a => averages.any(b => a - b >= 2 * whole))
 }

@@ -15,32 +15,32 @@ pub data Rival { target: Target, eyes: List<ScoutId>, games: List<Size> }
 // The robots and the scouts that a match leaves to the planner.
 pub data Opening { robots: List<Size>, scouts: List<ScoutId> }
 
-// Returns the bookings to make in place of `planned`, or none if no change to one or two of those
+// Returns the bookings to make in place of `plan`, or none if no change to one or two of its own
 // would help. The rivals and the openings are as they were before planning.
-pub fn improve(rivals: [Rival], openings: [Opening], planned: [Booking]) -> List<Booking>? {
+pub fn improve(rivals: [Rival], openings: [Opening], plan: [Booking]) -> List<Booking>? {
   var draft = Draft { rivals, openings, booked: List.filled(openings.size, List<Booking>()) }
-  for booking in planned { draft.put(booking) }
+  for booking in plan { draft.put(booking) }
 
   // One that has just a single chance of being seen can't have a second opinion.
   hopeful = rivals.map(it => it.eyes.size + it.games.size >= min(2, it.target))
-  first_singles = draft.score.singles
+  first_singles = draft.gain.singles
   loop {
-    singles = draft.score.singles
+    singles = draft.gain.singles
     for robot in 0..rivals.size {
       if hopeful[robot] { draft.help(robot) }
     }
 
-    if draft.score.singles == singles { break }
+    if draft.gain.singles == singles { break }
     while draft.tidy() {}
   }
 
-  if draft.score.singles == first_singles { none } else { draft.booked.flat_map(it => it) }
+  if draft.gain.singles == first_singles { none } else { draft.booked.flat_map(it => it) }
 }
 
 // What a draft's bookings add to the rivals' worth, and to the number with just one scout.
-data Score { worth: Int = 0, singles: Int = 0 }
+data Gain { worth: Int = 0, singles: Int = 0 }
 
-fn Score.beats(self, other: Score) -> Bool { @worth >= other.worth and @singles < other.singles }
+fn Gain.beats(self, other: Gain) -> Bool { @worth >= other.worth and @singles < other.singles }
 
 // Each look towards a target is worth one less than the last. So the plans that are worth most are
 // just those that book as many as fit, and serve the robots seen least first.
@@ -57,7 +57,7 @@ type Draft {
   rivals: List<Rival>,
   openings: List<Opening>,
   booked: List<List<Booking>>,
-  score: Score = Score {},
+  gain: Gain = Gain {},
 }
 
 fn Draft.put(edit self, booking: Booking) {
@@ -76,8 +76,8 @@ fn Draft.change_eyes(edit self, robot: Size, change: fn(edit List<ScoutId>)) {
   edit rival = @rivals[robot]
   (worth, was_single) = (rival.worth(), rival.is_single())
   change(edit rival.eyes)
-  @score.worth += rival.worth() - worth
-  @score.singles += Int(rival.is_single()) - Int(was_single)
+  @gain.worth += rival.worth() - worth
+  @gain.singles += Int(rival.is_single()) - Int(was_single)
 }
 
 // Looks for a better plan that gives this robot a new scout. If it has had none, that may take the
@@ -86,17 +86,17 @@ fn Draft.help(edit self, robot: Size) {
   rival = copy @rivals[robot]
   if not rival.is_single() and not (rival.eyes.is_empty() and rival.target > 0) { return }
   options = @options_for(robot).filter(it => not rival.eyes.has(it.scout))
-  if not @try_each(options, copy @score, may_follow_up: false) {
-    _ = @try_each(options, copy @score, may_follow_up: true)
+  if not @try_each(options, copy @gain, may_follow_up: false) {
+    _ = @try_each(options, copy @gain, may_follow_up: true)
   }
 }
 
-// Keeps the first of these that beats a score, alone or with a second booking. Returns false, with
+// Keeps the first of these that beats a gain, alone or with a second booking. Returns false, with
 // the draft as it was, if none does.
 fn Draft.try_each(
   edit self,
   options: [Booking],
-  to_beat: Score,
+  to_beat: Gain,
   may_follow_up: Bool = false,
 ) -> Bool {
   for booking in options {
@@ -104,7 +104,7 @@ fn Draft.try_each(
       @booked[booking.game].filter(it => it.robot == booking.robot or it.scout == booking.scout)
     for other in displaced { @take_out(other) }
     @put(booking)
-    if @score.beats(to_beat) { return true }
+    if @gain.beats(to_beat) { return true }
     if may_follow_up and @try_each(@follow_ups(booking, displaced), to_beat) { return true }
     @take_out(booking)
     for other in displaced { @put(other) }
@@ -148,9 +148,9 @@ fn Draft.options_at(self, game: Size, scout: ScoutId) -> List<Booking> {
 fn Draft.tidy(edit self) -> Bool {
   var has_changed = false
   for booking in @booked.flat_map(it => it) {
-    before = copy @score
+    before = copy @gain
     @take_out(booking)
-    if @score.worth == before.worth and @score.singles <= before.singles {
+    if @gain.worth == before.worth and @gain.singles <= before.singles {
       has_changed = true
     } else if @fresh_eyes_for(booking) is some(scout) {
       @put(Booking { ..booking, scout })
