@@ -5,8 +5,8 @@ import ./rules/coverage { Target }
 import ./rules/crew { CrewChange, ScoutId }
 import ./rules/outlook
 import ./rules/report { ReportChange }
-import ./rules/revision { Loss, Revision }
-import ./rules/roster { Watch, WatchId }
+import ./rules/revision { Attempt, Loss, Revision }
+import ./rules/roster { WatchId }
 import ./rules/schedule { Robot }
 import ./rules/succession { Succession }
 import ./rules/tournament { Tournament }
@@ -15,14 +15,14 @@ import ./state
 pub action assign(number: Int, take robot: Robot, scout: ScoutId) {
   queue if running
 
-  is_tried = await revise(
+  attempt = await revise(
     :assign(number, robot, scout),
     detail: "This scout would take over {robot}, and leave any other robot in match {number}.",
     accept: "Assign it anyway",
   )
 
   // The page offers only what's allowed, so a refusal means that another tab got in first.
-  if is_tried and state.roster.refusal(Watch { number, robot, scout }) is not none {
+  if attempt == :refused {
     toasts.show("That scout can't watch {robot} in match {number} any more.", kind: :warning)
   }
 }
@@ -48,10 +48,12 @@ pub fn set_missed(number: Int, robot: Str, is_missed: Bool) {
 action withdraw_miss(number: Int, take robot: Robot) {
   queue if running
 
-  _ = await revise(
-    :withdraw_miss(number, robot),
-    detail: "This match is reopened, and that scout has left or has a duty then, so the robot would have no scout. To keep what they saw, end the match first.",
-    accept: "Withdraw it anyway",
+  announce_dropped(
+    await revise(
+      :withdraw_miss(number, robot),
+      detail: "This match is reopened, and that scout has left or has a duty then, so the robot would have no scout. To keep what they saw, end the match first.",
+      accept: "Withdraw it anyway",
+    )
   )
 }
 
@@ -80,41 +82,37 @@ pub fn play_through(number: Int) {
 pub action reopen(number: Int) {
   skip if running
 
-  _ = await revise(
-    :reopen(number),
-    detail: "They can't be bookings again, as their scouts have left or have duties then, or the robot is ours. A played match can be corrected without reopening it.",
-    accept: "Reopen anyway",
+  announce_dropped(
+    await revise(
+      :reopen(number),
+      detail: "They can't be bookings again, as their scouts have left or have duties then, or the robot is ours. A played match can be corrected without reopening it.",
+      accept: "Reopen anyway",
+    )
   )
 }
 
 pub action change_crew(take wanted: CrewChange) {
   queue if running
 
-  _ = await revise(
-    :change_crew(wanted),
-    detail: "What was seen in a reopened match can't stay if its scout has left or has a duty then, or the robot is ours. To keep it, end the match first.",
-    accept: "Change it anyway",
+  announce_dropped(
+    await revise(
+      :change_crew(wanted),
+      detail: "What was seen in a reopened match can't stay if its scout has left or has a duty then, or the robot is ours. To keep it, end the match first.",
+      accept: "Change it anyway",
+    )
   )
 }
 
 // Asks first if the revision would lose observations or reports, and again if another tab adds to
-// them meanwhile. Returns false if the lead thinks better of it, or what it was about has gone.
-pub fn revise(take wanted: Revision, detail: Str, accept: Str) -> Bool {
+// them meanwhile. Returns none if the lead thinks better of it, or what it was about has gone.
+pub fn revise(take wanted: Revision, detail: Str, accept: Str) -> Attempt? {
   asked_in = copy state.succession
   var agreed = Loss {}
   loop {
-    if not is_same_tournament(asked_in) or not is_same_scout(asked_in, wanted) { return false }
-    before = state.roster.watches.size
-    lost = change(it => revision.apply(edit it.roster, it.targets, wanted, agreed)) else {
-      // What she has cleared or changed by hand needs no notice.
-      if not wanted.is_by_hand() and wanted is not :clear_bookings | :plan_afresh {
-        announce_dropped(before)
-      }
-
-      return true
-    }
-
-    if not await may_lose(lost, detail, accept) { return false }
+    if not is_same_tournament(asked_in) or not is_same_scout(asked_in, wanted) { return none }
+    attempt = change(it => revision.apply(edit it.roster, it.targets, wanted, agreed))
+    :would_lose(lost) = attempt else return attempt
+    if not await may_lose(lost, detail, accept) { return none }
     agreed = lost
   }
 }
@@ -149,9 +147,9 @@ fn may_lose(lost: Loss, detail: Str, accept: Str) -> Bool {
   await dialog.confirm(question, detail: explained, accept: accept, is_destructive: true)
 }
 
-// Says so if a change has cost some of the `before` assignments that there were.
-fn announce_dropped(before: Int) {
-  dropped = before - state.roster.watches.size
+// For a revision that drops assignments as a side effect, and not because the lead set out to.
+pub fn announce_dropped(attempt: Attempt?) {
+  some(:applied(dropped)) = attempt else return
   if dropped <= 0 { return }
   subject =
     dropped.with_noun("assignment no longer fits, and was", "assignments no longer fit, and were")

@@ -1,7 +1,8 @@
 // The changes that can cost reports, or observations which the lead hasn't picked out herself.
 import ./crew { CrewChange, ScoutId }
 import ./planner
-import ./roster { Roster, Watch, has_report_of }
+import ./report { Report }
+import ./roster { Roster, Watch, WatchId, has_report_of }
 import ./schedule { Robot, Schedule }
 import ./targets { Targets }
 
@@ -16,7 +17,7 @@ pub type Revision =
   | unassign(Int, Robot)
 
 // The lead has picked out the observations that such a change costs, but maybe not their reports.
-pub fn Revision.is_by_hand(self) -> Bool { self is :assign(_, _, _) | :unassign(_, _) }
+fn Revision.is_by_hand(self) -> Bool { self is :assign(_, _, _) | :unassign(_, _) }
 
 // The one scout whom a revision is about, if there is one.
 pub fn Revision.scout(self, roster: Roster) -> ScoutId? {
@@ -32,13 +33,22 @@ pub fn Revision.scout(self, roster: Roster) -> ScoutId? {
 // The watches whose observations would go, and those whose reports would.
 pub data Loss { observations: List<Watch> = [], reports: List<Watch> = [] }
 
+// How trying a revision went. `dropped` is how many fewer watches the roster has.
+pub type Attempt = applied(dropped: Int) | refused | would_lose(Loss)
+
 // Makes a revision, unless it would lose something that the lead hasn't `agreed` to lose. Then it
 // changes nothing, and returns all that she has to be asked about.
-pub fn apply(edit roster: Roster, targets: Targets, revision: Revision, agreed: Loss) -> Loss? {
+pub fn apply(edit roster: Roster, targets: Targets, revision: Revision, agreed: Loss) -> Attempt {
   spec would_be = roster_after(old roster, targets, revision)
-  claim if result is none { roster == would_be } else { identical(roster, old roster) }
+  claim (result == :refused) == (would_be is none)
+  claim if result is :applied(dropped) {
+    would_be == roster and dropped == old roster.watches.size - roster.watches.size
+  } else {
+    identical(roster, old roster)
+  }
+
   claim every watch in old roster.watches {
-    if result is none and is_at_stake(watch, old roster, revision) {
+    if result is not :would_lose(_) and is_at_stake(watch, old roster, revision) {
       is_on_record(watch, roster) or agreed.observations.has(watch)
     }
   }
@@ -51,39 +61,64 @@ pub fn apply(edit roster: Roster, targets: Targets, revision: Revision, agreed: 
   claim roster.played_through <= old roster.played_through
 
   // She's asked only when there's something new to agree to, and about just what would go.
-  claim if result is some(lost) {
+  claim if result is :would_lose(lost) and would_be is some(then) {
     (lost.observations.any(watch => not agreed.observations.has(watch))
         or lost.reports.any(watch => not agreed.reports.has(watch)))
       and lost.observations == (old roster.watches).filter(watch => {
-        is_at_stake(watch, old roster, revision) and not is_on_record(watch, would_be)
+        is_at_stake(watch, old roster, revision) and not is_on_record(watch, then)
       })
       and lost.reports == (old roster.watches).filter(watch => {
-        watch.has_report() and not has_report_of(watch, would_be)
+        watch.has_report() and not has_report_of(watch, then)
       })
   }
 
-  after = roster_after(roster, targets, revision)
-  observations = roster.watches.filter(watch => {
-    not revision.is_by_hand()
-      and (roster.is_or_was_made(watch) or revision.makes_observation_of(watch, roster))
-      and not after.watches.any(kept => is_same_job(kept, watch) and after.is_or_was_made(kept))
-  })
-
-  reports = roster.watches.filter(watch => {
-    watch.has_report()
-      and not after.watches.any(kept => is_same_job(kept, watch) and kept.report == watch.report)
-  })
-
-  is_agreed = observations.all(watch => agreed.observations.has(watch))
-    and reports.all(watch => agreed.reports.has(watch))
-  if not is_agreed { return Loss { observations, reports } }
+  after = roster_after(roster, targets, revision) else return :refused
+  lost = loss_between(roster, after, revision)
+  is_agreed = lost.observations.all(watch => agreed.observations.has(watch))
+    and lost.reports.all(watch => agreed.reports.has(watch))
+  if not is_agreed { return :would_lose(lost) }
+  dropped = roster.watches.size - after.watches.size
   roster = after
-  none
+  :applied(dropped)
 }
 
-fn is_same_job(a: Watch, b: Watch) -> Bool { a.is_at(b.number, b.robot) and a.scout == b.scout }
+fn loss_between(before: Roster, after: Roster, revision: Revision) -> Loss {
+  claim result.observations == before.watches.filter(watch => {
+    is_at_stake(watch, before, revision) and not is_on_record(watch, after)
+  })
 
-fn roster_after(take roster: Roster, targets: Targets, revision: Revision) -> Roster {
+  claim result.reports
+    == before.watches.filter(watch => watch.has_report() and not has_report_of(watch, after))
+
+  (observed, reported) = (observations_in(after), reports_in(after))
+  Loss {
+    observations: before.watches.filter(watch => {
+      not revision.is_by_hand()
+        and (before.is_or_was_made(watch) or revision.makes_observation_of(watch, before))
+        and not observed.has(watch.id())
+    }),
+    reports: before.watches.filter(watch => {
+      watch.has_report() and not reported.has((watch.id(), watch.report))
+    }),
+  }
+}
+
+fn observations_in(roster: Roster) -> Set<WatchId> {
+  claim every watch: Watch { result.has(watch.id()) == is_on_record(watch, roster) }
+
+  Set.of(roster.watches.filter(watch => roster.is_or_was_made(watch)).map(watch => watch.id()))
+}
+
+fn reports_in(roster: Roster) -> Set<(WatchId, Report)> {
+  claim every watch: Watch {
+    result.has((watch.id(), watch.report)) == has_report_of(watch, roster)
+  }
+
+  Set.of(roster.watches.map(watch => (watch.id(), watch.report)))
+}
+
+// Returns none if the roster refuses the revision, as it can an assignment.
+fn roster_after(take roster: Roster, targets: Targets, revision: Revision) -> Roster? {
   match revision {
     :use_list(schedule) => roster.set_schedule(schedule)
     :reopen(number) => roster.reopen(number)
@@ -94,8 +129,7 @@ fn roster_after(take roster: Roster, targets: Targets, revision: Revision) -> Ro
       planner.fill_gaps(edit roster, targets)
     }
     :withdraw_miss(number, robot) => roster.set_missed(number, robot, false)
-    // One that's refused changes nothing. The page asks `Roster.refusal` whether it was.
-    :assign(number, robot, scout) => _ = roster.assign(number, robot, scout) catch _ {}
+    :assign(number, robot, scout) => roster.assign(number, robot, scout) catch _ { return none }
     :unassign(number, robot) => roster.unassign(number, robot)
   }
 

@@ -80,11 +80,12 @@ fn ask(edit roster: Roster, edit memory: Memory, move: Move, agrees: Bool) {
     }
   }
 
-  asked = apply(edit roster, wanted, move.revision(), Loss {})
-  if asked is some(lost) {
+  var asked = Loss {}
+  if apply(edit roster, wanted, move.revision(), Loss {}) is :would_lose(lost) {
     expect roster == before
     if not agrees { return }
-    expect apply(edit roster, wanted, move.revision(), lost) is none
+    expect apply(edit roster, wanted, move.revision(), lost) is :applied(_)
+    asked = lost
   }
 
   // A fresh plan that happens to book the same scout has still replaced what they saw.
@@ -98,8 +99,8 @@ fn ask(edit roster: Roster, edit memory: Memory, move: Move, agrees: Bool) {
   })
 
   is_by_hand = move is :choose(_, _) | :take_off(_)
-  expect sights((asked else Loss {}).observations) == if is_by_hand { [] } else { gone }
-  expect sights((asked else Loss {}).reports) == unrated
+  expect sights(asked.observations) == if is_by_hand { [] } else { gone }
+  expect sights(asked.reports) == unrated
   for it in gone { _ = seen.swap_remove(it) }
   for it in unrated { _ = memory.rated.swap_remove(it) }
   memory.seen = seen

@@ -139,12 +139,13 @@ action use_list() {
 
   if not @is_usable { return }
   schedule = copy @reading.schedule
-  is_used = await actions.revise(
+  attempt = await actions.revise(
     :use_list(copy schedule),
     detail: "Your scouts have seen robots in matches that this list doesn't have them in.",
     accept: "Use it anyway",
   )
-  if not is_used { return }
+  if attempt is not some(:applied(_)) { return }
+  actions.announce_dropped(attempt)
   discard()
   toasts.show("The list has {schedule.matches.size.with_noun("match", "matches")}.", kind: :success)
 }

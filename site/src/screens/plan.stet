@@ -68,9 +68,8 @@ action clear_bookings() {
 action plan_afresh() {
   skip if running
 
-  if await actions.revise(:plan_afresh, detail: loss_by_clearing, accept: "Plan it anyway") {
-    announce_plan(state.coverages.sum(it => it.booked))
-  }
+  attempt = await actions.revise(:plan_afresh, detail: loss_by_clearing, accept: "Plan it anyway")
+  if attempt is some(:applied(_)) { announce_plan(state.coverages.sum(it => it.booked)) }
 }
 
 fn fill_gaps() {
