@@ -1,25 +1,21 @@
 // The changes that several screens can make, with what the lead is told about them.
-import widgets/dialog
 import widgets/toasts
+import ./asking
 import ./rules/coverage { Target }
 import ./rules/crew { CrewChange, ScoutId }
 import ./rules/outlook
+import ./rules/question
 import ./rules/report { ReportChange }
 import ./rules/revision { Attempt, Loss, Revision }
 import ./rules/roster { WatchId }
 import ./rules/schedule { Robot }
-import ./rules/succession { Succession }
 import ./rules/tournament { Tournament }
 import ./state
 
 pub action assign(number: Int, take robot: Robot, scout: ScoutId) {
   queue if running
 
-  attempt = await revise(
-    :assign(number, robot, scout),
-    detail: "This scout would take over {robot}, and leave any other robot in match {number}.",
-    accept: "Assign it anyway",
-  )
+  attempt = await carry_out(:assign(number, robot, scout))
 
   // The page offers only what's allowed, so a refusal means that another tab got in first.
   if attempt == :refused {
@@ -30,11 +26,7 @@ pub action assign(number: Int, take robot: Robot, scout: ScoutId) {
 pub action unassign(number: Int, take robot: Robot) {
   queue if running
 
-  _ = await revise(
-    :unassign(number, robot),
-    detail: "{robot} would have no scout in match {number}.",
-    accept: "Take them off anyway",
-  )
+  _ = await carry_out(:unassign(number, robot))
 }
 
 pub fn set_missed(number: Int, robot: Str, is_missed: Bool) {
@@ -48,13 +40,7 @@ pub fn set_missed(number: Int, robot: Str, is_missed: Bool) {
 action withdraw_miss(number: Int, take robot: Robot) {
   queue if running
 
-  announce_dropped(
-    await revise(
-      :withdraw_miss(number, robot),
-      detail: "This match is reopened, and that scout has left or has a duty then, so the robot would have no scout. To keep what they saw, end the match first.",
-      accept: "Withdraw it anyway",
-    )
-  )
+  announce_dropped(await carry_out(:withdraw_miss(number, robot)))
 }
 
 pub fn change_report(id: WatchId, wanted: ReportChange) {
@@ -82,69 +68,27 @@ pub fn play_through(number: Int) {
 pub action reopen(number: Int) {
   skip if running
 
-  announce_dropped(
-    await revise(
-      :reopen(number),
-      detail: "They can't be bookings again, as their scouts have left or have duties then, or the robot is ours. A played match can be corrected without reopening it.",
-      accept: "Reopen anyway",
-    )
-  )
+  announce_dropped(await carry_out(:reopen(number)))
 }
 
 pub action change_crew(take wanted: CrewChange) {
   queue if running
 
-  announce_dropped(
-    await revise(
-      :change_crew(wanted),
-      detail: "What was seen in a reopened match can't stay if its scout has left or has a duty then, or the robot is ours. To keep it, end the match first.",
-      accept: "Change it anyway",
-    )
-  )
+  announce_dropped(await carry_out(:change_crew(wanted)))
 }
 
-// Asks first if the revision would lose observations or reports, and again if another tab adds to
-// them meanwhile. Returns none if the lead thinks better of it, or what it was about has gone.
-pub fn revise(take wanted: Revision, detail: Str, accept: Str) -> Attempt? {
-  asked_in = copy state.succession
-  var agreed = Loss {}
-  loop {
-    if not is_same_tournament(asked_in) or not is_same_scout(asked_in, wanted) { return none }
-    attempt = change(it => revision.apply(edit it.roster, it.targets, wanted, agreed))
+// Makes a revision once the lead has agreed to all that it would lose, which another tab may add
+// to while she's being asked. Returns none if she gives no go-ahead.
+pub fn carry_out(take wanted: Revision) -> Attempt? {
+  began_in = copy state.succession
+  var at_stake = Loss {}
+  while await asking.get_go_ahead(question.about_loss(wanted, at_stake), began_in, wanted) {
+    attempt = change(it => revision.apply(edit it.roster, it.targets, wanted, at_stake))
     :would_lose(lost) = attempt else return attempt
-    if not await may_lose(lost, detail, accept) { return none }
-    agreed = lost
-  }
-}
-
-// Whether this is still the tournament that a question was asked in. If not, the lead is told.
-pub fn is_same_tournament(asked_in: Succession) -> Bool {
-  if state.latest().has_tournament_of(asked_in) { return true }
-  toasts.show("Nothing was changed, because the tournament has been replaced.", kind: :warning)
-  false
-}
-
-fn is_same_scout(asked_in: Succession, wanted: Revision) -> Bool {
-  scout = wanted.scout(asked_in.tournament().roster) else return true
-  is_same = wanted.scout(state.roster) == scout and state.succession.has_scout_of(asked_in, scout)
-  if is_same { return true }
-  toasts.show("Nothing was changed, because that scout is no longer there.", kind: :warning)
-  false
-}
-
-fn may_lose(lost: Loss, detail: Str, accept: Str) -> Bool {
-  var amounts = List<Text>(), explained = Text(detail)
-  if not lost.observations.is_empty() {
-    amounts.push(lost.observations.size.with_noun("observation", "observations"))
+    at_stake = lost
   }
 
-  if not lost.reports.is_empty() {
-    amounts.push(lost.reports.size.with_noun("report", "reports"))
-    explained.add(" A rating or a note goes when its scout no longer has that robot in that match.")
-  }
-
-  question = "Lose {amounts.join(" and ")}?"
-  await dialog.confirm(question, detail: explained, accept: accept, is_destructive: true)
+  none
 }
 
 // For a revision that drops assignments as a side effect, and not because the lead set out to.

@@ -3,11 +3,12 @@ import browser
 import icons { Icon }
 import json
 import uploads
-import widgets/dialog
 import widgets/toasts
 import ../actions
+import ../asking
 import ../navigation
 import ../rules/backup
+import ../rules/question { Replacement }
 import ../rules/sample
 import ../rules/tournament { Tournament }
 import ../state
@@ -56,7 +57,7 @@ task offer_backup {
   run while @offered is not none
 
   restored = copy (@offered else return)
-  if await may_replace("Open the backup") {
+  if await ask_to_replace(:backup) {
     replace_with(restored)
     toasts.show("The backup is open.", kind: :success)
   }
@@ -67,7 +68,7 @@ task offer_backup {
 pub action start_afresh() {
   skip if running
 
-  if not await may_replace("Start a new one") { return }
+  if not await ask_to_replace(:new_tournament) { return }
   replace_with(state.tournament.next())
   navigation.go_to(:setup)
 }
@@ -75,32 +76,14 @@ pub action start_afresh() {
 action show_sample() {
   skip if running
 
-  if not await may_replace("Load the sample") { return }
+  if not await ask_to_replace(:sample) { return }
   replace_with(sample.tournament())
   navigation.go_to(:board)
 }
 
-// Her answer is for this tournament, and not for one that another tab has put in its place.
-fn may_replace(accept: Str) -> Bool {
-  asked_in = copy state.succession
-  is_agreed = await agrees_to_replace(accept)
-  is_agreed and actions.is_same_tournament(asked_in)
-}
-
-// Asks, unless there's only the sample to lose.
-fn agrees_to_replace(accept: Str) -> Bool {
-  (question, detail) = if not state.tournament.is_sample {
-    (
-      "Replace this tournament?",
-      "Its match list and observations will go. Save a backup first if you want to keep them.",
-    )
-  } else if sample.has_other_names(state.roster.crew) {
-    ("Replace the sample?", "The scouts that you added or renamed will go with it.")
-  } else {
-    return true
-  }
-
-  await dialog.confirm(question, detail: detail, accept: accept, is_destructive: true)
+fn ask_to_replace(replacement: Replacement) -> Bool {
+  asked = question.about_replacing(state.tournament, replacement)
+  await asking.get_go_ahead(asked, copy state.succession)
 }
 
 fn replace_with(next: Tournament) {

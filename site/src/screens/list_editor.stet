@@ -139,11 +139,7 @@ action use_list() {
 
   if not @is_usable { return }
   schedule = copy @reading.schedule
-  attempt = await actions.revise(
-    :use_list(copy schedule),
-    detail: "Your scouts have seen robots in matches that this list doesn't have them in.",
-    accept: "Use it anyway",
-  )
+  attempt = await actions.carry_out(:use_list(copy schedule))
   if attempt is not some(:applied(_)) { return }
   actions.announce_dropped(attempt)
   discard()

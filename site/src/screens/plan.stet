@@ -56,20 +56,18 @@ view PlanButtons() {
   </div>
 }
 
-const loss_by_clearing =
-  "What was seen in a reopened match would go with the bookings. To keep it, end the match first."
-
 action clear_bookings() {
   skip if running
 
-  _ = await actions.revise(:clear_bookings, detail: loss_by_clearing, accept: "Clear them anyway")
+  _ = await actions.carry_out(:clear_bookings)
 }
 
 action plan_afresh() {
   skip if running
 
-  attempt = await actions.revise(:plan_afresh, detail: loss_by_clearing, accept: "Plan it anyway")
-  if attempt is some(:applied(_)) { announce_plan(state.coverages.sum(it => it.booked)) }
+  if (await actions.carry_out(:plan_afresh)) is some(:applied(_)) {
+    announce_plan(state.coverages.sum(it => it.booked))
+  }
 }
 
 fn fill_gaps() {
