@@ -56,9 +56,7 @@ pub fn set_usual_target(target: Target) { change(it => it.targets.usual = target
 pub fn play_through(number: Int) {
   first = state.roster.upcoming().first()?.number else return
   made_before = state.roster.made_count()
-
-  // If another tab has just gone further, going back would reopen its matches unasked.
-  change(it => it.roster.play_through(max(number, it.roster.played_through)))
+  change(it => it.roster.play_through(number))
 
   subject = if first == number { "Match {number} is" } else { "Matches {first} to {number} are" }
   made = state.roster.made_count() - made_before

@@ -39,8 +39,8 @@ claim never uses Roster.set_schedule except [
   sample.tournament,
 ]
 
-// A match is ended only by the controls that say so. `Roster.reopen` is proved not to end one.
-claim never uses Roster.play_through except [actions.play_through, Roster.reopen, sample.tournament]
+// A match is ended only by the controls that say so.
+claim never uses Roster.play_through except [actions.play_through, sample.tournament]
 
 // Every change says if it has put a target out of reach, unless it replaces the whole tournament.
 claim never uses state.change except [actions.change]

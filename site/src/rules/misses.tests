@@ -24,8 +24,8 @@ type Step =
   | hand_over(Few, Few)
   | fill(Few)
   | clear
-  | go_to(Few)
-  | end_the_day
+  | play_through(Few)
+  | reopen(Few)
   | call_away(Few, Few)
   | set_duties(Few, drives: Bool, repairs: Bool, has_left: Bool)
   | set_team(Few)
@@ -42,8 +42,8 @@ fn take_step(edit roster: Roster, step: Step) {
     :hand_over(from, to) => _ = roster.hand_over(Handover { from, to, first: 1, last: 3 })
     :fill(extra) => fill_gaps(edit roster, Targets { usual: extra + 1 })
     :clear => roster.clear_bookings()
-    :go_to(game) => roster.play_through(game)
-    :end_the_day => roster.play_through(3)
+    :play_through(game) => roster.play_through(game + 1)
+    :reopen(game) => roster.reopen(game + 1)
     :call_away(scout, game) => roster.change_crew(crew => {
       crew.scouts[scout].absences.push(Absence { duty: :repairs, first: game + 1, last: game + 1 })
     })

@@ -44,7 +44,14 @@ test "a robot that met its target under one scout gets a second opinion" {
 }
 
 type Few = Size where it <= 5
-type Step = assign(Few, Few, Few) | miss(Few, Few) | go_to(Few) | send_away(Few, Few) | fill(Few)
+
+type Step =
+  | assign(Few, Few, Few)
+  | miss(Few, Few)
+  | play_through(Few)
+  | reopen(Few)
+  | send_away(Few, Few)
+  | fill(Few)
 
 fn robot_at(at: Few) -> Text { "ABCDEU"[at..at + 1] }
 
@@ -58,7 +65,8 @@ test "filling only adds to what's to come, and leaves nothing for a second go" (
         scout % 3,
       ) catch _ {}
       :miss(game, robot) => roster.set_missed(game + 1, robot_at(robot), true)
-      :go_to(game) => roster.play_through(game)
+      :play_through(game) => roster.play_through(game)
+      :reopen(game) => roster.reopen(game + 1)
       :send_away(scout, game) => roster.change_crew(crew => {
         crew.scouts[scout % 3].absences.push(Absence {
           duty: :repairs,

@@ -108,7 +108,7 @@ spec fn keeps_what_fits(was: Roster, now: Roster) -> Bool {
   now.watches == was.watches.filter(watch => fits(watch, now))
 }
 
-// Going to another match does the same, but also marks what was seen in any that it reopens.
+// Reopening does the same, but also marks the observations made in the matches that it reopens.
 spec fn remembers_what_fits(was: Roster, now: Roster) -> Bool {
   now.watches == was.watches.filter(watch => fits(watch, now)).map(watch => {
     is_reopened = now.played_through < watch.number <= was.played_through
@@ -405,25 +405,19 @@ pub fn Roster.change_report(edit self, id: WatchId, change: ReportChange) -> Boo
   true
 }
 
+// Ends every match up to this one. If it's over already, nothing changes.
 pub fn Roster.play_through(edit self, number: Int) {
-  claim @played_through == number and @schedule == old @schedule and @crew == old @crew
-  claim remembers_what_fits(old self, self)
-  claim if number >= old @played_through { @watches == old @watches }
+  claim @played_through == max(number, old @played_through)
+  claim identical(self, Roster { ..old self, played_through: @played_through })
   claim every other: Int {
     @has_been_ended(other) == (other <= number or (old self).has_been_ended(other))
   }
 
-  played_through = @played_through
-  fitting = @watches.filter(watch => refusal_of(watch, @schedule, @crew, number) is none)
-  @played_through = number
-  if number < played_through { @reopened_through = max(@reopened_through, played_through) }
-  @watches = fitting.map(watch => {
-    is_reopened = number < watch.number <= played_through
-    if is_reopened and not watch.is_missed { Watch { ..watch, was_made: true } } else { watch }
-  })
+  if not @is_played(number) { @played_through = number }
 }
 
-// Puts a played match back on the field. One that's open, or isn't in the list, changes nothing.
+// Puts a played match back on the field, which reopens those after it too. One that's open, or
+// isn't in the list, changes nothing.
 pub fn Roster.reopen(edit self, number: Int) {
   spec is_over = number <= old @played_through
     and any game in old @schedule.matches { game.number == number }
@@ -436,6 +430,7 @@ pub fn Roster.reopen(edit self, number: Int) {
   }
 
   claim remembers_what_fits(old self, self)
+  claim every other: Int { @has_been_ended(other) == (old self).has_been_ended(other) }
 
   // Only a match that's reopened can lose anything.
   claim every watch in old @watches {
@@ -443,7 +438,15 @@ pub fn Roster.reopen(edit self, number: Int) {
   }
 
   if not @is_played(number) or @schedule.get(number) is none { return }
-  @play_through(@schedule.matches.last_where(game => game.number < number)?.number else 0)
+  was_through = @played_through
+  through: Int = @schedule.matches.last_where(game => game.number < number)?.number else 0
+  fitting = @watches.filter(watch => refusal_of(watch, @schedule, @crew, through) is none)
+  @played_through = through
+  @reopened_through = max(@reopened_through, was_through)
+  @watches = fitting.map(watch => {
+    is_reopened = through < watch.number <= was_through
+    if is_reopened and not watch.is_missed { Watch { ..watch, was_made: true } } else { watch }
+  })
 }
 
 pub fn Roster.change_crew(edit self, change: fn(edit Crew)) {

@@ -50,6 +50,14 @@ test "matches that are added to a list haven't been played" {
   expect roster.upcoming().map(game => game.number) == [2]
 }
 
+test "ending a match that's over already reopens nothing" {
+  var roster = roster_of(["AB", "AB", "AB"])
+  roster.play_through(3)
+  before = copy roster
+  roster.play_through(1)
+  expect roster == before
+}
+
 test "reopening a match reopens those after it, and does nothing unless it's over" {
   var roster = roster_of(["AB", "AB", "AB"])
   roster.play_through(3)

@@ -60,7 +60,7 @@ test "a score is that of a plain list of what counts" (glances: Glances, reopene
   var roster = rated([0, 1, 2].map(scout => ratings_by(in_order, scout)))
   for at, it in in_order { roster.set_missed(at + 1, "A", it.is_missed) }
   played = in_order[..max(0, in_order.size - reopened)]
-  roster.play_through(played.size)
+  roster.reopen(played.size + 1)
   roster.change_crew(crew => crew.apply(:remove(0)))
 
   averages = [0, 1, 2]
