@@ -1,3 +1,5 @@
+import ./pasted_line { read_robot }
+
 fn problems_in(lines: [Str]) -> List<Text> { read(lines.join("\n")).problems.map(it => it.text()) }
 
 test "the usual ways to write a match are all read" {

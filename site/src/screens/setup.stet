@@ -5,7 +5,7 @@ import ../actions
 import ../parts/number_field { NumberField }
 import ../rules/coverage { Target, max_target }
 import ../rules/crew { max_margin }
-import ../rules/match_list
+import ../rules/pasted_line
 import ../state
 import ./keeping { Keeping }
 import ./list_editor { ListEditor }
@@ -29,7 +29,7 @@ view Event() {
   live our_matches = state.roster.schedule.matches.count(game => game.has(@ours))
 
   fn set_team(typed: Str) {
-    robot = if typed.is_blank() { some(Text("")) } else { match_list.read_robot(typed) }
+    robot = if typed.is_blank() { some(Text("")) } else { pasted_line.read_robot(typed) }
     if robot is some(robot_number) {
       actions.change_crew(:set_robot(robot_number))
     } else {
