@@ -34,3 +34,21 @@ pub fn roster_of(lines: [Str]) -> Roster {
 
   roster
 }
+
+// Each watch as its match, robot and scout, such as "1A Ana".
+pub fn listed(roster: Roster) -> List<Text> {
+  roster.watches.map(it => "{it.number}{it.robot} {roster.name_of(it.scout)}").sorted()
+}
+
+// With so few matches, robots and scouts, generated steps often meet the same watch.
+pub type Few = Size where it <= 2
+
+// Robot A, B or C in match 1, 2 or 3.
+pub data Spot { game: Few, letter: Few }
+
+pub fn Spot.number(self) -> Int { @game + 1 }
+
+pub fn Spot.robot(self) -> Text { "ABC"[@letter..@letter + 1] }
+
+// A list that has every Spot, and two revisions of it.
+pub const lists: List<List<Str>> = [["ABC", "ABC", "ABCU"], ["ABCU", "AC", "BC"], ["CB", "ABCU"]]

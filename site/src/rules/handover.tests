@@ -1,10 +1,6 @@
 import ./crew { Absence }
-import ./fixtures { ana, ben, cal, roster_of }
+import ./fixtures { ana, ben, cal, listed, roster_of }
 import ./roster { Roster }
-
-fn listed(roster: Roster) -> List<Text> {
-  roster.watches.map(it => "{it.number}{it.robot} {roster.name_of(it.scout)}").sorted()
-}
 
 // Ana has A in every match. Cal drives in those that have U.
 fn all_with_ana(lines: [Str]) -> Roster {

@@ -2,19 +2,11 @@
 import json
 import ./coverage { look_at }
 import ./crew { Absence, ScoutId }
-import ./fixtures { roster_of, schedule_of }
+import ./fixtures { Few, Spot, lists, roster_of, schedule_of }
 import ./handover { Handover }
 import ./planner { fill_gaps }
 import ./roster { Roster, Watch }
 import ./targets { Targets }
-
-// With so few matches, robots and scouts, the steps often meet the same miss.
-type Few = Size where it <= 2
-type Spot { game: Few, letter: Few }
-
-fn Spot.number(self) -> Int { @game + 1 }
-
-fn Spot.robot(self) -> Text { "ABC"[@letter..@letter + 1] }
 
 type Step =
   | mark(Spot)
@@ -30,8 +22,6 @@ type Step =
   | set_duties(Few, drives: Bool, repairs: Bool, has_left: Bool)
   | set_team(Few)
   | revise_list(Few)
-
-const lists: List<List<Str>> = [["ABC", "ABC", "ABCU"], ["ABCU", "AC", "BC"], ["CB", "ABCU"]]
 
 fn take_step(edit roster: Roster, step: Step) {
   match step {

@@ -1,5 +1,6 @@
 import json
 import ./crew { Crew, Scout }
+import ./fixtures { Few }
 import ./report { Rating }
 import ./schedule { Match, Schedule }
 
@@ -7,7 +8,6 @@ import ./schedule { Match, Schedule }
 const robots: List<Robot> = ["9", "99", "99A", "100"]
 
 type Which = Size where it <= 3
-type Few = Size where it <= 2
 
 // With only three ratings to give, scores often tie.
 type Glance { robot: Which, scout: Few, above_two: Few }

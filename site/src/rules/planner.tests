@@ -43,17 +43,17 @@ test "a robot that met its target under one scout gets a second opinion" {
   expect eyes_on(roster, "A") == [ana, ana, ben]
 }
 
-type Few = Size where it <= 5
+type OneOfSix = Size where it <= 5
 
 type Step =
-  | assign(Few, Few, Few)
-  | miss(Few, Few)
-  | play_through(Few)
-  | reopen(Few)
-  | send_away(Few, Few)
-  | fill(Few)
+  | assign(OneOfSix, OneOfSix, OneOfSix)
+  | miss(OneOfSix, OneOfSix)
+  | play_through(OneOfSix)
+  | reopen(OneOfSix)
+  | send_away(OneOfSix, OneOfSix)
+  | fill(OneOfSix)
 
-fn robot_at(at: Few) -> Text { "ABCDEU"[at..at + 1] }
+fn robot_at(at: OneOfSix) -> Text { "ABCDEU"[at..at + 1] }
 
 test "filling only adds to what's to come, and leaves nothing for a second go" (steps: List<Step>) {
   var roster = roster_of(["ABCD", "EUAB", "CDEU", "ACEB", "DUAC", "BDEA"])

@@ -1,17 +1,9 @@
 // Follows what the scouts saw and thought through any run of changes, beside a plain list of it.
 import json
 import ./crew { Absence, ScoutId }
-import ./fixtures { roster_of, schedule_of }
+import ./fixtures { Few, Spot, lists, roster_of, schedule_of }
 import ./handover { Handover }
 import ./report { Rating }
-
-// With so few matches, robots and scouts, the steps often meet the same observation.
-type Few = Size where it <= 2
-type Spot { game: Few, letter: Few }
-
-fn Spot.number(self) -> Int { @game + 1 }
-
-fn Spot.robot(self) -> Text { "ABC"[@letter..@letter + 1] }
 
 type Move =
   | reopen(Few)
@@ -34,7 +26,6 @@ type Step =
   | rate(Spot, Rating?)
   | hand_over(Few, Few)
 
-const lists: List<List<Str>> = [["ABC", "ABC", "ABCU"], ["ABCU", "AC", "BC"], ["CB", "ABCU"]]
 const wanted = Targets { usual: 3 }
 
 fn Move.revision(self) -> Revision {

@@ -1,9 +1,5 @@
 import ./crew { Absence }
-import ./fixtures { ana, ben, cal, roster_of, schedule_of }
-
-fn listed(roster: Roster) -> List<Text> {
-  roster.watches.map(it => "{it.number}{it.robot} {roster.crew.scouts[it.scout].name}").sorted()
-}
+import ./fixtures { ana, ben, cal, listed, roster_of, schedule_of }
 
 test "a scout who is given a second robot in a match leaves the first" {
   var roster = roster_of(["AB", "AB"])

@@ -1,5 +1,5 @@
 import ./crew { Crew, Scout }
-import ./fixtures { schedule_of }
+import ./fixtures { Few, schedule_of }
 import ./report { Rating }
 
 // Each list is one scout's ratings of robot A, which has a match for each rating.
@@ -48,7 +48,6 @@ test "a score is exact even if its fraction outgrows an Int" {
   expect scored(even).compare(scored([[3]])) == 0 and scored(even).text() == "3.0"
 }
 
-type Few = Size where it <= 2
 type Glance { scout: Few, rating: Rating, is_missed: Bool }
 type Glances = List<Glance> where it.size <= 10
 
