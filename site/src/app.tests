@@ -1,5 +1,6 @@
 import test_tabs { css, open_tab }
-import ./pages { after_three_matches, open_menu, open_with, six_matches }
+import ./days { after_three_matches, six_matches }
+import ./pages { open_menu, open_with }
 
 with test_tabs
 

@@ -1,7 +1,9 @@
 // A double click, or a double tap in the stands, does what one click does.
 import test_tabs { BrowserTab, css, role }
-import ./pages { after_three_matches, open_with, saved, watchers }
+import ./days { after_three_matches }
+import ./pages { open_with, saved, watchers }
 import ./rules/crew { Absence, Scout }
+import ./rules/fixtures { ana }
 import ./rules/tournament { Tournament }
 
 with test_tabs
@@ -10,7 +12,7 @@ with test_tabs
 fn busy_day() -> Tournament {
   var tournament = after_three_matches()
   tournament.roster.change_crew(crew => {
-    crew.scouts[0].absences = [
+    crew.scouts[ana].absences = [
       Absence { duty: :repairs, first: 5, last: 5 },
       Absence { duty: :repairs, first: 6, last: 6 },
     ]

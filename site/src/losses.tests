@@ -1,11 +1,12 @@
 // The lead is asked before she loses a report, or an observation that she hasn't taken off herself.
 import json
 import test_tabs { BrowserTab, css, open_tab }
+import ./days { after_three_matches, before_lunch, rated_day, rated_matches, six_matches }
 import ./pages {
-  after_three_matches, before_lunch, choose_plan, enter, five_matches, open_menu, open_with, pick,
-  questions, rated_day, saved, six_matches, toasts, totals, watchers,
+  choose_plan, enter, open_menu, open_with, pick, questions, saved, toasts, totals, watchers,
 }
 import ./rules/crew { Absence, Crew }
+import ./rules/fixtures { ana, ben, cal }
 import ./rules/roster { Watch }
 
 with test_tabs
@@ -41,9 +42,10 @@ type Since = nothing | one_left | one_drives | one_called_away | new_team_number
 fn Since.apply(self, edit crew: Crew) {
   match self {
     :nothing => {}
-    :one_left => crew.scouts[0].has_left = true
-    :one_drives => crew.scouts[2].drives = true
-    :one_called_away => crew.scouts[1].absences.push(Absence { duty: :judging, first: 1, last: 6 })
+    :one_left => crew.scouts[ana].has_left = true
+    :one_drives => crew.scouts[cal].drives = true
+    :one_called_away =>
+      crew.scouts[ben].absences.push(Absence { duty: :judging, first: 1, last: 6 })
     :new_team_number => crew.robot = "10"
   }
 }
@@ -99,7 +101,7 @@ test "a change by hand asks about the reports that it would drop, and hands none
 
   pick(tab, 1, "30", "Ana")
   tab.click("Assign it anyway")
-  expect saved(tab).roster.watch_on(1, "30") == Watch { number: 1, robot: "30", scout: 0 }
+  expect saved(tab).roster.watch_on(1, "30") == Watch { number: 1, robot: "30", scout: ana }
 
   pick(tab, 3, "40", "Take the scout off")
   pick(tab, 4, "50", "Ana")
@@ -127,7 +129,7 @@ test "a revised list asks about a report that's kept under a miss" {
   pick(tab, 3, "10", "Mark as missed")
   expect questions(tab).is_empty()
   tab.click("Setup")
-  tab.type("Match list", five_matches.replace("Q3 10", "Q3 50"))
+  tab.type("Match list", rated_matches.replace("Q3 10", "Q3 50"))
   tab.click("Use this list")
   expect questions(tab) == ["Lose 1 report?"]
   tab.click("Cancel")
@@ -169,7 +171,7 @@ test "she's asked again if another tab writes a report that would go too" {
   pick(tab, 3, "40", "Ana")
   expect questions(tab) == ["Lose 1 report?"]
   var since = rated_day()
-  expect since.roster.change_report((3, "40", 2), :set_note("Tall"))
+  expect since.roster.change_report((3, "40", cal), :set_note("Tall"))
   tab.store(:unsent, "tournament", json.encode(since))
   tab.click("Assign it anyway")
   expect questions(tab) == ["Lose 2 reports?"] and saved(tab) == since

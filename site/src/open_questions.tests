@@ -1,11 +1,12 @@
 // A question is left open in one tab, while another tab changes the day.
 import json
 import test_tabs { BrowserTab, css, open_tab }
+import ./days { before_lunch, lunch_matches }
 import ./pages {
-  before_lunch, choose_plan, enter, lunch_matches, open_backup, open_with, pick, questions, saved,
-  toasts, totals,
+  choose_plan, enter, open_backup, open_with, pick, questions, saved, toasts, totals,
 }
 import ./rules/crew { Crew, Scout }
+import ./rules/fixtures { ana, cal }
 import ./rules/roster { Roster }
 import ./rules/sample
 import ./rules/tournament { Tournament }
@@ -130,7 +131,7 @@ fn much_to_lose() -> Tournament {
   edit roster = tournament.roster
   roster.play_through(3)
   roster.set_missed(3, "30", true)
-  roster.change_crew(crew => crew.scouts[0].has_left = true)
+  roster.change_crew(crew => crew.scouts[ana].has_left = true)
   roster.reopen(3)
   tournament
 }
@@ -356,7 +357,7 @@ test "an answer about a robot's scout does nothing to another who has taken the 
   asked = open_with(much_to_lose())
   question.ask(asked)
   var since = much_to_lose()
-  since.roster.assign(number, robot, 2)
+  since.roster.assign(number, robot, cal)
   since.roster.set_missed(number, robot, question == :withdraw_miss)
   asked.store(:unsent, "tournament", json.encode(since))
   agree(asked)

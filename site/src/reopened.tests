@@ -1,10 +1,9 @@
 // What was seen in a match counts as booked once it's reopened, but doesn't go as a booking would.
 import test_tabs { BrowserTab, css, open_tab }
-import ./pages {
-  after_three_matches, choose_plan, enter, open_with, pick, questions, round_robin, saved,
-  six_matches, toasts, totals, watchers,
-}
+import ./days { after_three_matches, round_robin, six_matches }
+import ./pages { choose_plan, enter, open_with, pick, questions, saved, toasts, totals, watchers }
 import ./rules/crew { Absence }
+import ./rules/fixtures { ana, cal }
 import ./rules/tournament { Tournament }
 
 with test_tabs
@@ -120,19 +119,17 @@ test "a save from before reopening was remembered opens, and what it saw is aske
   expect questions(tab) == ["Lose 1 observation?"]
 }
 
-// The whole day is played and then reopened. Ana saw 10 in matches 1 and 2, 20 in 4 and 6, and 30
-// in
-// 5. Ben saw 30 in match 1. Cal saw 50 in 3 and 10 in 6, and missed 40 in 1, when he was at
-//    judging.
+// The whole day is played and then reopened. Ana saw 10 in Q1 and Q2, 20 in Q4 and Q6, and 30 in
+// Q5. Ben saw 30 in Q1. Cal saw 50 in Q3 and 10 in Q6, and missed 40 in Q1, when he was at judging.
 fn reopened_day() -> Tournament {
   var tournament = after_three_matches()
   edit roster = tournament.roster
   roster.play_through(6)
-  for (number, robot, scout) in [(5, "30", 0), (6, "10", 2)] {
+  for (number, robot, scout) in [(5, "30", ana), (6, "10", cal)] {
     roster.assign(number, robot, scout) catch _ { panic("these are played") }
   }
 
-  roster.change_crew(crew => crew.scouts[2].absences.push(Absence {
+  roster.change_crew(crew => crew.scouts[cal].absences.push(Absence {
     duty: :judging,
     first: 1,
     last: 1,

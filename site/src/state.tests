@@ -1,9 +1,8 @@
 import json
 import test_tabs { BrowserTab, css, open_tab }
 import ./navigation { Screen }
-import ./pages {
-  after_three_matches, before_lunch, open_with, pick, saved, small_tournament, totals, watchers,
-}
+import ./days { after_three_matches, before_lunch, small_tournament }
+import ./pages { open_with, pick, saved, totals, watchers }
 
 with test_tabs
 

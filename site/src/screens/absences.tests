@@ -1,6 +1,8 @@
 import json
 import test_tabs { BrowserTab, css, open_tab }
-import ../pages { after_three_matches, open_with, pick, round_robin, saved, six_matches, watchers }
+import ../days { after_three_matches, round_robin, six_matches }
+import ../pages { open_with, pick, saved, watchers }
+import ../rules/fixtures { cal }
 import ../rules/match_list
 import ../rules/roster { Roster }
 
@@ -54,6 +56,6 @@ test "whatever happens meanwhile, the form shows matches to come, and saves what
   ) else panic("there are two")
   expect shown_span(tab) == ("{from}", "{through}")
   tab.click("Call away")
-  expect saved(tab).roster.crew.scouts[2].absences.map(it => (it.first, it.last))
+  expect saved(tab).roster.crew.scouts[cal].absences.map(it => (it.first, it.last))
     == [(from, through)]
 }

@@ -1,5 +1,6 @@
 import test_tabs { css }
-import ../pages { after_three_matches, before_lunch, open_with, pick, small_tournament, toasts }
+import ../days { after_three_matches, before_lunch, small_tournament }
+import ../pages { open_with, pick, toasts }
 
 with test_tabs
 

@@ -1,5 +1,6 @@
 import test_tabs { css }
-import ../pages { after_three_matches, open_menu, open_with, pick, small_tournament, watchers }
+import ../days { after_three_matches, small_tournament }
+import ../pages { open_menu, open_with, pick, watchers }
 
 with test_tabs
 

@@ -1,5 +1,7 @@
 import test_tabs { BrowserTab, css, open_tab }
-import ../pages { after_three_matches, before_lunch, open_with, pick }
+import ../days { after_three_matches, before_lunch }
+import ../pages { open_with, pick }
+import ../rules/fixtures { ana }
 
 with test_tabs
 
@@ -31,7 +33,7 @@ test "a card can show the played matches, with what was missed" {
 test "a miss doesn't hide a duty that's still to come" {
   var tournament = after_three_matches()
   tournament.roster.set_missed(4, "20", true)
-  tournament.roster.change_crew(crew => crew.scouts[0].drives = true)
+  tournament.roster.change_crew(crew => crew.scouts[ana].drives = true)
   tab = open_with(tournament, "/?screen=cards")
   expect jobs(tab, "Ana") == ["20 Missed", "Driving", "Queueing", "Driving"]
   tab.click("Copy Ana's card")

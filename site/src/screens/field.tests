@@ -1,5 +1,7 @@
 import test_tabs { BrowserTab, css }
-import ../pages { after_three_matches, open_with, pick, small_tournament, toasts, watchers }
+import ../days { after_three_matches, small_tournament }
+import ../pages { open_with, pick, toasts, watchers }
+import ../rules/fixtures { ana }
 
 with test_tabs
 
@@ -42,7 +44,7 @@ test "the lead is told when a target goes out of reach" {
 
 test "a match can be reopened, even when the day is over" {
   var tournament = small_tournament()
-  tournament.roster.assign(6, "10", 0)
+  tournament.roster.assign(6, "10", ana)
   tournament.roster.play_through(6)
   tab = open_with(tournament)
   expect tab.texts(css(".field h2")) == ["Every match has been played"]
@@ -69,9 +71,9 @@ test "a double click ends just one match" {
 
 test "the lead is told if reopening a match drops a scout who has left since" {
   var tournament = small_tournament()
-  tournament.roster.assign(1, "10", 0)
+  tournament.roster.assign(1, "10", ana)
   tournament.roster.play_through(1)
-  tournament.roster.change_crew(crew => crew.scouts[0].has_left = true)
+  tournament.roster.change_crew(crew => crew.scouts[ana].has_left = true)
   tab = open_with(tournament)
   tab.click("Reopen 1")
   tab.click("Reopen anyway")
@@ -86,7 +88,7 @@ test "a correction that puts a target out of reach is announced too" {
 
 test "the day ends with how many rivals were seen enough, and by more than one scout" {
   var tournament = after_three_matches()
-  tournament.roster.assign(5, "30", 0)
+  tournament.roster.assign(5, "30", ana)
   tournament.roster.play_through(6)
   expect open_with(tournament).texts(css(".day-verdict dd")) == ["3 of 6", "1 of 6"]
 }

@@ -1,8 +1,8 @@
 import json
 import test_tabs { BrowserTab, css, open_blank_tab, open_tab }
-import ../pages {
-  before_lunch, choose_plan, open_with, pick, questions, saved, toasts, totals, watchers,
-}
+import ../days { before_lunch }
+import ../pages { choose_plan, open_with, pick, questions, saved, toasts, totals, watchers }
+import ../rules/fixtures { ana, ben, cal }
 
 with test_tabs
 
@@ -90,7 +90,7 @@ test "a hand-over can leave a robot with one opinion, and isn't offered once the
   tab.click("Board")
   for number in 2..=5 { tab.click("Match {number} is over") }
   expect tab.texts(css(".one-opinion .entry > b")) == ["40"]
-  expect saved(tab).roster.watches.filter(it => it.robot == "40").map(it => it.scout) == [1, 1]
+  expect saved(tab).roster.watches.filter(it => it.robot == "40").map(it => it.scout) == [ben, ben]
   expect offers(tab) == 0
 }
 
@@ -132,8 +132,8 @@ test "a match that another tab ends isn't handed over, even if this one hasn't h
 
   tab.click("Hand over")
   expect toasts(tab) == ["2 bookings went from Ana to Cal."]
-  expect saved(tab).roster.watches.filter(it => it.scout != 1).map(it => it.id())
-    == [(1, "10", 0), (2, "20", 0), (3, "30", 2), (4, "40", 2)]
+  expect saved(tab).roster.watches.filter(it => it.scout != ben).map(it => it.id())
+    == [(1, "10", ana), (2, "20", ana), (3, "30", cal), (4, "40", cal)]
 }
 
 test "if the chosen scout leaves while the form is open, the lead chooses again" {
@@ -161,7 +161,7 @@ test "a miss and a reopened match's observation stay with their scout, and nothi
   expect toasts(tab)
     == ["2 bookings went from Ana to Cal. 1 stayed with Ana. Ana has already watched Q1."]
   expect card(tab, "Ana") == ["10 Red 1", "Free", "30 Missed", "Free", "Free"]
-  expect saved(tab).roster.watch_by(1, 0)?.report.rating == 4
+  expect saved(tab).roster.watch_by(1, ana)?.report.rating == 4
 }
 
 test "on a phone, the form fits, and a double tap hands a new scout the bookings just once" {

@@ -1,8 +1,6 @@
 import test_tabs { BrowserTab, css, open_tab }
-import ../pages {
-  after_three_matches, open_backup, open_with, questions, rated_day, saved, small_tournament,
-  toasts,
-}
+import ../days { after_three_matches, rated_day, small_tournament }
+import ../pages { open_backup, open_with, questions, saved, toasts }
 
 with test_tabs
 

@@ -1,6 +1,7 @@
 import json
 import test_tabs { BrowserTab, css }
-import ../pages { before_lunch, open_backup, open_with, saved, six_matches, small_tournament }
+import ../days { before_lunch, six_matches, small_tournament }
+import ../pages { open_backup, open_with, saved }
 import ../rules/sample
 import ../rules/tournament { Tournament }
 import ../rules/roster { Roster }

@@ -1,5 +1,7 @@
 import test_tabs { BrowserTab, css, open_blank_tab, open_tab, wait }
-import ../pages { enter, open_backup, open_with, pick, questions, rated_day, saved }
+import ../days { rated_day }
+import ../pages { enter, open_backup, open_with, pick, questions, saved }
+import ../rules/fixtures { ana }
 
 with test_tabs
 
@@ -189,7 +191,7 @@ test "the list is copied as a message" {
 test "the list fits a phone even with the longest note, and is printed without its controls" {
   set_time_limit(2m)
   var tournament = rated_day()
-  expect tournament.roster.change_report((4, "50", 0), :set_note("W".repeat(200)))
+  expect tournament.roster.change_report((4, "50", ana), :set_note("W".repeat(200)))
   tab = open_with(tournament, "/?screen=picks")
   tab.resize(360, 740)
   arrange(tab)

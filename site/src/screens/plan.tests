@@ -1,6 +1,8 @@
 import test_tabs { css }
-import ../pages { after_three_matches, open_with, pick, saved, small_tournament, toasts, watchers }
+import ../days { after_three_matches, small_tournament }
+import ../pages { open_with, pick, saved, toasts, watchers }
 import ../rules/crew { Crew, Scout }
+import ../rules/fixtures { ana, ben }
 import ../rules/match_list
 import ../rules/roster { Roster }
 import ../rules/targets { Targets }
@@ -68,5 +70,5 @@ test "a rival that's booked twice gets both scouts, where a swap allows that" {
 
   planned = saved(tab).roster
   eyes = planned.rivals().map(robot => planner.eyes_on(planned, robot).sorted())
-  expect eyes.count(it => it == [0, 1]) == 3 and eyes.count(it => it.size == 1) == 2
+  expect eyes.count(it => it == [ana, ben]) == 3 and eyes.count(it => it.size == 1) == 2
 }

@@ -1,6 +1,8 @@
 import json
 import test_tabs { BrowserTab, css }
-import ../pages { enter, open_with, questions, rated_day, saved, toasts }
+import ../days { rated_day }
+import ../pages { enter, open_with, questions, saved, toasts }
+import ../rules/fixtures { ben }
 import ../rules/report { Report }
 import ../rules/tournament { Tournament }
 
@@ -82,7 +84,7 @@ test "a report that's meant for one scout isn't given to another who has just ta
   tab = open_sheet(rated_day(), "50")
   tab.type("Note on 50 in match 4", "Very fast")
   var since = rated_day()
-  since.roster.assign(4, "50", 1)
+  since.roster.assign(4, "50", ben)
   tab.store(:unsent, "tournament", json.encode(since), is_heard: each(true, false))
   tab.click("Close")
   expect saved(tab) == since

@@ -1,5 +1,6 @@
 import test_tabs { BrowserTab, css }
-import ../pages { after_three_matches, open_with, toasts, watchers }
+import ../days { after_three_matches }
+import ../pages { open_with, toasts, watchers }
 
 with test_tabs
 

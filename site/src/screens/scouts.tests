@@ -1,5 +1,7 @@
 import test_tabs { BrowserTab, css }
-import ../pages { after_three_matches, before_lunch, enter, open_with, toasts, watchers }
+import ../days { after_three_matches, before_lunch }
+import ../pages { enter, open_with, toasts, watchers }
+import ../rules/fixtures { ana, cal }
 
 with test_tabs
 
@@ -24,7 +26,7 @@ test "each scout's load and day are shown" {
     "1 seen · 0 missed · 0 booked",
     "1 seen · 1 missed · 0 booked",
   ]
-  expect day_of(tab, 2) == ["missed", "free", "watch", "free", "duty", "free"]
+  expect day_of(tab, cal) == ["missed", "free", "watch", "free", "duty", "free"]
 }
 
 test "several scouts are added at once, but nobody twice" {
@@ -77,10 +79,10 @@ test "a scout is called away for some matches, and comes back" {
   expect tab.value("Through") == "5"
   tab.type("Through", "Match 6")
   tab.click("Call away")
-  expect day_of(tab, 0) == ["watch", "watch", "free", "watch", "duty", "duty"]
+  expect day_of(tab, ana) == ["watch", "watch", "free", "watch", "duty", "duty"]
   expect toasts(tab) == ["1 assignment no longer fits, and was dropped."]
   tab.click("Cancel Judging, Q5 to Q6 for Ana")
-  expect day_of(tab, 0)[4..] == ["free", "free"]
+  expect day_of(tab, ana)[4..] == ["free", "free"]
 }
 
 test "what a scout saw still counts after they've left, and they return as the same person" {

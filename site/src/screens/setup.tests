@@ -1,8 +1,6 @@
 import test_tabs { BrowserTab, css }
-import ../pages {
-  after_three_matches, before_lunch, enter, lunch_matches, open_with, round_robin, six_matches,
-  toasts, totals, watchers,
-}
+import ../days { after_three_matches, before_lunch, lunch_matches, round_robin, six_matches }
+import ../pages { enter, open_with, toasts, totals, watchers }
 
 with test_tabs
 

@@ -1,5 +1,6 @@
 import test_tabs { BrowserTab, css, open_tab }
-import ../pages { enter, open_with, pick, rated_day, saved }
+import ../days { rated_day }
+import ../pages { enter, open_with, pick, saved }
 import ../rules/report { Report }
 
 with test_tabs
