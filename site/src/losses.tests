@@ -3,7 +3,8 @@ import json
 import test_tabs { BrowserTab, css, open_tab }
 import ./days { after_three_matches, before_lunch, rated_day, rated_matches, six_matches }
 import ./pages {
-  choose_plan, enter, open_menu, open_with, pick, questions, saved, toasts, totals, watchers,
+  agree, choose_plan, enter, open_menu, open_with, pick, questions, remove_scout, saved, toasts,
+  totals, use_list, watchers,
 }
 import ./rules/crew { Absence, Crew }
 import ./rules/fixtures { ana, ben, cal }
@@ -17,8 +18,8 @@ fn reopen_from(tab: BrowserTab, number: Int) {
 }
 
 test "reopening asks before it loses what a scout saw before she left" {
-  tab = open_with(after_three_matches(), "/?screen=scouts")
-  tab.click("Remove Ana")
+  tab = open_with(after_three_matches())
+  remove_scout(tab, "Ana")
   tab.click("Board")
   reopen_from(tab, 1)
   expect questions(tab) == ["Lose 2 observations?"]
@@ -27,9 +28,8 @@ test "reopening asks before it loses what a scout saw before she left" {
 }
 
 test "a list asks again if another tab has added to what it would lose" {
-  tab = open_with(after_three_matches(), "/?screen=setup")
-  tab.type("Match list", six_matches.replace("Q3 ", "Q7 ").replace("Q4 ", "Q8 "))
-  tab.click("Use this list")
+  tab = open_with(after_three_matches())
+  use_list(tab, six_matches.replace("Q3 ", "Q7 ").replace("Q4 ", "Q8 "))
   expect questions(tab) == ["Lose 1 observation?"]
   open_tab("/").click("Match 4 is over")
   tab.click("Use it anyway")
@@ -56,11 +56,7 @@ fn Move.make(self, tab: BrowserTab) {
   match self {
     :reopen_last => tab.click("Reopen 3")
     :reopen_all => reopen_from(tab, 1)
-    :use_list => {
-      tab.click("Setup")
-      tab.type("Match list", "1 10 2 3 4")
-      tab.click("Use this list")
-    }
+    :use_list => use_list(tab, "1 10 2 3 4")
   }
 }
 
@@ -76,7 +72,7 @@ test "the observations that go are just those that the lead was asked about" {
     tab.click("Cancel")
     expect saved(tab) == before
     move.make(tab)
-    tab.click(css("dialog button", showing: "anyway"))
+    agree(tab)
   }
 
   after = saved(tab)
@@ -128,9 +124,7 @@ test "a revised list asks about a report that's kept under a miss" {
   tab = open_with(rated_day())
   pick(tab, 3, "10", "Mark as missed")
   expect questions(tab).is_empty()
-  tab.click("Setup")
-  tab.type("Match list", rated_matches.replace("Q3 10", "Q3 50"))
-  tab.click("Use this list")
+  use_list(tab, rated_matches.replace("Q3 10", "Q3 50"))
   expect questions(tab) == ["Lose 1 report?"]
   tab.click("Cancel")
   tab.visit("/")
@@ -150,8 +144,7 @@ test "one question covers both the observations and the reports in reopened matc
     tab.click("Cancel")
   }
 
-  tab.click("Scouts")
-  tab.click("Remove Ana")
+  remove_scout(tab, "Ana")
   expect questions(tab) == ["Lose 2 observations and 2 reports?"]
   tab.click("Cancel")
   tab.click("Setup")

@@ -1,6 +1,6 @@
 // A miss is a record of what happened, whichever screen the lead goes on to use.
 import test_tabs { BrowserTab, css }
-import ./pages { choose_plan, open_with, pick, toasts, totals, watchers }
+import ./pages { call_away, choose_plan, open_with, pick, remove_scout, toasts, totals, watchers }
 import ./rules/crew { Scout }
 import ./rules/match_list
 import ./rules/roster { Roster }
@@ -26,20 +26,6 @@ fn open_with_miss() -> BrowserTab {
 }
 
 fn drop_notices(tab: BrowserTab) -> List<Text> { toasts(tab).filter(it => it.contains("dropped")) }
-
-fn call_ana_away(tab: BrowserTab) {
-  tab.click("Scouts")
-  tab.click("Call Ana away")
-  tab.click("Call away")
-  expect tab.is_visible("Repairs, Q1")
-  tab.click("Board")
-}
-
-fn remove_ana(tab: BrowserTab) {
-  tab.click("Scouts")
-  tab.click("Remove Ana")
-  tab.click("Board")
-}
 
 test "a miss stays when the day is planned afresh" {
   tab = open_with_miss()
@@ -67,7 +53,9 @@ test "a miss stays when the bookings are cleared and filled again" {
 
 test "a miss stays when its scout is called away, and nobody is booked in her place" {
   tab = open_with_miss()
-  call_ana_away(tab)
+  call_away(tab, "Ana")
+  expect tab.is_visible("Repairs, Q1")
+  tab.click("Board")
   expect watchers(tab, 1)[0] == "Missed by Ana"
   expect drop_notices(tab).is_empty()
   tab.reload()
@@ -82,7 +70,9 @@ test "a miss stays when its scout is called away, and nobody is booked in her pl
 
 test "withdrawing a miss doesn't book a scout who is on duty" {
   tab = open_with_miss()
-  call_ana_away(tab)
+  call_away(tab, "Ana")
+  expect tab.is_visible("Repairs, Q1")
+  tab.click("Board")
   tab.click("Missed 10")
   expect watchers(tab, 1)[0] == "No scout"
   expect drop_notices(tab) == ["1 assignment no longer fits, and was dropped."]
@@ -120,7 +110,8 @@ test "another scout can take over a missed robot by hand" {
 test "a miss stays when its scout has left and its match is reopened" {
   tab = open_with_miss()
   tab.click("Match 1 is over")
-  remove_ana(tab)
+  remove_scout(tab, "Ana")
+  tab.click("Board")
   tab.click("Reopen 1")
   tab.click("Fill the gaps")
   expect watchers(tab, 1)[0] == "Missed by Ana"
@@ -131,7 +122,8 @@ test "a miss stays when its scout has left and its match is reopened" {
 
 test "a scout who leaves drops only her booking, until her miss is withdrawn" {
   tab = open_with_miss()
-  remove_ana(tab)
+  remove_scout(tab, "Ana")
+  tab.click("Board")
   expect drop_notices(tab) == ["1 assignment no longer fits, and was dropped."]
   tab.reload()
   pick(tab, 1, "10", "Not missed after all")

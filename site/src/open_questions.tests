@@ -3,7 +3,8 @@ import json
 import test_tabs { BrowserTab, css, open_tab }
 import ./days { before_lunch, lunch_matches }
 import ./pages {
-  choose_plan, enter, open_backup, open_with, pick, questions, saved, toasts, totals,
+  add_scouts, agree, choose_plan, enter, open_backup, open_with, pick, questions, remove_scout,
+  saved, toasts, totals, use_list,
 }
 import ./rules/crew { Crew, Scout }
 import ./rules/fixtures { ana, cal }
@@ -12,20 +13,6 @@ import ./rules/sample
 import ./rules/tournament { Tournament }
 
 with test_tabs
-
-fn agree(tab: BrowserTab) { tab.click(css("dialog button.danger")) }
-
-fn add(tab: BrowserTab, name: Str) {
-  tab.click("Scouts")
-  enter(tab, "Who's scouting?", name)
-  tab.click("Board")
-}
-
-fn remove(tab: BrowserTab, name: Str) {
-  tab.click("Scouts")
-  tab.click("Remove {name}")
-  tab.click("Board")
-}
 
 // How many matches are played, and how many observations are made and booked.
 fn progress(tab: BrowserTab) -> (Text, Int, Int) {
@@ -37,7 +24,8 @@ fn progress(tab: BrowserTab) -> (Text, Int, Int) {
 fn asked_to_reopen() -> BrowserTab {
   tab = open_with(before_lunch())
   for number in 2..=4 { tab.click("Match {number} is over") }
-  remove(tab, "Ana")
+  remove_scout(tab, "Ana")
+  tab.click("Board")
   tab.click("Reopen 4")
   expect questions(tab) == ["Lose 1 observation?"]
   tab
@@ -60,7 +48,7 @@ test "reopening a match that another tab has reopened already does nothing" {
 
 test "agreeing still reopens the match if another tab has only added a scout" {
   asked = asked_to_reopen()
-  add(open_tab("/"), "Dee")
+  add_scouts(open_tab("/"), "Dee")
   agree(asked)
   expect progress(asked) == ("3 of 5 matches played", 6, 1)
   roster = saved(asked).roster
@@ -73,8 +61,7 @@ fn start_another_day(tab: BrowserTab) {
   tab.click("Setup")
   tab.click("New tournament")
   tab.click("Start a new one")
-  tab.type("Match list", lunch_matches)
-  tab.click("Use this list")
+  use_list(tab, lunch_matches)
   tab.click("Board")
   tab.click("Fill the gaps")
 }
@@ -98,8 +85,9 @@ test "agreeing to reopen a match does nothing to the next tournament" {
 fn asked_to_remove_ben(leaving_first: [Str]) -> BrowserTab {
   tab = open_with(before_lunch())
   tab.click("Match 2 is over")
-  for name in leaving_first { remove(tab, name) }
-  for button in ["Match 3 is over", "Reopen 3", "Scouts", "Remove Ben"] { tab.click(button) }
+  for name in leaving_first { remove_scout(tab, name) }
+  for button in ["Board", "Match 3 is over", "Reopen 3"] { tab.click(button) }
+  remove_scout(tab, "Ben")
   expect questions(tab) == ["Lose 1 observation?"]
   tab
 }
@@ -152,15 +140,12 @@ type Question =
   | backup
 
 fn Question.ask(self, tab: BrowserTab) {
-  if self is :team_number | :use_list | :new_tournament | :sample | :backup { tab.click("Setup") }
+  if self is :team_number | :new_tournament | :sample | :backup { tab.click("Setup") }
   match self {
     :reopen => tab.click("Reopen 2")
-    :remove_scout => for button in ["Scouts", "Remove Ben"] { tab.click(button) }
+    :remove_scout => remove_scout(tab, "Ben")
     :team_number => enter(tab, "Our team's number", "10")
-    :use_list => {
-      tab.type("Match list", lunch_matches.replace("Q1 10", "Q1 50"))
-      tab.click("Use this list")
-    }
+    :use_list => use_list(tab, lunch_matches.replace("Q1 10", "Q1 50"))
     :clear => choose_plan(tab, "Clear all bookings")
     :plan_afresh => choose_plan(tab, "Plan the rest of the day afresh")
     :withdraw_miss => tab.click("Missed 30")
@@ -288,7 +273,7 @@ test "a click that needs no question sees such a replacement too" {
 test "agreeing to replace the sample can't replace the day that another tab has begun" {
   set_time_limit(2m)
   asked = open_tab("/?screen=scouts")
-  add(asked, "Dee")
+  add_scouts(asked, "Dee")
   asked.click("Start your own")
   other = open_tab("/?screen=setup")
   open_backup(other, json.encode(before_lunch()))
@@ -300,7 +285,7 @@ test "after ordinary changes and their Undo, an answer does what it would if it 
   set_time_limit(4m)
   question = each<Question>(:reopen, :remove_scout, :assign, :take_off, :new_tournament)
   other = open_with(much_to_lose())
-  add(other, "Dee")
+  add_scouts(other, "Dee")
   Question.new_tournament.ask(other)
   agree(other)
   other.click("Undo")
@@ -309,14 +294,13 @@ test "after ordinary changes and their Undo, an answer does what it would if it 
   asked = open_tab("/")
   question.ask(asked)
   other.click("Undo")
-  add(other, "Eve")
-  other.click("Scouts")
+  add_scouts(other, "Eve")
   enter(other, "Name of Ben", "Benjamin")
   enter(other, "Name of Cal", "Ben")
 
   anew = open_elsewhere(saved(other))
   if question == :remove_scout {
-    for button in ["Scouts", "Remove Benjamin"] { anew.click(button) }
+    remove_scout(anew, "Benjamin")
   } else if question == :assign {
     pick(anew, 1, "10", "Ben")
   } else {
@@ -333,19 +317,16 @@ const scout_replaced = "Nothing was changed, because that scout is no longer the
 test "an answer about a scout whom Undo has taken away does nothing to one who has their place" {
   set_time_limit(2m)
   other = open_with(much_to_lose())
-  add(other, "Dee")
+  add_scouts(other, "Dee")
+  other.click("Board")
   pick(other, 3, "20", "Dee")
   for button in ["Match 3 is over", "Reopen 3"] { other.click(button) }
 
   asked = open_tab("/")
-  if each(true, false) {
-    for button in ["Scouts", "Remove Dee"] { asked.click(button) }
-  } else {
-    pick(asked, 1, "10", "Dee")
-  }
+  if each(true, false) { remove_scout(asked, "Dee") } else { pick(asked, 1, "10", "Dee") }
 
   for _ in 0..4 { other.click("Undo") }
-  if each(true, false) { add(other, "Eve") }
+  if each(true, false) { add_scouts(other, "Eve") }
   left = saved(other)
   agree(asked)
   expect saved(asked) == left and toasts(asked) == [scout_replaced]

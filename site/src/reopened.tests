@@ -1,7 +1,10 @@
 // What was seen in a match counts as booked once it's reopened, but doesn't go as a booking would.
 import test_tabs { BrowserTab, css, open_tab }
 import ./days { after_three_matches, round_robin, six_matches }
-import ./pages { choose_plan, enter, open_with, pick, questions, saved, toasts, totals, watchers }
+import ./pages {
+  agree, call_away, choose_plan, enter, open_with, pick, questions, remove_scout, saved, toasts,
+  totals, use_list, watchers,
+}
 import ./rules/crew { Absence }
 import ./rules/fixtures { ana, cal }
 import ./rules/tournament { Tournament }
@@ -19,12 +22,6 @@ fn open_reopened() -> BrowserTab {
   tab.click("Reopen 1")
   expect totals(tab) == [0, 2, 6, 0]
   tab
-}
-
-fn call_ana_away(tab: BrowserTab, number: Int) {
-  tab.click("Call Ana away")
-  tab.type("From", "Match {number}")
-  tab.click("Call away")
 }
 
 test "planning afresh and clearing ask, even after a reload, until the match is ended again" {
@@ -47,24 +44,22 @@ test "planning afresh and clearing ask, even after a reload, until the match is 
 test "a scout's leaving asks about what she saw, and so does a duty in that match" {
   tab = open_reopened()
   before = saved(tab)
-  tab.click("Scouts")
-  tab.click("Remove Ana")
+  remove_scout(tab, "Ana")
   expect questions(tab) == ["Lose 1 observation?"]
   tab.click("Cancel")
   expect tab.is_visible("Remove Ana") and saved(tab) == before
 
-  tab.click("Remove Ana")
+  remove_scout(tab, "Ana")
   tab.click("Change it anyway")
   tab.click("Board")
   expect watchers(tab, 1)[2..] == ["No scout", "Ben"]
 
   tab.click("Undo")
-  tab.click("Scouts")
-  call_ana_away(tab, 1)
+  call_away(tab, "Ana", from: 1)
   expect questions(tab) == ["Lose 1 observation?"]
   tab.click("Cancel")
   expect saved(tab) == before
-  call_ana_away(tab, 2)
+  call_away(tab, "Ana", from: 2)
   expect questions(tab).is_empty() and tab.is_visible("Repairs, Q2")
 }
 
@@ -163,17 +158,14 @@ fn Move.make(self, tab: BrowserTab) {
     :plan_afresh => choose_plan(tab, "Plan the rest of the day afresh")
     :clear => choose_plan(tab, "Clear all bookings")
     :withdraw_miss => tab.click("Missed 40")
-    :leave => tab.click("Remove Cal")
+    :leave => remove_scout(tab, "Cal")
     :drive => tab.click("Ana drives")
     :repair => tab.click("Ana repairs")
-    :call_away => call_ana_away(tab, 2)
+    :call_away => call_away(tab, "Ana", from: 2)
     :team_number => enter(tab, team_field, "30")
     :queue_longer => enter(tab, queue_field, "3")
     :repair_longer => enter(tab, repair_field, "2")
-    :revise_list => {
-      tab.type("Match list", six_matches.replace("Q6 ", "Q7 "))
-      tab.click("Use this list")
-    }
+    :revise_list => use_list(tab, six_matches.replace("Q6 ", "Q7 "))
   }
 }
 
@@ -201,7 +193,7 @@ test "every control asks about what it would lose, and does nothing unless she a
   expect move == :revise_list or tab.screen() == shown
 
   move.make(tab)
-  tab.click(css("dialog button", showing: "anyway"))
+  agree(tab)
   expect reopened_day().roster.watches.count(it => not saved(tab).roster.watches.has(it))
     == move.lost
   tab.click("Undo")

@@ -1,14 +1,12 @@
 import json
 import test_tabs { BrowserTab, css, open_tab }
 import ../days { after_three_matches, round_robin, six_matches }
-import ../pages { open_with, pick, saved, watchers }
+import ../pages { open_with, pick, saved, shown_span, watchers }
 import ../rules/fixtures { cal }
 import ../rules/match_list
 import ../rules/roster { Roster }
 
 with test_tabs
-
-fn shown_span(tab: BrowserTab) -> (Text, Text) { (tab.value("From"), tab.value("Through")) }
 
 test "an open form moves up to the match on the field when another tab ends its own" {
   tab = open_with(round_robin())

@@ -1,6 +1,6 @@
 import test_tabs { BrowserTab, css, open_tab }
 import ../days { after_three_matches, before_lunch }
-import ../pages { open_with, pick }
+import ../pages { open_with, pick, read_card, remove_scout }
 import ../rules/fixtures { ana }
 
 with test_tabs
@@ -8,26 +8,21 @@ with test_tabs
 // A sheet's width inside its margins, in pixels.
 const paper_width = 720
 
-fn jobs(tab: BrowserTab, name: Str) -> List<Text> {
-  tab.click(name)
-  tab.texts(css(".job"))
-}
-
 test "a card has a scout's robot, duty or rest for each match to come" {
   tab = open_with(after_three_matches())
   pick(tab, 6, "40", "Cal")
   tab.click("Cards")
   expect tab.texts(css(".scout-card h2")) == ["Ana", "Ben", "Cal"]
-  expect jobs(tab, "Ana") == ["20 Blue 1", "Free", "20 Red 1"]
+  expect read_card(tab, "Ana") == ["20 Blue 1", "Free", "20 Red 1"]
   expect tab.texts(css(".scout-card li > b")) == ["Q4", "Q5", "Q6"]
-  expect jobs(tab, "Ben") == ["Driving", "Queueing", "Driving"]
-  expect jobs(tab, "Cal") == ["Free", "Repairs", "40 Blue 2"]
+  expect read_card(tab, "Ben") == ["Driving", "Queueing", "Driving"]
+  expect read_card(tab, "Cal") == ["Free", "Repairs", "40 Blue 2"]
 }
 
 test "a card can show the played matches, with what was missed" {
   tab = open_with(after_three_matches(), "/?screen=cards")
   tab.click("Played matches too")
-  expect jobs(tab, "Cal") == ["40 Missed", "Free", "50 Blue 2", "Free", "Repairs", "Free"]
+  expect read_card(tab, "Cal") == ["40 Missed", "Free", "50 Blue 2", "Free", "Repairs", "Free"]
 }
 
 test "a miss doesn't hide a duty that's still to come" {
@@ -35,7 +30,7 @@ test "a miss doesn't hide a duty that's still to come" {
   tournament.roster.set_missed(4, "20", true)
   tournament.roster.change_crew(crew => crew.scouts[ana].drives = true)
   tab = open_with(tournament, "/?screen=cards")
-  expect jobs(tab, "Ana") == ["20 Missed", "Driving", "Queueing", "Driving"]
+  expect read_card(tab, "Ana") == ["20 Missed", "Driving", "Queueing", "Driving"]
   tab.click("Copy Ana's card")
   expect (tab.copied() else "").lines()[1] == "Q4 at 9:30: Missed 20 (Blue 1), Driving"
 }
@@ -44,7 +39,7 @@ test "the screen goes back to everyone's cards if the chosen scout leaves" {
   tab = open_with(before_lunch(), "/?screen=cards")
   tab.click("Cal")
   expect tab.texts(css(".scout-card h2")) == ["Cal"]
-  open_tab("/?screen=scouts").click("Remove Cal")
+  remove_scout(open_tab("/"), "Cal")
   expect tab.texts(css("[role=tab][aria-selected=true]")) == ["Everyone"]
   expect tab.texts(css(".scout-card h2")) == ["Ana", "Ben"]
 }
@@ -93,7 +88,7 @@ test "the chosen scout's card is printed alone, with room for notes beside each 
 test "a printed card has 1 to 5 to circle beside each robot to watch, and still room for notes" {
   tab = open_with(after_three_matches(), "/?screen=cards")
   tab.click("Played matches too")
-  expect jobs(tab, "Cal")[..3] == ["40 Missed", "Free", "50 Blue 2"]
+  expect read_card(tab, "Cal")[..3] == ["40 Missed", "Free", "50 Blue 2"]
   expect tab.texts(css(".to-circle")).is_empty()
 
   tab.resize(paper_width, 960)

@@ -1,7 +1,10 @@
 import json
 import test_tabs { BrowserTab, css, open_blank_tab, open_tab }
 import ../days { before_lunch }
-import ../pages { choose_plan, open_with, pick, questions, saved, toasts, totals, watchers }
+import ../pages {
+  choose_plan, open_sheet, open_with, pick, questions, read_card, remove_scout, saved,
+  sheet_watchers, shown_span, toasts, totals, watchers,
+}
 import ../rules/fixtures { ana, ben, cal }
 
 with test_tabs
@@ -12,8 +15,6 @@ fn open_form(tab: BrowserTab, name: Str) {
 }
 
 fn offered(tab: BrowserTab) -> List<Text> { tab.texts(css("label:first-child option")) }
-
-fn shown_span(tab: BrowserTab) -> (Text, Text) { (tab.value("From"), tab.value("Through")) }
 
 fn hand_to(tab: BrowserTab, name: Str, first: Int, last: Int) {
   open_form(tab, "Ana")
@@ -28,19 +29,6 @@ fn offers(tab: BrowserTab) -> Int {
   tab.count(css("button", text: "Hand over…"))
 }
 
-fn card(tab: BrowserTab, name: Str) -> List<Text> {
-  tab.click("Cards")
-  tab.click(name)
-  tab.texts(css(".job"))
-}
-
-// Returns who has the robot in each of its matches.
-fn open_sheet(tab: BrowserTab, robot: Str) -> List<Text> {
-  tab.click("Robots")
-  tab.click(css(".robot-link", text: robot))
-  tab.texts(css(".chances .watcher"))
-}
-
 test "a teammate takes over a whole card, and one Undo gives it back" {
   tab = open_with(before_lunch())
   open_form(tab, "Ana")
@@ -48,15 +36,17 @@ test "a teammate takes over a whole card, and one Undo gives it back" {
   tab.type("Who takes over?", "Cal")
   tab.click("Hand over")
   expect toasts(tab) == ["3 bookings went from Ana to Cal."] and not tab.is_visible("From")
-  expect card(tab, "Cal") == ["20 Blue 1", "30 Blue 2", "40 Blue 2", "Free"]
-  expect card(tab, "Ana") == ["Free", "Free", "Free", "Free"]
-  expect card(tab, "Ben") == ["30 Red 2", "10 Red 1", "Free", "40 Blue 2"]
+  expect read_card(tab, "Cal") == ["20 Blue 1", "30 Blue 2", "40 Blue 2", "Free"]
+  expect read_card(tab, "Ana") == ["Free", "Free", "Free", "Free"]
+  expect read_card(tab, "Ben") == ["30 Red 2", "10 Red 1", "Free", "40 Blue 2"]
 
   tab.click("Board")
   expect totals(tab)[..2] == [2, 6] and watchers(tab, 2) == ["No scout", "Ben", "Cal", "No scout"]
-  expect open_sheet(tab, "20") == ["Ben", "Cal", "No scout", "No scout", "No scout"]
+  open_sheet(tab, "20")
+  expect sheet_watchers(tab) == ["Ben", "Cal", "No scout", "No scout", "No scout"]
   tab.click("Close")
-  expect open_sheet(tab, "10") == ["Ana", "No scout", "Ben", "No scout"]
+  open_sheet(tab, "10")
+  expect sheet_watchers(tab) == ["Ana", "No scout", "Ben", "No scout"]
   expect tab.texts(css(".rating [aria-pressed=true]")) == ["4"]
   tab.click("Close")
 
@@ -71,8 +61,8 @@ test "one match is handed over, saved, shared, and planned around as if by hand"
   expect toasts(tab) == ["1 booking went from Ana to Cal."]
   tab.reload()
   for it in [tab, second] {
-    expect card(it, "Cal") == ["Free", "30 Blue 2", "Free", "Free"]
-    expect card(it, "Ana") == ["20 Blue 1", "Free", "40 Blue 2", "Free"]
+    expect read_card(it, "Cal") == ["Free", "30 Blue 2", "Free", "Free"]
+    expect read_card(it, "Ana") == ["20 Blue 1", "Free", "40 Blue 2", "Free"]
   }
 
   handed = saved(tab)
@@ -108,12 +98,12 @@ test "if nothing moves, the page says so, and Undo and Redo are as they were" {
 }
 
 test "only the other scouts who haven't left can take over" {
-  tab = open_with(before_lunch(), "/?screen=scouts")
-  tab.click("Remove Cal")
+  tab = open_with(before_lunch())
+  remove_scout(tab, "Cal")
   open_form(tab, "Ana")
   expect offered(tab) == ["Ben"]
   tab.press("escape")
-  tab.click("Remove Ben")
+  remove_scout(tab, "Ben")
   expect offers(tab) == 0 and tab.is_visible("Call Ana away")
 }
 
@@ -140,7 +130,7 @@ test "if the chosen scout leaves while the form is open, the lead chooses again"
   tab = open_with(before_lunch())
   open_form(tab, "Ana")
   tab.type("Who takes over?", "Cal")
-  open_tab("/?screen=scouts").click("Remove Cal")
+  remove_scout(open_tab("/"), "Cal")
   expect offered(tab) == ["Choose a scout", "Ben"] and tab.value("Who takes over?") == "2"
   expect tab.is_disabled("Hand over")
   tab.type("Who takes over?", "Ben")
@@ -148,8 +138,8 @@ test "if the chosen scout leaves while the form is open, the lead chooses again"
   tab.click("Hand over")
   expect toasts(tab)
     == ["1 booking went from Ana to Ben. 2 stayed with Ana. Ben already has a robot in Q2, Q3."]
-  expect card(tab, "Ana") == ["20 Blue 1", "30 Blue 2", "Free", "Free"]
-  expect card(tab, "Ben") == ["30 Red 2", "10 Red 1", "40 Blue 2", "40 Blue 2"]
+  expect read_card(tab, "Ana") == ["20 Blue 1", "30 Blue 2", "Free", "Free"]
+  expect read_card(tab, "Ben") == ["30 Red 2", "10 Red 1", "40 Blue 2", "40 Blue 2"]
 }
 
 test "a miss and a reopened match's observation stay with their scout, and nothing is asked" {
@@ -160,7 +150,7 @@ test "a miss and a reopened match's observation stay with their scout, and nothi
   expect questions(tab).is_empty()
   expect toasts(tab)
     == ["2 bookings went from Ana to Cal. 1 stayed with Ana. Ana has already watched Q1."]
-  expect card(tab, "Ana") == ["10 Red 1", "Free", "30 Missed", "Free", "Free"]
+  expect read_card(tab, "Ana") == ["10 Red 1", "Free", "30 Missed", "Free", "Free"]
   expect saved(tab).roster.watch_by(1, ana)?.report.rating == 4
 }
 
@@ -183,5 +173,5 @@ test "on a phone, the form fits, and a double tap hands a new scout the bookings
   tab.double_click("Hand over")
   expect toasts(tab) == ["3 bookings went from Ben to Dee."]
   expect tab.texts(css("#scout-1 .load")) == ["1 seen · 0 missed · 0 booked"]
-  expect card(tab, "Dee") == ["30 Red 2", "10 Red 1", "Free", "40 Blue 2"]
+  expect read_card(tab, "Dee") == ["30 Red 2", "10 Red 1", "Free", "40 Blue 2"]
 }

@@ -1,6 +1,6 @@
 import test_tabs { BrowserTab, css, open_tab }
 import ../days { after_three_matches, rated_day, small_tournament }
-import ../pages { open_backup, open_with, questions, saved, toasts }
+import ../pages { add_scouts, agree, open_backup, open_with, questions, saved, toasts }
 
 with test_tabs
 
@@ -97,14 +97,9 @@ test "a new tournament keeps the scouts, drops a half-typed list, and can be und
   expect tab.texts(css("#scout-0 .load")) == ["2 seen · 0 missed · 2 booked"]
 }
 
-fn add_dee(tab: BrowserTab) {
-  tab.type("Who's scouting?", "Dee")
-  tab.click("Add")
-}
-
 test "the lead is asked before she loses a scout whom she added to the sample" {
   tab = open_tab("/?screen=scouts")
-  add_dee(tab)
+  add_scouts(tab, "Dee")
   tab.click("Start your own")
   expect questions(tab) == ["Replace the sample?"]
   expect tab.texts(css("dialog p")) == ["The scouts that you added or renamed will go with it."]
@@ -113,7 +108,7 @@ test "the lead is asked before she loses a scout whom she added to the sample" {
 test "a scout who is added in another tab while the question is open carries over" {
   tab = open_with(after_three_matches(), "/?screen=setup")
   tab.click("New tournament")
-  add_dee(open_tab("/?screen=scouts"))
+  add_scouts(open_tab("/"), "Dee")
   tab.click("Start a new one")
   expect saved(tab).roster.crew.scouts.map(it => it.name) == ["Ana", "Ben", "Cal", "Dee"]
 }
@@ -121,7 +116,7 @@ test "a scout who is added in another tab while the question is open carries ove
 test "no way of replacing the sample loses a name that she typed, until she agrees" {
   set_time_limit(2m)
   tab = open_tab("/?screen=scouts")
-  if each(true, false) { add_dee(tab) } else { tab.type("Name of Noor", "Dee") }
+  if each(true, false) { add_scouts(tab, "Dee") } else { tab.type("Name of Noor", "Dee") }
   tab.click("Setup")
   match each("Start your own", "New tournament", "Load the sample", "Open a backup") {
     "Open a backup" => open_backup(tab, json.encode(small_tournament()))
@@ -129,7 +124,7 @@ test "no way of replacing the sample loses a name that she typed, until she agre
   }
 
   expect saved(tab).roster.crew.id_of("Dee") is not none
-  tab.click(css("dialog button:not([autofocus])"))
+  agree(tab)
   expect saved(tab).roster.crew.id_of("Dee") is none
 }
 

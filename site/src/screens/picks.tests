@@ -1,6 +1,6 @@
 import test_tabs { BrowserTab, css, open_blank_tab, open_tab, wait }
 import ../days { rated_day }
-import ../pages { enter, open_backup, open_with, pick, questions, saved }
+import ../pages { enter, open_backup, open_with, pick, questions, remove_scout, saved }
 import ../rules/fixtures { ana }
 
 with test_tabs
@@ -13,7 +13,7 @@ fn order(tab: BrowserTab) -> Text {
 }
 
 // Each robot, with any score and mark.
-fn listed(tab: BrowserTab) -> List<Text> {
+fn ranking(tab: BrowserTab) -> List<Text> {
   order(tab).words().list().map(robot => {
     tab.texts(css(".pick[data-robot='{robot}'] :is(.robot-link, .score, .badge)")).join(" ")
   })
@@ -34,7 +34,7 @@ const at_first: List<Text> = [
 
 test "every rival is listed with its score, marks, notes and what's behind them" {
   tab = open_picks()
-  expect listed(tab) == at_first and next_pick(tab) == "Next pick: 30"
+  expect ranking(tab) == at_first and next_pick(tab) == "Next pick: 30"
   expect tab.texts(css(".merit small")) == [
     "2 scouts, 2 ratings", "1 scout, 1 rating", "2 scouts, 3 ratings", "2 scouts, 2 ratings",
     "No ratings", "No ratings",
@@ -47,37 +47,37 @@ test "new ratings reorder the list, and Undo takes each back" {
   tab = open_with(rated_day())
   for button in ["Rate", "Rate 40 in match 3 as 5", "Close"] { tab.click(button) }
   for button in ["Picks", "10", "Rate 10 in match 2 as 4", "Close"] { tab.click(button) }
-  expect listed(tab)
+  expect ranking(tab)
     == ["40 4.5", "30 4.0 Scouts disagree", "20 3.5", "10 3.3 Scouts disagree", "50", "200"]
   for _ in 0..2 { tab.click("Undo") }
-  expect listed(tab) == at_first and saved(tab) == rated_day()
+  expect ranking(tab) == at_first and saved(tab) == rated_day()
 }
 
 test "a report doesn't count under a miss, and does again once that's withdrawn" {
   tab = open_with(rated_day())
   pick(tab, 3, "10", "Mark as missed")
-  expect listed(tab)[0] == "10 5.0 One opinion" and notes(tab) == ["Fast Ana, Q4"]
+  expect ranking(tab)[0] == "10 5.0 One opinion" and notes(tab) == ["Fast Ana, Q4"]
   tab.visit("/")
   pick(tab, 3, "10", "Not missed after all")
-  expect listed(tab) == at_first and notes(tab).size == 2
+  expect ranking(tab) == at_first and notes(tab).size == 2
 }
 
 test "a report doesn't count in a reopened match, and does again once that's over" {
   tab = open_with(rated_day())
   for number in [4, 3] { tab.click("Reopen {number}") }
-  expect listed(tab)
+  expect ranking(tab)
     == ["10 5.0 One opinion", "40 4.0 One opinion", "20 3.5", "30 3.0 One opinion", "50", "200"]
   expect notes(tab).is_empty()
   tab.click("Board")
   for number in [3, 4] { tab.click("Match {number} is over") }
-  expect listed(tab) == at_first and notes(tab).size == 2
+  expect ranking(tab) == at_first and notes(tab).size == 2
 }
 
 test "reports that she agrees to lose leave the scores" {
   tab = open_with(rated_day())
   pick(tab, 1, "30", "Ana")
   tab.click("Assign it anyway")
-  expect order(tab) == "30 40 10 20 50 200" and listed(tab)[0] == "30 5.0 One opinion"
+  expect order(tab) == "30 40 10 20 50 200" and ranking(tab)[0] == "30 5.0 One opinion"
 }
 
 fn arrange(tab: BrowserTab) {
@@ -147,12 +147,12 @@ test "a robot that's ours for a while returns as it was, and a scout's leaving c
   expect order(tab) == "30 40 20 1 50 200"
   tab.click("Setup")
   enter(tab, "Our team's number", "1")
-  before = listed(tab)
+  before = ranking(tab)
   expect before[0] == "10 3.5 Scouts disagree"
   expect tab.texts(css("[data-group=shortlisted] s")) == ["10"]
 
-  for button in ["Scouts", "Remove Ben"] { tab.click(button) }
-  expect questions(tab).is_empty() and listed(tab) == before
+  remove_scout(tab, "Ben")
+  expect questions(tab).is_empty() and ranking(tab) == before
 }
 
 const earlier_backup = `{"name":"","roster":{"schedule":{"matches":[{"number":1,"time":"","red":["200","30"],"blue":["1","50"]}]},"crew":{"robot":"1","scouts":[{"name":"Ana","drives":false,"repairs":false,"absences":[],"has_left":false}],"queue_margin":2,"repair_margin":2},"played_through":1,"reopened_through":0,"watches":[{"number":1,"robot":"200","scout":0,"is_missed":false,"was_seen":false}]},"targets":{"usual":4,"own":{}},"is_sample":false}`
@@ -161,7 +161,7 @@ test "a backup from before there were reports opens, with its rivals unrated and
   tab = open_with(rated_day(), "/?screen=setup")
   open_backup(tab, earlier_backup)
   tab.click("Open the backup")
-  expect listed(tab) == ["30", "50", "200"]
+  expect ranking(tab) == ["30", "50", "200"]
 }
 
 test "the list is copied as a message" {

@@ -1,6 +1,6 @@
 import test_tabs { css }
 import ../days { after_three_matches, small_tournament }
-import ../pages { open_with, pick, saved, toasts, watchers }
+import ../pages { choose_plan, open_with, pick, saved, toasts, watchers }
 import ../rules/crew { Crew, Scout }
 import ../rules/fixtures { ana, ben }
 import ../rules/match_list
@@ -44,12 +44,10 @@ test "the lead is told when there are too few scouts" {
 
 test "clearing the bookings or planning afresh leaves what's been seen" {
   tab = open_with(after_three_matches())
-  tab.click("More ways to plan")
-  tab.click("Plan the rest of the day afresh")
+  choose_plan(tab, "Plan the rest of the day afresh")
   expect toasts(tab)
     == ["Booked 5 observations. Another 2 won't fit around the duties and bookings."]
-  tab.click("More ways to plan")
-  tab.click("Clear all bookings")
+  choose_plan(tab, "Clear all bookings")
   expect tab.texts(css(".legend li")) == ["4 made", "0 booked", "7 still to book", "1 out of reach"]
 }
 

@@ -1,27 +1,20 @@
 import json
 import test_tabs { BrowserTab, css }
 import ../days { rated_day }
-import ../pages { enter, open_with, questions, saved, toasts }
+import ../pages { enter, open_sheet, open_with, questions, saved, sheet_watchers, toasts }
 import ../rules/fixtures { ben }
 import ../rules/report { Report }
-import ../rules/tournament { Tournament }
 
 with test_tabs
-
-fn open_sheet(tournament: Tournament, robot: Str) -> BrowserTab {
-  tab = open_with(tournament)
-  tab.click("Robots")
-  tab.click(css(".robot-link", text: robot))
-  tab
-}
 
 fn report_on(tab: BrowserTab, number: Int, robot: Str) -> Report? {
   saved(tab).roster.watch_on(number, robot)?.report
 }
 
 test "a robot's sheet shows each report, and either part can be changed or cleared" {
-  tab = open_sheet(rated_day(), "10")
-  expect tab.texts(css(".chances .watcher")) == ["Ana", "Ana", "Ben", "Not seen"]
+  tab = open_with(rated_day())
+  open_sheet(tab, "10")
+  expect sheet_watchers(tab) == ["Ana", "Ana", "Ben", "Not seen"]
   expect tab.texts(css(".rating [aria-pressed=true]")) == ["5", "5", "2"]
   expect tab.value("Note on 10 in match 3") == "Tipped over"
 
@@ -39,14 +32,18 @@ test "a robot's sheet shows each report, and either part can be changed or clear
 }
 
 test "a booking and a miss are offered no report, and one that's kept says why it doesn't count" {
-  booked = open_sheet(rated_day(), "20")
+  booked = open_with(rated_day())
+  open_sheet(booked, "20")
   expect [1, 2, 3, 5].map(it => booked.count(css("#chance-{it} .rating"))) == [1, 1, 0, 0]
 
   var tournament = rated_day()
   for robot in ["10", "40"] { tournament.roster.set_missed(3, robot, true) }
   tournament.roster.reopen(2)
-  expect open_sheet(tournament, "40").count(css("#chance-3 .rating")) == 0
-  tab = open_sheet(tournament, "10")
+  tab = open_with(tournament)
+  open_sheet(tab, "40")
+  expect tab.count(css("#chance-3 .rating")) == 0
+  tab.click("Close")
+  open_sheet(tab, "10")
   expect tab.texts(css(".rating [aria-pressed=true]")) == ["5", "5", "2"]
   expect tab.texts(css(".uncounted")) == [
     "This report doesn't count while its match is reopened.",
@@ -55,7 +52,8 @@ test "a booking and a miss are offered no report, and one that's kept says why i
 }
 
 test "a note of 201 characters is refused, and stays to be shortened" {
-  tab = open_sheet(rated_day(), "50")
+  tab = open_with(rated_day())
+  open_sheet(tab, "50")
   enter(tab, "Note on 50 in match 4", "🤖".repeat(201))
   expect tab.is_visible("A note can have 200 characters. This has 201, so it won't be saved.")
   expect tab.value("Note on 50 in match 4") == "🤖".repeat(201) and saved(tab) == rated_day()
@@ -68,7 +66,8 @@ test "a note of 201 characters is refused, and stays to be shortened" {
 }
 
 test "a note that's being typed is saved however the sheet is closed" {
-  tab = open_sheet(rated_day(), "50")
+  tab = open_with(rated_day())
+  open_sheet(tab, "50")
   tab.type("Note on 50 in match 4", "Very fast")
   match each(0..3) {
     0 => tab.click("Close")
@@ -81,7 +80,8 @@ test "a note that's being typed is saved however the sheet is closed" {
 }
 
 test "a report that's meant for one scout isn't given to another who has just taken over" {
-  tab = open_sheet(rated_day(), "50")
+  tab = open_with(rated_day())
+  open_sheet(tab, "50")
   tab.type("Note on 50 in match 4", "Very fast")
   var since = rated_day()
   since.roster.assign(4, "50", ben)
@@ -92,7 +92,8 @@ test "a report that's meant for one scout isn't given to another who has just ta
 }
 
 test "changing the scout in the sheet asks about the report" {
-  tab = open_sheet(rated_day(), "50")
+  tab = open_with(rated_day())
+  open_sheet(tab, "50")
   tab.click(css("#chance-4 button[aria-haspopup]"))
   tab.click("Ben")
   expect questions(tab) == ["Robot 50", "Lose 1 report?"]

@@ -1,6 +1,6 @@
 import test_tabs { BrowserTab, css }
 import ../days { after_three_matches }
-import ../pages { open_with, toasts, watchers }
+import ../pages { enter, open_sheet, open_with, toasts, watchers }
 
 with test_tabs
 
@@ -47,11 +47,10 @@ test "a robot's sheet opens from the board, and books a scout" {
 }
 
 test "a robot can have its own target, and a mistyped one changes nothing" {
-  tab = open_with(after_three_matches(), "/?screen=robots")
-  tab.click("10")
+  tab = open_with(after_three_matches())
+  open_sheet(tab, "10")
   for (typed, standing) in [("5", "Unreachable"), ("4", "None to spare"), ("-1", "None to spare")] {
-    tab.type("Target for this robot", typed)
-    tab.press("enter")
+    enter(tab, "Target for this robot", typed)
     expect tab.texts(css(".robot-sheet .badge")) == [standing]
   }
 
@@ -64,8 +63,7 @@ test "a robot can have its own target, and a mistyped one changes nothing" {
 test "Back returns to the board, and Undo still works there" {
   tab = open_with(after_three_matches())
   tab.click("Match 4 is over")
-  tab.click("Robots")
-  tab.click("10")
+  open_sheet(tab, "10")
   expect tab.count(css(".robot-sheet")) == 1
   tab.back()
   expect tab.count(css(".robot-sheet")) == 0

@@ -1,16 +1,11 @@
 import test_tabs { BrowserTab, css }
 import ../days { after_three_matches, before_lunch }
-import ../pages { enter, open_with, toasts, watchers }
+import ../pages { add_scouts, enter, open_with, remove_scout, toasts, watchers }
 import ../rules/fixtures { ana, cal }
 
 with test_tabs
 
 fn open_scouts() -> BrowserTab { open_with(after_three_matches(), "/?screen=scouts") }
-
-fn add(tab: BrowserTab, names: Str) {
-  tab.type("Who's scouting?", names)
-  tab.press("enter")
-}
 
 fn day_of(tab: BrowserTab, id: Int) -> List<Text> {
   List.filled_by(
@@ -32,7 +27,7 @@ test "each scout's load and day are shown" {
 test "several scouts are added at once, but nobody twice" {
   tab = open_scouts()
   expect tab.is_disabled("Add")
-  add(tab, " Dee ,, ana, Eli, dee")
+  add_scouts(tab, " Dee ,, ana, Eli, dee")
   expect tab.count(css(".scout")) == 5 and tab.value("Name of Dee") == "Dee"
   expect toasts(tab) == ["Already scouting: ana, dee. Add an initial if there are two."]
   expect tab.value("Who's scouting?") == ""
@@ -41,8 +36,7 @@ test "several scouts are added at once, but nobody twice" {
 test "a new name shows everywhere, and a blank or taken one is refused" {
   tab = open_scouts()
   for name in [" ", "BEN"] {
-    tab.type("Name of Ana", name)
-    tab.press("enter")
+    enter(tab, "Name of Ana", name)
     expect tab.value("Name of Ana") == "Ana"
   }
 
@@ -52,12 +46,12 @@ test "a new name shows everywhere, and a blank or taken one is refused" {
 }
 
 test "a scout who has left keeps their name, and comes back under it however it's typed" {
-  tab = open_with(before_lunch(), "/?screen=scouts")
-  tab.click("Remove Cal")
+  tab = open_with(before_lunch())
+  remove_scout(tab, "Cal")
   enter(tab, "Name of Ben", "cal")
   expect toasts(tab) == ["Each scout needs a name that no other has had."]
   expect tab.value("Name of Ben") == "Ben"
-  add(tab, "CAL")
+  add_scouts(tab, "CAL")
   expect tab.count(css(".scout")) == 3 and tab.value(css("#scout-2 .scout-name")) == "Cal"
 }
 
@@ -87,7 +81,7 @@ test "a scout is called away for some matches, and comes back" {
 
 test "what a scout saw still counts after they've left, and they return as the same person" {
   tab = open_scouts()
-  tab.click("Remove Ana")
+  remove_scout(tab, "Ana")
   tab.click("Board")
   expect tab.texts(css(".legend li"))[..2] == ["4 made", "0 booked"]
   expect watchers(tab, 1)[0] == "Ana"

@@ -1,6 +1,6 @@
 import test_tabs { BrowserTab, css }
 import ../days { after_three_matches, before_lunch, lunch_matches, round_robin, six_matches }
-import ../pages { enter, open_with, toasts, totals, watchers }
+import ../pages { enter, open_sheet, open_with, toasts, totals, use_list, watchers }
 
 with test_tabs
 
@@ -47,15 +47,13 @@ test "a revised list says what it will drop, and keeps the rest" {
 
 test "a revised list names the rival that it puts out of reach, and not one that it adds" {
   tab = open_setup()
-  tab.type("Match list", six_matches.replace("30 50", "30 70"))
-  tab.click("Use this list")
+  use_list(tab, six_matches.replace("30 50", "30 70"))
   expect toasts(tab).filter(it => it.contains("reach")) == ["50 can no longer reach its target."]
 }
 
 test "the lead is asked before a list loses observations" {
   tab = open_setup()
-  tab.type("Match list", six_matches.replace("Q1 ", "Q7 "))
-  tab.click("Use this list")
+  use_list(tab, six_matches.replace("Q1 ", "Q7 "))
   expect tab.is_visible("Lose 2 observations?")
   tab.click("Cancel")
   expect tab.is_disabled("Undo")
@@ -92,9 +90,9 @@ test "the target and the length of each duty can be changed" {
 
 test "a robot that's put back to the usual target follows it, and only that carries over" {
   set_time_limit(2m)
-  tab = open_with(before_lunch(), "/?screen=robots")
+  tab = open_with(before_lunch())
   for (robot, target) in [("10", "4"), ("10", "2"), ("20", "1")] {
-    tab.click(robot)
+    open_sheet(tab, robot)
     enter(tab, "Target for this robot", target)
     tab.click("Close")
   }
@@ -105,8 +103,7 @@ test "a robot that's put back to the usual target follows it, and only that carr
   expect tab.texts(css(".plan h2")) == ["2 of 10 observations"] and totals(tab) == [2, 5, 3, 0]
 
   for button in ["Setup", "New tournament", "Start a new one"] { tab.click(button) }
-  tab.type("Match list", lunch_matches)
-  tab.click("Use this list")
+  use_list(tab, lunch_matches)
   tab.click("Board")
   expect tab.texts(css(".plan h2")) == ["0 of 12 observations"]
 }
@@ -122,8 +119,7 @@ test "with no team's number every robot is a rival, and five that go out of reac
 
 test "Undo puts the earlier list back in the editor" {
   tab = open_setup()
-  tab.type("Match list", six_matches + "\n7,10,20,30,40")
-  tab.click("Use this list")
+  use_list(tab, six_matches + "\n7,10,20,30,40")
   expect tab.value("Match list") == six_matches + "\nQ7  10 20  vs  30 40"
   tab.click("Undo")
   expect tab.value("Match list") == six_matches
@@ -135,8 +131,7 @@ test "a list that had blue first keeps its stations when a match is added after 
   expect tab.texts(css(".summary .red, .summary .blue")) == ["30 40", "10 20"]
   tab.click("Use this list")
   tab.reload()
-  tab.type("Match list", tab.value("Match list") + "\nQ3 10 40 vs 20 30")
-  tab.click("Use this list")
+  use_list(tab, tab.value("Match list") + "\nQ3 10 40 vs 20 30")
   tab.click("Board")
   for (number, red, blue) in [(1, "30 40", "10 20"), (2, "10 30", "20 40"), (3, "10 40", "20 30")] {
     expect tab.texts(css("#match-{number} .red b")).join(" ") == red
