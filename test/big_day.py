@@ -3,15 +3,12 @@
 
 A page test's clock stands still while the planner works.
 """
-import json
 import random
 import sys
-import tempfile
 
 sys.dont_write_bytecode = True
-from browser import address, server, tab_until_killed
-
-MATCHES = 130
+from browser import tab_with_day
+from long_days import MATCHES, day, numbered_scouts, robot
 
 # The slowest day takes about 0.2 s. This leaves room for a slow machine, with other scripts running.
 LIMIT_SECONDS = 3
@@ -21,39 +18,22 @@ LIMIT_SECONDS = 3
 DAYS = [(78, 2, 4), (130, 2, 2), (195, 3, 2), (390, 5, 2), (66, 12, 99)]
 
 
-def tournament(robot_count, scout_count, target):
-    rng, robots, matches = random.Random(1), [str(100 + at) for at in range(robot_count)], []
-    while len(matches) < MATCHES:
+def unplanned_day(robot_count, scout_count, target):
+    """Each robot plays once in each round, and the first scout drives."""
+    rng, robots, lineups = random.Random(1), list(range(robot_count)), []
+    while len(lineups) < MATCHES:
         rng.shuffle(robots)
-        for at in range(0, robot_count - 5, 6):
-            matches.append({"number": len(matches) + 1, "red": robots[at : at + 3], "blue": robots[at + 3 : at + 6]})
+        lineups += [robots[at : at + 6] for at in range(0, robot_count - 5, 6)]
 
-    scouts = [{"name": f"Scout {at}", "drives": at == 0} for at in range(scout_count)]
-    roster = {"schedule": {"matches": matches[:MATCHES]}, "crew": {"robot": "100", "scouts": scouts}}
-    return json.dumps({"roster": roster, "targets": {"usual": target}})
+    scouts = numbered_scouts(scout_count)
+    scouts[0]["drives"] = True
+    return day(lineups[:MATCHES], scouts, ours=robot(0), target=target)
 
 
-FILL = """(async () => {
-  const start = performance.now();
-  document.querySelector(".plan-buttons .primary").click();
-  while (!document.querySelector(".toast")?.textContent.includes("Booked")) {
-    if (performance.now() - start > 30000) break;
-    await new Promise(resolve => setTimeout(resolve));
-  }
-  return (performance.now() - start) / 1000;
-})()"""
-
-for day in DAYS:
-    with tempfile.TemporaryDirectory(ignore_cleanup_errors=True) as profile:
-        with tab_until_killed(profile, address) as tab:
-            tab.wait_for(".sample-notice")
-            tab.evaluate(f"localStorage.setItem('tournament', {json.dumps(tournament(*day))})")
-            tab.call("Page.reload")
-            tab.wait_for(f"#match-{MATCHES}")
-            seconds = tab.evaluate(FILL)
-
-    print(f"{day[0]} robots, {day[1]} scouts and a target of {day[2]}: {seconds:.2f} s")
-    if seconds > LIMIT_SECONDS:
-        sys.exit(f"planning should take under {LIMIT_SECONDS} s")
-
-server.shutdown()
+for robot_count, scout_count, target in DAYS:
+    with tab_with_day(unplanned_day(robot_count, scout_count, target)) as tab:
+        tab.wait_for(f"#match-{MATCHES}")
+        step = f"{robot_count} robots, {scout_count} scouts and a target of {target}"
+        tab.time_click(step, ".plan-buttons .primary", ".toast", LIMIT_SECONDS)
+        if "Booked" not in tab.notice():
+            sys.exit("the plan should have booked something")

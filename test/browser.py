@@ -1,4 +1,5 @@
 """Serves the built site, and drives Chromium, for the scripts beside this file."""
+import base64
 import contextlib
 import functools
 import http.server
@@ -9,13 +10,33 @@ import shutil
 import signal
 import subprocess
 import sys
+import tempfile
 import threading
 import time
+
+import pdf
 
 chromium = os.environ.get("CHROME_PATH") or shutil.which("chromium") or shutil.which("google-chrome")
 if not chromium:
     pathlib.Path(os.environ["SKIP_FILE"]).write_text("there's no Chromium to drive")
     sys.exit(0)
+
+# A step that's still not done after 30 s is given that as its time.
+TIME_CLICK = """async (button, outcome) => {
+  const start = performance.now();
+  document.querySelector(button).click();
+  while (!document.querySelector(outcome)?.offsetHeight && performance.now() - start < 30000) {
+    await new Promise(resolve => setTimeout(resolve));
+  }
+  return (performance.now() - start) / 1000;
+}"""
+
+CHOOSE_FILE = """text => {
+  const field = document.querySelector("input[type=file]"), chosen = new DataTransfer();
+  chosen.items.add(new File([text], "backup.json", { type: "application/json" }));
+  field.files = chosen.files;
+  field.dispatchEvent(new Event("change", { bubbles: true }));
+}"""
 
 
 class Tab:
@@ -41,6 +62,9 @@ class Tab:
         reply = self.call("Runtime.evaluate", expression=script, awaitPromise=True)
         return reply.get("result", {}).get("result", {}).get("value")
 
+    def run(self, function, *arguments):
+        return self.evaluate(f"({function})(...{json.dumps(arguments)})")
+
     def wait_for(self, selector, click=False):
         script = f"(it => (it && {json.dumps(click)} && it.click(), !!it))(document.querySelector('{selector}'))"
         for _ in range(150):
@@ -48,6 +72,39 @@ class Tab:
                 return
             time.sleep(0.2)
         sys.exit(f"the page has no {selector}")
+
+    def notice(self):
+        return self.evaluate("document.querySelector('.toast')?.textContent") or ""
+
+    def time_click(self, step, button, outcome, limit_seconds):
+        """Clicks the button, and fails unless the outcome shows within the limit."""
+        seconds = self.run(TIME_CLICK, button, outcome)
+        print(f"{step}: {seconds:.2f} s")
+        if seconds > limit_seconds:
+            sys.exit(f"that should take under {limit_seconds} s")
+
+    def printed_sheets(self, width=8.5, height=11):
+        """Prints the page on paper of this size in inches, and reads it as `pdf.sheets` does."""
+        reply = self.call("Page.printToPDF", paperWidth=width, paperHeight=height)
+        return pdf.sheets(base64.b64decode(reply["result"]["data"]))
+
+
+@contextlib.contextmanager
+def served(folder=""):
+    """Serves the built site, at the host's top or in a folder such as "a/", and gives its address."""
+    with tempfile.TemporaryDirectory() as top:
+        shutil.copytree(os.environ["SITE"], f"{top}/{folder}", dirs_exist_ok=True)
+        handler = functools.partial(http.server.SimpleHTTPRequestHandler, directory=top)
+        with http.server.ThreadingHTTPServer(("127.0.0.1", 0), handler) as server:
+            threading.Thread(target=server.serve_forever, daemon=True).start()
+            try:
+                yield f"http://127.0.0.1:{server.server_port}/{folder}"
+            finally:
+                server.shutdown()
+
+
+def new_profile():
+    return tempfile.TemporaryDirectory(ignore_cleanup_errors=True)
 
 
 @contextlib.contextmanager
@@ -68,7 +125,14 @@ def tab_until_killed(profile, address):
         browser.wait()
 
 
-handler = functools.partial(http.server.SimpleHTTPRequestHandler, directory=os.environ["SITE"])
-server = http.server.ThreadingHTTPServer(("127.0.0.1", 0), handler)
-threading.Thread(target=server.serve_forever, daemon=True).start()
-address = f"http://127.0.0.1:{server.server_port}/"
+@contextlib.contextmanager
+def tab_with_day(day, screen="board"):
+    """Opens a day as a backup in a new browser, and then loads the page afresh on this screen."""
+    with served() as address, new_profile() as profile:
+        with tab_until_killed(profile, f"{address}?screen=setup") as tab:
+            tab.wait_for(".keeping")
+            tab.run(CHOOSE_FILE, json.dumps(day))
+            tab.wait_for("main:not(:has(.sample-notice))")
+            tab.call("Page.navigate", url=f"{address}?screen={screen}")
+            tab.wait_for("main:not(:has(.keeping, .sample-notice))")
+            yield tab

@@ -4,18 +4,17 @@
 A page test can close a tab, but it can't kill its browser.
 """
 import sys
-import tempfile
 import time
 
 sys.dont_write_bytecode = True
-from browser import address, server, tab_until_killed
+from browser import new_profile, served, tab_until_killed
 
 # Chromium writes a site's first save to disk after five seconds, and holds later ones for longer.
 PAUSE_SECONDS = 8
 
 missed = ".field .miss[aria-pressed=true]"
 
-with tempfile.TemporaryDirectory(ignore_cleanup_errors=True) as profile:
+with served() as address, new_profile() as profile:
     with tab_until_killed(profile, address) as tab:
         tab.wait_for(".field .primary", click=True)
         time.sleep(PAUSE_SECONDS)
@@ -25,5 +24,3 @@ with tempfile.TemporaryDirectory(ignore_cleanup_errors=True) as profile:
 
     with tab_until_killed(profile, address) as tab:
         tab.wait_for(missed)
-
-server.shutdown()

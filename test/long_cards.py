@@ -1,15 +1,12 @@
 #!/usr/bin/env python3
 """Prints cards that take several sheets each from the built site, and reads every sheet back."""
-import base64
 import itertools
-import json
 import re
 import sys
-import tempfile
 
 sys.dont_write_bytecode = True
-import pdf
-from browser import address, server, tab_until_killed
+from browser import tab_with_day
+from long_days import day, rotating_lineups
 
 NAMES = ["Ana", "Ben", "Cal"]
 
@@ -18,28 +15,6 @@ PAPERS = [(8.5, 11), (8.27, 11.69), (8.27, 5.83)]
 
 # Text is 12 points high, so two lines that are nearer than this overlap.
 LINE_POINTS = 14
-
-
-def plan(tab, match_count):
-    matches = []
-    for number in range(1, match_count + 1):
-        robots = [str(100 + (number * 6 + at) % 40) for at in range(6)]
-        matches.append({"number": number, "red": robots[:3], "blue": robots[3:]})
-
-    crew = {"scouts": [{"name": name} for name in NAMES]}
-    day = {"roster": {"schedule": {"matches": matches}, "crew": crew}, "targets": {"usual": 4}}
-    tab.wait_for(".sample-notice")
-    tab.evaluate(f"localStorage.setItem('tournament', {json.dumps(json.dumps(day))})")
-    tab.call("Page.reload")
-    tab.wait_for("main:not(:has(.sample-notice)) .field")
-    tab.wait_for(".plan-buttons .primary", click=True)
-    tab.wait_for("a[href$=cards]", click=True)
-    tab.wait_for(".scout-card .watch")
-
-
-def printed(tab, width, height):
-    reply = tab.call("Page.printToPDF", paperWidth=width, paperHeight=height)
-    return pdf.sheets(base64.b64decode(reply["result"]["data"]))
 
 
 def check(sheets, names, match_count, watch_count, case):
@@ -67,17 +42,16 @@ def check(sheets, names, match_count, watch_count, case):
 
 
 for match_count in [80, 5, 130]:
-    with tempfile.TemporaryDirectory(ignore_cleanup_errors=True) as profile:
-        with tab_until_killed(profile, address) as tab:
-            plan(tab, match_count)
-            for names, choice in [(NAMES, 1), (["Ben"], 3)]:
-                tab.wait_for(f"[role=tab]:nth-of-type({choice})", click=True)
-                tab.wait_for(f".scout-card:nth-child({len(names)}):last-child")
-                watch_count = tab.evaluate("document.querySelectorAll('.watch').length")
-                for paper in PAPERS:
-                    sheets, case = printed(tab, *paper), f"{names}, {match_count} matches, {paper}"
-                    check(sheets, names, match_count, watch_count, case)
-                    if match_count >= 80 and len(sheets) <= len(names):
-                        sys.exit(f"{case}: each card should take several sheets")
-
-server.shutdown()
+    with tab_with_day(day(rotating_lineups(40, match_count), [{"name": name} for name in NAMES])) as tab:
+        tab.wait_for(".plan-buttons .primary", click=True)
+        tab.wait_for("a[href$=cards]", click=True)
+        tab.wait_for(".scout-card .watch")
+        for names, choice in [(NAMES, 1), (["Ben"], 3)]:
+            tab.wait_for(f"[role=tab]:nth-of-type({choice})", click=True)
+            tab.wait_for(f".scout-card:nth-child({len(names)}):last-child")
+            watch_count = tab.evaluate("document.querySelectorAll('.watch').length")
+            for paper in PAPERS:
+                sheets, case = tab.printed_sheets(*paper), f"{names}, {match_count} matches, {paper}"
+                check(sheets, names, match_count, watch_count, case)
+                if match_count >= 80 and len(sheets) <= len(names):
+                    sys.exit(f"{case}: each card should take several sheets")
