@@ -133,6 +133,8 @@ def tab_with_day(day, screen="board"):
             tab.wait_for(".keeping")
             tab.run(CHOOSE_FILE, json.dumps(day))
             tab.wait_for("main:not(:has(.sample-notice))")
+            # With that gone, the next `main` can only be the new page's.
+            tab.evaluate("document.querySelector('main').remove()")
             tab.call("Page.navigate", url=f"{address}?screen={screen}")
-            tab.wait_for("main:not(:has(.keeping, .sample-notice))")
+            tab.wait_for("main:not(:has(.sample-notice))")
             yield tab
