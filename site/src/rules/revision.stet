@@ -1,7 +1,6 @@
 // The changes that can cost reports, or observations which the lead hasn't picked out herself.
 import ./crew { CrewChange, ScoutId }
 import ./planner
-import ./report { Report }
 import ./roster { Roster, Watch, WatchId, has_report_of }
 import ./schedule { Robot, Schedule }
 import ./targets { Targets }
@@ -90,31 +89,24 @@ fn loss_between(before: Roster, after: Roster, revision: Revision) -> Loss {
   claim result.reports
     == before.watches.filter(watch => watch.has_report() and not has_report_of(watch, after))
 
-  (observed, reported) = (observations_in(after), reports_in(after))
+  kept = by_id(after)
   Loss {
     observations: before.watches.filter(watch => {
       not revision.is_by_hand()
         and (before.is_or_was_made(watch) or revision.makes_observation_of(watch, before))
-        and not observed.has(watch.id())
+        and not (kept.get(watch.id()) is some(same) and after.is_or_was_made(same))
     }),
     reports: before.watches.filter(watch => {
-      watch.has_report() and not reported.has((watch.id(), watch.report))
+      watch.has_report() and kept.get(watch.id())?.report != watch.report
     }),
   }
 }
 
-fn observations_in(roster: Roster) -> Set<WatchId> {
-  claim every watch: Watch { result.has(watch.id()) == is_on_record(watch, roster) }
+fn by_id(roster: Roster) -> Map<WatchId, Watch> {
+  claim every watch in roster.watches { result.get(watch.id()) == watch }
+  claim every id, watch in result { watch.id() == id and roster.watches.has(watch) }
 
-  Set.of(roster.watches.filter(watch => roster.is_or_was_made(watch)).map(watch => watch.id()))
-}
-
-fn reports_in(roster: Roster) -> Set<(WatchId, Report)> {
-  claim every watch: Watch {
-    result.has((watch.id(), watch.report)) == has_report_of(watch, roster)
-  }
-
-  Set.of(roster.watches.map(watch => (watch.id(), watch.report)))
+  Map.of(roster.watches, watch => (watch.id(), watch))
 }
 
 // Returns none if the roster refuses the revision, as it can an assignment.
