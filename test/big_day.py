@@ -18,7 +18,7 @@ LIMIT_SECONDS = 3
 DAYS = [(78, 2, 4), (130, 2, 2), (195, 3, 2), (390, 5, 2), (66, 12, 99)]
 
 
-def unplanned_day(robot_count, scout_count, target):
+def unbooked_day(robot_count, scout_count, target):
     """Each robot plays once in each round, and the first scout drives."""
     rng, robots, lineups = random.Random(1), list(range(robot_count)), []
     while len(lineups) < MATCHES:
@@ -31,7 +31,7 @@ def unplanned_day(robot_count, scout_count, target):
 
 
 for robot_count, scout_count, target in DAYS:
-    with tab_with_day(unplanned_day(robot_count, scout_count, target)) as tab:
+    with tab_with_day(unbooked_day(robot_count, scout_count, target)) as tab:
         tab.wait_for(f"#match-{MATCHES}")
         step = f"{robot_count} robots, {scout_count} scouts and a target of {target}"
         tab.time_click(step, ".plan-buttons .primary", ".toast", LIMIT_SECONDS)
